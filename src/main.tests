@@ -1,0 +1,88 @@
+// These tests run the real main on a simulated network, disk and clock.
+import server/scenarios { checkpoint, send_sigterm, write_bytes, write_bytes_until }
+import ./refusal { Refusal }
+
+with scenarios
+
+fn with_server(scenario: fn()) {
+  scenarios.run(
+    main,
+    settings: [
+      "--listen",
+      "127.0.0.1:8090",
+      "TOKENS=ann:secret-token-of-ann,bob:secret-token-of-bob",
+    ],
+    scenario,
+  )
+}
+
+fn is_whole_reply(reply: [u8]) -> Bool {
+  last_line = reply.trim_end().split('\n').last() else return false
+  reply.ends_with("\n") and not last_line.starts_with("*")
+}
+
+// Sends one request on the named connection, which stays open. Returns the reply without its last
+// line ending, or as much of it as came.
+fn send(connection: Str, request: Str) -> Text {
+  reply =
+    write_bytes_until(connection, "{request}\n", 30s, so_far => is_whole_reply(so_far.bytes()))
+  reply.bytes().utf8_lossy().trim_end()
+}
+
+fn sign_in(connection: Str, user: Str = "ann") {
+  expect send(connection, "AUTH secret-token-of-{user}") == "OK {user}"
+}
+
+fn is_refused(reply: Str, reason: Refusal) -> Bool { reply.starts_with("ERR {reason.name} ") }
+
+// Expects the server to give just this refusal, and to close the connection.
+fn expect_closed(connection: Str, text: Str, reason: Refusal) {
+  reply = write_bytes_until(connection, text, 30s, _ => false)
+  expect reply.bytes() == reason.line()
+  expect reply.is_closed()
+}
+
+// ## Connections
+
+test "nothing is done for a client without a valid token" {
+  with_server(() => {
+    expect_closed("a", "PUTSAMPLE a\n.\n", :denied)
+    expect_closed("b", "AUTH secret-token-of-cy\nPUTSAMPLE a\n.\n", :denied)
+    expect_closed("c", "AUTH\n", :denied)
+  })
+}
+
+test "a command may be in any case and end in CR LF, and blank lines are skipped" {
+  with_server(() => {
+    reply = write_bytes("a", "auth secret-token-of-ann\r\n\r\nPutSample a\r\n.\r\nquit\r\n", 5s)
+    expect reply.bytes() == "OK ann\nOK\nOK\n"
+  })
+}
+
+test "the text of an upload is never run as commands" {
+  with_server(() => {
+    sign_in("a")
+    expect is_refused(send("a", "PUTSAMPLE two words\nQUIT\n."), :usage)
+    expect is_refused(send("a", "PUTSAMPLE a/b\nQUIT\n."), :bad_name)
+    expect_closed("a", "PUTSAMPEL a\nQUIT\n.\n", :unknown)
+  })
+}
+
+test "a message may have 1 MiB, and no more" {
+  with_server(() => {
+    sign_in("a")
+    half = "x".repeat((1 << 19) - 1)
+    expect send("a", "PUTSAMPLE a\n{half}\n{half}\n.") == "OK"
+    expect_closed("a", "PUTSAMPLE a\n{half}\n{half}x\n.\n", :too_long)
+  })
+}
+
+test "a shutdown doesn't wait for an idle client" {
+  with_server(() => {
+    sign_in("a")
+    since = checkpoint()
+    send_sigterm()
+    expect since.exit_codes() == [0]
+    expect checkpoint().at - since.at < 1000
+  })
+}

@@ -1,0 +1,30 @@
+// Parses a client's lines. README.md lists the commands.
+import ./refusal { Refusal }
+import ./sample { SampleName }
+
+// If a verb has a `max_upload`, its line is followed by at most that many bytes, and then by a line
+// with just a dot.
+pub table Verb | max_upload: Size? {
+  putsample    | sample.max_message_size
+  quit         | none
+}
+
+pub type Request = put_sample(name: SampleName) | quit
+
+// Returns the token from an AUTH line, or none for any other line.
+pub fn parse_auth(line: Str) -> Str? {
+  [verb, token] = line.words().list() else return none
+  if verb.equals_no_case_ascii("auth") { token } else { none }
+}
+
+pub fn parse_verb(word: Str) -> Verb? { Verb.from_name(word.lower_ascii()) }
+
+pub fn parse_request(verb: Verb, arguments: [Str]) -> Request {
+  match (verb, arguments) {
+    (:putsample, [name]) => :put_sample(parse_name(name))
+    (:quit, []) => :quit
+    else => fail Refusal.usage
+  }
+}
+
+fn parse_name(word: Str) -> SampleName { SampleName.of(word) else fail Refusal.bad_name }

@@ -1,0 +1,106 @@
+// Handles one connection. A write gets its reply only once it's on disk, and a read sees only
+// what's on disk.
+import error
+import net
+import server/auth_throttle
+import server/config
+import server/listener { Connection, EndReason }
+import server/rules
+import ./protocol { Request }
+import ./refusal { Refusal }
+import ./sample { Sample }
+import ./state { database, State, User }
+
+const max_line_size = 1_024
+
+pub const options: listener.Options = listener.Options {
+  idle_timeout: 30m,  // A person may be reading a reply.
+  request_read_timeout: 10m,
+  shutdown_timeout: 4s,
+  memory_per_connection: 4 * sample.max_message_size,
+}
+
+pub fn handle_connection(edit connection: Connection, tokens: config.Tokens) {
+  serve(edit connection, tokens) catch Refusal(reason) { connection.send(reason.line()) }
+}
+
+pub fn send_goodbye(socket: net.Conn, reason: EndReason) {
+  match reason {
+    :full => _ = Net.write(socket, Refusal.busy.line())
+    :too_long => _ = Net.write(socket, Refusal.too_long.line())
+    :draining | :idle | :stopped(_) | :closed | :aborted => {}
+  }
+}
+
+// Fails with a Refusal that ends the connection.
+fn serve(edit connection: Connection, tokens: config.Tokens) {
+  user = sign_in(edit connection, tokens)
+  loop {
+    connection.mark_idle()
+    line = connection.read_line(max_line_size).utf8_lossy()
+    words = line.words().list()
+    [first, ..] = words else continue
+
+    // A misspelled upload ends the connection, so that its text isn't run as commands. For the same
+    // reason, an upload is read before its arguments are checked.
+    verb = protocol.parse_verb(first) else fail Refusal.unknown
+    upload = if verb.max_upload is some(limit) { read_upload(edit connection, limit) } else { [] }
+
+    {
+      request = protocol.parse_request(verb, words[1..])
+      respond(edit connection, user, request, upload)
+      if request is :quit { return }
+    } catch Refusal(reason) {
+      if reason is :down { fail reason }
+      connection.send(reason.line())
+    }
+  }
+}
+
+fn sign_in(edit connection: Connection, tokens: config.Tokens) -> User {
+  connection.mark_idle()
+  line = connection.read_line(max_line_size).utf8_lossy()
+  token = protocol.parse_auth(line) else fail Refusal.denied
+  name = match auth_throttle.verify_token_text(connection.socket, token, tokens) {
+    :valid(name) => name
+    :invalid => fail Refusal.denied
+    :try_later => fail Refusal.busy
+  }
+
+  connection.send("OK {name}\n")
+  User(name)
+}
+
+// Reads lines up to one that has just a dot. As in SMTP, a dot at the start of any other line is
+// dropped. Line endings are kept as they were sent.
+fn read_upload(edit connection: Connection, max_size: Size) -> List<u8> {
+  var upload = List<u8>()
+  loop {
+    line = connection.read_until('\n', max_size + 1)
+    if line == "." or line == ".\r" { return upload }
+
+    upload.extend(line.strip_prefix(".") else line[..])
+    upload.push('\n')
+    if upload.size > max_size { fail EndReason.too_long }
+  }
+}
+
+fn respond(edit connection: Connection, user: User, request: Request, upload: List<u8>) {
+  match request {
+    :put_sample(name) => {
+      sample = Sample { message: Frozen.of(upload) }
+      change(state => state.put_sample(user, name, sample))
+      connection.send("OK\n")
+    }
+    :quit => connection.send("OK\n")
+  }
+}
+
+// Runs `apply` on a draft of the State, and waits until its edits are on disk. If it fails, they're
+// discarded.
+fn change<T: Copy + Owned>(apply: pure fn(edit State) -> T fails Refusal uses nothing) -> T {
+  database.change(rules.no_caller(), (state, _) => apply(edit state)) catch error.Error(failure) {
+    Log.line("can't save a change: {failure}")
+    fail if failure.had_no_effect() { Refusal.busy } else { Refusal.down }
+  }
+}
