@@ -1,5 +1,5 @@
 // These tests run the real main on a simulated network, disk and clock.
-import server/scenarios { checkpoint, send_sigterm, write_bytes, write_bytes_until }
+import server/scenarios { checkpoint, close, send_sigterm, write_bytes, write_bytes_until }
 import ./refusal { Refusal }
 
 with scenarios
@@ -84,5 +84,55 @@ test "a shutdown doesn't wait for an idle client" {
     send_sigterm()
     expect since.exit_codes() == [0]
     expect checkpoint().at - since.at < 1000
+  })
+}
+
+// ## Samples
+
+test "samples are saved, listed, replaced and deleted" {
+  with_server(() => {
+    sign_in("a")
+    expect send("a", "PUTSAMPLE b\nSubject: one\n.") == "OK"
+    expect send("a", "PUTSAMPLE a\n.") == "OK"
+    expect send("a", "SAMPLES") == "* a 0\n* b 13\nOK"
+    expect send("a", "GETSAMPLE a") == "OK"
+
+    expect send("a", "PUTSAMPLE b\nSubject: three\n.") == "OK"
+    expect send("a", "DELSAMPLE a") == "OK"
+    expect send("a", "SAMPLES") == "* b 15\nOK"
+    expect is_refused(send("a", "GETSAMPLE a"), :no_sample)
+    expect is_refused(send("a", "DELSAMPLE a"), :no_sample)
+  })
+}
+
+test "a sample keeps its exact bytes, apart from the dot that escapes a line" {
+  with_server(() => {
+    sign_in("a")
+    not_utf8: [u8; 2] = [0xff, 0]
+    _ = write_bytes("a", concat(["PUTSAMPLE a\nOK\r\n\n..\n", not_utf8, "\n.\n"]), 5s)
+    reply = write_bytes("a", "GETSAMPLE a\n", 5s)
+    expect reply.bytes() == concat(["* OK\r\n* \n* .\n* ", not_utf8, "\nOK\n"])
+  })
+}
+
+test "an upload that's cut off isn't saved" {
+  with_server(() => {
+    sign_in("a")
+    _ = write_bytes("a", "PUTSAMPLE a\nSubject: one\n", 1s)
+    close("a")
+    sign_in("b")
+    expect send("b", "SAMPLES") == "OK"
+  })
+}
+
+test "users can't see or change each other's samples" {
+  with_server(() => {
+    for user in ["ann", "bob"] { sign_in(user, user) }
+    expect send("ann", "PUTSAMPLE a\nSubject: private\n.") == "OK"
+    expect send("bob", "SAMPLES") == "OK"
+    expect is_refused(send("bob", "GETSAMPLE a"), :no_sample)
+    expect is_refused(send("bob", "DELSAMPLE a"), :no_sample)
+    expect send("bob", "PUTSAMPLE a\nSubject: other\n.") == "OK"
+    expect send("ann", "GETSAMPLE a") == "* Subject: private\nOK"
   })
 }

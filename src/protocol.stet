@@ -6,10 +6,18 @@ import ./sample { SampleName }
 // with just a dot.
 pub table Verb | max_upload: Size? {
   putsample    | sample.max_message_size
+  getsample    | none
+  delsample    | none
+  samples      | none
   quit         | none
 }
 
-pub type Request = put_sample(name: SampleName) | quit
+pub type Request =
+  | put_sample(name: SampleName)
+  | get_sample(name: SampleName)
+  | delete_sample(name: SampleName)
+  | list_samples
+  | quit
 
 // Returns the token from an AUTH line, or none for any other line.
 pub fn parse_auth(line: Str) -> Str? {
@@ -22,6 +30,9 @@ pub fn parse_verb(word: Str) -> Verb? { Verb.from_name(word.lower_ascii()) }
 pub fn parse_request(verb: Verb, arguments: [Str]) -> Request {
   match (verb, arguments) {
     (:putsample, [name]) => :put_sample(parse_name(name))
+    (:getsample, [name]) => :get_sample(parse_name(name))
+    (:delsample, [name]) => :delete_sample(parse_name(name))
+    (:samples, []) => :list_samples
     (:quit, []) => :quit
     else => fail Refusal.usage
   }

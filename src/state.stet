@@ -27,6 +27,10 @@ pub fn State.samples_of(self, user: User) -> List<(SampleName, Sample)> {
   @samples.all().under(user).to_list().map(((key, sample)) => (key.1, sample))
 }
 
+pub fn State.sample(self, user: User, name: SampleName) -> Sample {
+  @samples.get((user, name)) else fail Refusal.no_sample
+}
+
 // Adds a sample, or replaces the one that has this name.
 pub fn State.put_sample(edit self, user: User, name: SampleName, sample: Sample) {
   others = @samples_of(user).filter(((other, _)) => other != name)
@@ -34,4 +38,9 @@ pub fn State.put_sample(edit self, user: User, name: SampleName, sample: Sample)
   if others.size >= max_samples or total_size > max_total_sample_size { fail Refusal.samples_full }
 
   @samples.put((user, name), sample)
+}
+
+pub fn State.delete_sample(edit self, user: User, name: SampleName) {
+  if not @samples.has((user, name)) { fail Refusal.no_sample }
+  @samples.remove((user, name))
 }

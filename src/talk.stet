@@ -92,8 +92,36 @@ fn respond(edit connection: Connection, user: User, request: Request, upload: Li
       change(state => state.put_sample(user, name, sample))
       connection.send("OK\n")
     }
+    :get_sample(name) => {
+      sample = database.state().sample(user, name)
+      connection.send(data_lines(sample.message))
+      connection.send("OK\n")
+    }
+    :delete_sample(name) => {
+      change(state => state.delete_sample(user, name))
+      connection.send("OK\n")
+    }
+    :list_samples => {
+      samples = database.state().samples_of(user)
+      for (name, sample) in samples { connection.send("* {name} {sample.message.size}\n") }
+      connection.send("OK\n")
+    }
     :quit => connection.send("OK\n")
   }
+}
+
+// Puts "* " before each line, so that none can be mistaken for the end of the reply.
+fn data_lines(text: [u8]) -> List<u8> {
+  var lines = List<u8>()
+  if text.is_empty() { return lines }
+
+  for line in (text.strip_suffix("\n") else text).split('\n') {
+    lines.extend("* ")
+    lines.extend(line)
+    lines.push('\n')
+  }
+
+  lines
 }
 
 // Runs `apply` on a draft of the State, and waits until its edits are on disk. If it fails, they're
