@@ -1,0 +1,79 @@
+// Returns the script's first mistake as "line:column message".
+fn mistake(source: Str) -> Text {
+  _ = parse(source) catch e { return "{e.line}:{e.column} {e.message}" }
+  "none"
+}
+
+fn condition_of(text: Str) -> Condition {
+  [:choose([branch])] = parse("if {text} \{}") else panic("expected one branch")
+  branch.condition else panic("expected a condition")
+}
+
+test "statements know their lines, and comments are skipped" {
+  expect parse("# first\nfile \"a # b\" # second\r\n\nkeep discard\nstop")
+    == [:act(2, :file("a # b")), :act(4, :keep), :act(4, :discard), :act(5, :stop)]
+  expect parse(each("", "\n", "# nothing")) == []
+}
+
+test "an else belongs to the if just before it" {
+  has_cc = Condition.check(1, :exists(:addresses(:cc)))
+  inner = Statement.choose([Branch { line: 1, condition: has_cc, block: [] }])
+  expect parse("if cc exists \{ if cc exists \{} }\nelse if size over 2K \{}\nelse \{ stop }") == [
+    :choose([
+      Branch { line: 1, condition: has_cc, block: [inner] },
+      Branch { line: 2, condition: :check(2, :size_over(2048)), block: [] },
+      Branch { line: 3, condition: none, block: [:act(3, :stop)] },
+    ]),
+  ]
+}
+
+test "not applies to just the test or the parentheses after it" {
+  small = Condition.check(1, :size_under(1 << 20))
+  quoted = Condition.check(1, :compare(:header("X-A"), :ends_with, `"\`))
+  expect condition_of(`not size under 1M and header "X-A" ends with "\"\\"`)
+    == :all_of([:negated(small), quoted])
+  expect condition_of("not (size under 1M or size under 1M)") == :negated(:any_of([small, small]))
+}
+
+test "a mistake is reported where it is" {
+  for (source, expected) in [
+    ("keep\n  dsicard", "2:3 expected if, file"),
+    ("keep }", "1:6 expected if, file"),
+    ("keeps", "1:1 expected if, file"),
+    ("else \{}", "1:1 expected if, file"),
+    (`if cc exists {} else {} else {}`, "1:25 expected if, file"),
+    ("file Work", "1:6 expected a string"),
+    ("file \"Work\nkeep", "1:6 this string is never closed"),
+    (`file "a\n"`, "1:8 the only escapes"),
+    ("file \"a\tb\"", "1:8 a string can't hold"),
+    (`file "Work/"`, "1:6 a folder's name"),
+    (`if cc exists keep`, "1:14 expected \{"),
+    ("if cc exists \{\n keep\n", "1:14 this \{ is never closed"),
+    (`if { keep }`, "1:4 expected from, to"),
+    (`if (cc exists {}`, "1:15 expected )"),
+    (`if cc exists and to exists or body exists {}`, "1:28 use parentheses"),
+    (`if cc exists or to exists and body exists {}`, "1:27 use parentheses"),
+    (`if subject starts "a" {}`, "1:12 expected is, contains"),
+    (`if subject contains "" {}`, "1:21 an empty string"),
+    (`if header "From:" exists {}`, "1:11 a header's name"),
+    (`if size is 5 {}`, "1:9 expected over or under"),
+    (`if size over 5G {}`, "1:14 expected a size"),
+    (`if size over -5 {}`, "1:14 expected a size"),
+    (`if size over 9000000000000000000K {}`, "1:14 expected a size"),
+    (`if size over 99999999999999999999 {}`, "1:14 expected a size"),
+  ] {
+    expect mistake(source).first_bytes(expected.size) == expected
+  }
+}
+
+test "a script may nest 32 deep, and have 1,000 tests and actions" {
+  expect mistake("if cc exists \{".repeat(32) + "}".repeat(32)) == "none"
+  expect mistake("if cc exists \{".repeat(33) + "}".repeat(33)).contains("32 levels")
+  expect mistake("if " + each("(", "not ").repeat(10_000)).contains("32 levels")
+  expect mistake("if cc exists \{ keep } else ".repeat(499) + "\{ keep stop }") == "none"
+  expect mistake("keep\n".repeat(1_001)) == "1001:1 a script may have only 1000 tests and actions"
+}
+
+test "any text is parsed or refused, without a panic" (before: Text, after: Text) {
+  _ = mistake(before + each("", "file \"", "if size over ", "if not (header \"") + after)
+}
