@@ -1,4 +1,5 @@
 // These tests run the real main on a simulated network, disk and clock.
+import tasks
 import server/scenarios { checkpoint, close, send_sigterm, write_bytes, write_bytes_until }
 import ./refusal { Refusal }
 
@@ -134,5 +135,69 @@ test "users can't see or change each other's samples" {
     expect is_refused(send("bob", "DELSAMPLE a"), :no_sample)
     expect send("bob", "PUTSAMPLE a\nSubject: other\n.") == "OK"
     expect send("ann", "GETSAMPLE a") == "* Subject: private\nOK"
+  })
+}
+
+// ## Scripts
+
+test "each upload is a new version, and none of them is active yet" {
+  with_server(() => {
+    sign_in("a")
+    expect send("a", "PUTSCRIPT\nkeep\n.") == "OK 1"
+    expect send("a", "PUTSCRIPT\n# Nothing is wanted.\ndiscard\n.") == "OK 2"
+    expect send("a", "GETSCRIPT 2") == "* # Nothing is wanted.\n* discard\nOK"
+    expect send("a", "GETSCRIPT 0") == "OK"
+    expect send("a", "DELSCRIPT 1") == "OK"
+    expect send("a", "SCRIPTS") == "* 0 active\n* 2\nOK"
+
+    expect is_refused(send("a", "DELSCRIPT 0"), :in_use)
+    for request in [
+      "GETSCRIPT 1",
+      "DELSCRIPT 1",
+      "GETSCRIPT -1",
+      "GETSCRIPT 99999999999999999999",
+    ] {
+      expect is_refused(send("a", request), :no_version)
+    }
+  })
+}
+
+test "a script with errors isn't saved" {
+  with_server(() => {
+    sign_in("a")
+    expect send("a", "PUTSCRIPT\nkeep\nfile Work\n.")
+      == "ERR bad_script line 2, column 6: expected a string in double quotes"
+
+    latin_1: [u8; 1] = [0xe9]
+    expect write_bytes("a", concat(["PUTSCRIPT\nfile \"", latin_1, "\"\n.\n"]), 5s).bytes()
+      == Refusal.not_utf8.line()
+    expect send("a", "SCRIPTS") == "* 0 active\nOK"
+  })
+}
+
+test "a script may have 64 KiB, and no more" {
+  with_server(() => {
+    sign_in("a")
+    comment = "#".repeat((64 << 10) - 1)
+    expect send("a", "PUTSCRIPT\n{comment}\n.") == "OK 1"
+    expect_closed("a", "PUTSCRIPT\n{comment}#\n.\n", :too_long)
+  })
+}
+
+test "users can't see or delete each other's scripts" {
+  with_server(() => {
+    for user in ["ann", "bob"] { sign_in(user, user) }
+    expect send("ann", "PUTSCRIPT\nkeep\n.") == "OK 1"
+    expect send("bob", "SCRIPTS") == "* 0 active\nOK"
+    expect is_refused(send("bob", "GETSCRIPT 1"), :no_version)
+    expect is_refused(send("bob", "DELSCRIPT 1"), :no_version)
+  })
+}
+
+test "uploads at the same time get different versions" {
+  with_server(() => {
+    for client in 0..3 { sign_in("{client}") }
+    replies = simulate(only: [], () => tasks.map_index(3, i => send("{i}", "PUTSCRIPT\nkeep\n.")))
+    expect replies.sorted() == ["OK 1", "OK 2", "OK 3"]
   })
 }

@@ -27,6 +27,11 @@ pub fn parse(source: Str) -> Script fails ParseError {
   statements
 }
 
+pub fn is_valid(source: Str) -> Bool {
+  _ = parse(source) catch _ { return false }
+  true
+}
+
 // ## Statements
 
 fn Parser.statement(edit self, depth: Int) -> Statement {

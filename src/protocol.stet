@@ -1,6 +1,7 @@
 // Parses a client's lines. README.md lists the commands.
 import ./refusal { Refusal }
 import ./sample { SampleName }
+import ./script { Version }
 
 // If a verb has a `max_upload`, its line is followed by at most that many bytes, and then by a line
 // with just a dot.
@@ -9,6 +10,10 @@ pub table Verb | max_upload: Size? {
   getsample    | none
   delsample    | none
   samples      | none
+  putscript    | script.max_source_size
+  getscript    | none
+  delscript    | none
+  scripts      | none
   quit         | none
 }
 
@@ -17,6 +22,10 @@ pub type Request =
   | get_sample(name: SampleName)
   | delete_sample(name: SampleName)
   | list_samples
+  | put_script
+  | get_script(version: Version)
+  | delete_script(version: Version)
+  | list_scripts
   | quit
 
 // Returns the token from an AUTH line, or none for any other line.
@@ -33,9 +42,17 @@ pub fn parse_request(verb: Verb, arguments: [Str]) -> Request {
     (:getsample, [name]) => :get_sample(parse_name(name))
     (:delsample, [name]) => :delete_sample(parse_name(name))
     (:samples, []) => :list_samples
+    (:putscript, []) => :put_script
+    (:getscript, [version]) => :get_script(parse_version(version))
+    (:delscript, [version]) => :delete_script(parse_version(version))
+    (:scripts, []) => :list_scripts
     (:quit, []) => :quit
     else => fail Refusal.usage
   }
 }
 
 fn parse_name(word: Str) -> SampleName { SampleName.of(word) else fail Refusal.bad_name }
+
+fn parse_version(word: Str) -> Version {
+  Version(word.parse_digits(10) else fail Refusal.no_version)
+}

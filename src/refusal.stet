@@ -11,6 +11,10 @@ pub table Refusal | message: Str {
   bad_name        | "a sample's name is 1 to 64 letters, digits, dots, dashes and underscores"
   no_sample       | "you have no sample with that name"
   samples_full    | "there's no room for that sample, so delete another first"
+  not_utf8        | "a script has to be UTF-8"
+  no_version      | "you have no script with that version number"
+  in_use          | "the active version and version 0 can't be deleted"
+  scripts_full    | "there's no room for another script, so delete one first"
   busy            | "nothing was done, so try again later"
 }
 

@@ -3,6 +3,12 @@ import ./folder { Folder }
 
 pub const max_source_size = 64 << 10
 
+// Each user's scripts are numbered from 1, and no number is used twice.
+pub type Version = distinct Int
+
+// The empty script, which every user has. It leaves all mail in the inbox.
+pub const no_rules = Version(0)
+
 pub type Script = List<Statement>
 
 pub type Statement =

@@ -1,24 +1,44 @@
 // The stored data, and every way of changing it. Each key begins with the user who owns the row.
 import server/saved_state
 import server/store
+import ./parser
 import ./refusal { Refusal }
 import ./sample { Sample, SampleName }
+import ./script { no_rules, Script, Version }
 
 // These quotas are for each user.
 const max_samples = 200
 const max_total_sample_size = 16 << 20
+const max_scripts = 100
 
 pub type User = distinct Text
 
-pub type State { samples: store.Table<(User, SampleName), Sample> = store.Table() }
+data Workbench { active: Version = no_rules, latest: Version = no_rules }
+
+data SavedScript { source: Text }
+
+pub type State {
+  workbenches: store.Table<User, Workbench> = store.Table(),
+  samples: store.Table<(User, SampleName), Sample> = store.Table(),
+  scripts: store.Table<(User, Version), SavedScript> = store.Table(),
+}
 
 pub State is store.Tables
 
 pub const database = saved_state.Database<State>.new()
 
 pub State is saved_state.Stored {
-  fn rules(_before: State, _after: State, edit _tx: saved_state.Tx) {}
+  // This runs after every change, and nothing is saved if a rule is broken.
+  fn rules(before: State, after: State, edit tx: saved_state.Tx) {
+    scripts_are_valid = after.scripts.all_changes(before.scripts, (_, earlier, later) => {
+      if later is some(saved) { earlier is none and parser.is_valid(saved.source) } else { true }
+    })
+
+    tx.guard_rule("a saved script has no errors, and is never edited", scripts_are_valid)
+  }
 }
+
+fn State.workbench(self, user: User) -> Workbench { @workbenches.get(user) else Workbench {} }
 
 // ## Samples
 
@@ -43,4 +63,36 @@ pub fn State.put_sample(edit self, user: User, name: SampleName, sample: Sample)
 pub fn State.delete_sample(edit self, user: User, name: SampleName) {
   if not @samples.has((user, name)) { fail Refusal.no_sample }
   @samples.remove((user, name))
+}
+
+// ## Scripts
+
+pub fn State.active_version(self, user: User) -> Version { @workbench(user).active }
+
+pub fn State.versions(self, user: User) -> List<Version> {
+  [no_rules] + @scripts.all().under(user).keys().map(key => key.1)
+}
+
+pub fn State.source(self, user: User, version: Version) -> Text {
+  if version == no_rules { return "" }
+  saved = @scripts.get((user, version)) else fail Refusal.no_version
+  saved.source
+}
+
+// Saves a script as a new version, which isn't active. A script with errors is refused.
+pub fn State.add_script(edit self, user: User, source: Str) -> Version {
+  _ = parser.parse(source)
+  if @scripts.count_under(user) >= max_scripts { fail Refusal.scripts_full }
+
+  workbench = @workbench(user)
+  version = Version(Int(workbench.latest) + 1)
+  @scripts.insert((user, version), SavedScript { source })
+  @workbenches.put(user, Workbench { ..workbench, latest: version })
+  version
+}
+
+pub fn State.delete_script(edit self, user: User, version: Version) {
+  if version == no_rules or version == @active_version(user) { fail Refusal.in_use }
+  if not @scripts.has((user, version)) { fail Refusal.no_version }
+  @scripts.remove((user, version))
 }

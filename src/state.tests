@@ -23,3 +23,32 @@ test "a user's samples may add up to 16 MiB, not counting the one that's replace
   expect state.put_sample(ann, "more", sample_of_size(1)) fails Refusal.samples_full
   state.put_sample(ann, "s7", largest)
 }
+
+test "a user has room for 100 scripts, and a version number is never used again" {
+  var state = State {}
+  for number in 1..=100 { expect state.add_script(ann, "keep") == Version(number) }
+
+  expect state.add_script(ann, "keep") fails Refusal.scripts_full
+  expect state.add_script(bob, "keep") == Version(1)
+  state.delete_script(ann, Version(100))
+  expect state.add_script(ann, "keep") == Version(101)
+}
+
+// ## The rules, broken on purpose
+
+// Returns whether the rules allow this edit, starting from a State in which Ann has two scripts.
+fn is_allowed(make_edit: fn(edit State)) -> Bool {
+  var before = State {}
+  for source in ["keep", "discard"] { _ = before.add_script(ann, source) }
+
+  var after = copy before, tx = saved_state.fake_tx("", Moment.epoch())
+  make_edit(edit after)
+  saved_state.run_rules(before, after, edit tx)
+  tx.broken_rule is none
+}
+
+test "a script can't be saved with errors, or edited" {
+  expect is_allowed(state => state.scripts.put((ann, Version(3)), SavedScript { source: "stop" }))
+  expect not is_allowed(state => state.scripts.put((ann, Version(3)), SavedScript { source: "x" }))
+  expect not is_allowed(state => state.scripts.put((ann, Version(2)), SavedScript { source: "" }))
+}

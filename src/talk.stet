@@ -2,6 +2,7 @@
 // what's on disk.
 import error
 import net
+import scan { ParseError }
 import server/auth_throttle
 import server/config
 import server/listener { Connection, EndReason }
@@ -106,6 +107,31 @@ fn respond(edit connection: Connection, user: User, request: Request, upload: Li
       for (name, sample) in samples { connection.send("* {name} {sample.message.size}\n") }
       connection.send("OK\n")
     }
+    :put_script => {
+      source = upload.utf8() else fail Refusal.not_utf8
+      version = change(state => state.add_script(user, source)) catch ParseError(e) {
+        return connection.send("ERR bad_script line {e.line}, column {e.column}: {e.message}\n")
+      }
+
+      connection.send("OK {version}\n")
+    }
+    :get_script(version) => {
+      connection.send(data_lines(database.state().source(user, version)))
+      connection.send("OK\n")
+    }
+    :delete_script(version) => {
+      change(state => state.delete_script(user, version))
+      connection.send("OK\n")
+    }
+    :list_scripts => {
+      state = database.state()
+      for version in state.versions(user) {
+        mark = if version == state.active_version(user) { " active" } else { "" }
+        connection.send("* {version}{mark}\n")
+      }
+
+      connection.send("OK\n")
+    }
     :quit => connection.send("OK\n")
   }
 }
@@ -126,7 +152,9 @@ fn data_lines(text: [u8]) -> List<u8> {
 
 // Runs `apply` on a draft of the State, and waits until its edits are on disk. If it fails, they're
 // discarded.
-fn change<T: Copy + Owned>(apply: pure fn(edit State) -> T fails Refusal uses nothing) -> T {
+fn change<T: Copy + Owned, E: Copy + Owned>(
+  apply: pure fn(edit State) -> T fails E uses nothing,
+) -> T {
   database.change(rules.no_caller(), (state, _) => apply(edit state)) catch error.Error(failure) {
     Log.line("can't save a change: {failure}")
     fail if failure.had_no_effect() { Refusal.busy } else { Refusal.down }
