@@ -1,0 +1,89 @@
+import ./parser
+
+fn passes(mail: [u8], test_text: Str) -> Bool {
+  [:choose([branch])] = parser.parse("if {test_text} \{}") else panic("expected one branch")
+  some(:check(_, test)) = branch.condition else panic("expected one test")
+  Message.read(mail).passes(test)
+}
+
+test "each comparison looks at its own part of the text" {
+  mail = "Subject: one two three\n\n"
+  for (words, text, expected) in [
+    ("is", "one two three", true),
+    ("is", "one two", false),
+    ("is", "", false),
+    ("contains", " two ", true),
+    ("contains", " one", false),
+    ("starts with", "one", true),
+    ("starts with", "three", false),
+    ("ends with", "three", true),
+    ("ends with", "one", false),
+  ] {
+    expect passes(mail, "subject {words} \"{text}\"") == expected
+  }
+}
+
+test "from, to and cc are addresses, and a display name can't pose as one" {
+  mail = "From: \"boss@work.example\" <eve@evil.example>\nTo: a@x.example, B <b@x.example>\n\n"
+  expect passes(mail, `from is "eve@evil.example"`)
+  expect not passes(mail, `from contains "work.example"`)
+  expect passes(mail, `header "FROM" contains "work.example"`)
+  expect passes(mail, `to is "b@x.example"`)
+  expect not passes(mail, "cc exists")
+}
+
+test "a repeated header passes if any of its values does, and a missing one never does" {
+  mail = "X-Tag: a\nx-tag: b\nX-Empty:\n\nX-Late: c\n"
+  expect passes(mail, `header "X-Tag" is "b"`)
+  expect passes(mail, `header "X-Empty" exists`) and passes(mail, `header "X-Empty" is ""`)
+  expect not passes(mail, each(`header "X-Late" exists`, "subject exists", `subject is ""`))
+}
+
+test "case, encoding and wrapping don't matter" {
+  latin_1: [u8; 1] = [0xc9]
+  koi8: [u8; 2] = [0xc4, 0xc1]
+  expect passes("Subject: CAFE\u{301}\r\n\t menu\r\n\r\n", `subject is "café menu"`)
+  expect passes("Subject: =?iso-8859-1?Q?Caf=E9?=\n\n", `subject is "CAFÉ"`)
+  expect passes(concat(["Subject: CAF", latin_1, "\n\n"]), `subject is "café"`)
+  expect passes(
+    concat(["Content-Type: text/plain; charset=koi8-r\nSubject: ", koi8, "\n\n"]),
+    `subject is "да"`,
+  )
+  expect passes("\nPay\r\nnow, Straße\r\n", `body is "pay now, STRASSE"`)
+}
+
+test "the body is the decoded text, without attachments" {
+  mail = """
+    Content-Type: multipart/mixed; boundary=b
+
+    --b
+    Content-Transfer-Encoding: base64
+
+    aW52b2ljZQ==
+    --b
+    Content-Type: application/pdf
+
+    secret
+    --b--
+    """
+  expect passes(mail, `body is "invoice"`)
+  expect not passes(mail, `body contains "secret"`)
+  expect not passes("Subject: a\n\n \n", "body exists")
+}
+
+test "a message of exactly that size is neither over nor under it" {
+  mail = "x".repeat(1024)
+  expect passes(mail, each("size over 1023", "size under 1025"))
+  expect not passes(mail, each("size over 1K", "size under 1K"))
+}
+
+test "a malformed message is read as far as it can be, and its flaws are noted" {
+  message = Message.read("Subject: a\nContent-Type: multipart/mixed; boundary=b\n\n--b\n\ncut o")
+  expect message.values(:body).map(value => value.text) == ["cut o"]
+  expect message.flaws.size == 1
+}
+
+test "any bytes can be read" (bytes: List<u8>) {
+  start = each("", "From: ", "Subject: =?", "Content-Type: multipart/mixed; boundary=b\n\n--b\n")
+  expect Message.read(concat([start, bytes])).size == start.size + bytes.size
+}
