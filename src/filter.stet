@@ -1,5 +1,6 @@
 // Runs a script on a message, and records each step. An outcome is worked out from those steps, so
 // it can't disagree with its explanation.
+import ./meaning
 import ./message { Message }
 import ./outcome { Outcome }
 import ./script { Action, Branch, Condition, Script, Statement, Test }
@@ -11,6 +12,12 @@ pub type Event = tested(test: Test, passed: Bool) | entered_block | skipped_bloc
 pub data Trial { steps: List<Step>, outcome: Outcome }
 
 pub fn run(script: Script, message: Message) -> Trial {
+  // The steps show just the actions that the script calls for, in order.
+  claim actions_in(result.steps) == meaning.block_actions(script, message)
+
+  // Those actions decide the outcome.
+  claim result.outcome == outcome.of(actions_in(result.steps))
+
   var steps = List<Step>()
   _ = run_block(script, message, edit steps)
   outcome = outcome.of(actions_in(steps))
@@ -24,7 +31,15 @@ fn actions_in(steps: [Step]) -> List<Action> {
 type Flow = goes_on | stopped
 
 fn run_block(block: [Statement], message: Message, edit steps: List<Step>) -> Flow {
-  for statement in block {
+  spec expected = meaning.block_actions(block, message)
+  claim actions_in(steps) == actions_in(old steps) + expected
+  claim (result is :stopped) == expected.has(:stop)
+
+  for at, statement in block {
+    invariant actions_in(steps) + meaning.block_actions(block[at..], message)
+      == actions_in(old steps) + expected
+    invariant meaning.block_actions(block[at..], message).has(:stop) == expected.has(:stop)
+
     match statement {
       :act(line, action) => {
         steps.push(Step { line, event: :acted(action) })
@@ -41,7 +56,14 @@ fn run_block(block: [Statement], message: Message, edit steps: List<Step>) -> Fl
 
 // Runs the first branch whose condition holds, if there is one.
 fn run_branches(branches: [Branch], message: Message, edit steps: List<Step>) -> Flow {
-  for branch in branches {
+  spec expected = meaning.branch_actions(branches, message)
+  claim actions_in(steps) == actions_in(old steps) + expected
+  claim (result is :stopped) == expected.has(:stop)
+
+  for at, branch in branches {
+    invariant actions_in(steps) == actions_in(old steps)
+    invariant meaning.branch_actions(branches[at..], message) == expected
+
     if branch.condition is some(condition) and not evaluate(condition, message, edit steps) {
       steps.push(Step { line: branch.line, event: :skipped_block })
       continue
@@ -56,6 +78,9 @@ fn run_branches(branches: [Branch], message: Message, edit steps: List<Step>) ->
 
 // Makes only as many tests as it takes to know the answer.
 fn evaluate(condition: Condition, message: Message, edit steps: List<Step>) -> Bool {
+  claim result == meaning.holds(condition, message)
+  claim actions_in(steps) == actions_in(old steps)
+
   match condition {
     :check(line, test) => {
       passed = message.passes(test)

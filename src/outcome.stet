@@ -8,8 +8,25 @@ pub type Outcome = Set<Folder>
 
 // Returns the outcome for a message on which these actions ran.
 pub fn of(actions: [Action]) -> Outcome {
+  // A message is in just the folders that it was put in, or in the inbox if nothing claimed it.
+  spec is_unclaimed = every action in actions { action is :stop }
+  claim every folder: Folder {
+    result.has(folder)
+      == (actions.has(:file(folder)) or (folder == inbox and (actions.has(:keep) or is_unclaimed)))
+  }
+
+  // Mail is never lost without a `discard`.
+  claim if result.is_empty() { actions.has(:discard) }
+
   var folders = Outcome(), is_discarded = false
-  for action in actions {
+  for at, action in actions {
+    invariant every folder: Folder {
+      folders.has(folder)
+        == (actions[..at].has(:file(folder)) or (folder == inbox and actions[..at].has(:keep)))
+    }
+
+    invariant is_discarded == actions[..at].has(:discard)
+
     match action {
       :file(folder) => folders.add(folder)
       :keep => folders.add(inbox)

@@ -38,6 +38,7 @@ fn Parser.statement(edit self, depth: Int) -> Statement {
   start = @next_offset()
   if not @eat("if") { return :act(@lines.line_at(start), @action()) }
 
+  // allow(may-not-terminate): each level of recursion goes through `deeper`, which limits it.
   var branches: List<Branch> = [@branch(start, depth)]
   loop {
     else_start = @next_offset()
@@ -101,8 +102,8 @@ fn Parser.folder(edit self) -> Folder {
 
 // Neither `and` nor `or` binds tighter. A wrong guess about that would misfile mail.
 fn Parser.condition(edit self, depth: Int) -> Condition {
-  var parts = List<Condition>()
-  parts.push(@operand(depth))
+  // allow(may-not-terminate): each level of recursion goes through `deeper`, which limits it.
+  var parts: List<Condition> = [@operand(depth)]
   while @eat("and") { parts.push(@operand(depth)) }
 
   has_and = parts.size > 1
