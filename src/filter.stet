@@ -24,7 +24,7 @@ pub fn run(script: Script, message: Message) -> Trial {
   Trial { steps, outcome }
 }
 
-fn actions_in(steps: [Step]) -> List<Action> {
+pub fn actions_in(steps: [Step]) -> List<Action> {
   steps.filter_map(step => if step.event is :acted(action) { action } else { none })
 }
 

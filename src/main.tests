@@ -201,3 +201,52 @@ test "uploads at the same time get different versions" {
     expect replies.sorted() == ["OK 1", "OK 2", "OK 3"]
   })
 }
+
+// ## Trials
+
+const friends_script = `if from ends with "@home.example" { file "Friends" }`
+
+fn put_sample(connection: Str, name: Str, from: Str) {
+  expect send(connection, "PUTSAMPLE {name}\nFrom: {from}\n\nHello\n.") == "OK"
+}
+
+// Gives Ann two samples, and a version 1 that files one of them.
+fn set_up(connection: Str) {
+  sign_in(connection)
+  put_sample(connection, "mum", "mum@home.example")
+  put_sample(connection, "boss", "boss@work.example")
+  expect send(connection, "PUTSCRIPT\n{friends_script}\n.") == "OK 1"
+}
+
+test "a trial explains every sample, or just one, and activates nothing" {
+  with_server(() => {
+    set_up("a")
+    expect send("a", "TRIAL 1") == """
+      * boss: "INBOX"
+      *   line 1: from ends with "@home.example"? no, it has "boss@work.example"
+      *   line 1: this branch is skipped
+      *   no action claims it, so it stays in the inbox
+      * mum: "Friends"
+      *   line 1: from ends with "@home.example"? yes, it has "mum@home.example"
+      *   line 1: this branch is taken
+      *   line 1: file "Friends"
+      OK
+      """
+    expect send("a", "TRIAL 0 mum")
+      == "* mum: \"INBOX\"\n*   no action claims it, so it stays in the inbox\nOK"
+    expect send("a", "SCRIPTS") == "* 0 active\n* 1\nOK"
+
+    expect is_refused(send("a", "TRIAL 2"), :no_version)
+    expect is_refused(send("a", "TRIAL 1 dad"), :no_sample)
+  })
+}
+
+test "a trial uses only the caller's own scripts and samples" {
+  with_server(() => {
+    set_up("ann")
+    sign_in("bob", "bob")
+    expect send("bob", "TRIAL 0") == "OK"
+    expect is_refused(send("bob", "TRIAL 1"), :no_version)
+    expect is_refused(send("bob", "TRIAL 0 mum"), :no_sample)
+  })
+}

@@ -14,6 +14,7 @@ pub table Verb | max_upload: Size? {
   getscript    | none
   delscript    | none
   scripts      | none
+  trial        | none
   quit         | none
 }
 
@@ -26,6 +27,7 @@ pub type Request =
   | get_script(version: Version)
   | delete_script(version: Version)
   | list_scripts
+  | trial(version: Version, only: SampleName?)
   | quit
 
 // Returns the token from an AUTH line, or none for any other line.
@@ -46,6 +48,8 @@ pub fn parse_request(verb: Verb, arguments: [Str]) -> Request {
     (:getscript, [version]) => :get_script(parse_version(version))
     (:delscript, [version]) => :delete_script(parse_version(version))
     (:scripts, []) => :list_scripts
+    (:trial, [version]) => :trial(parse_version(version), none)
+    (:trial, [version, name]) => :trial(parse_version(version), parse_name(name))
     (:quit, []) => :quit
     else => fail Refusal.usage
   }

@@ -79,6 +79,11 @@ pub fn State.source(self, user: User, version: Version) -> Text {
   saved.source
 }
 
+pub fn State.script(self, user: User, version: Version) -> Script {
+  source = @source(user, version)
+  parser.parse(source) catch _ { panic("a saved script has no errors") }
+}
+
 // Saves a script as a new version, which isn't active. A script with errors is refused.
 pub fn State.add_script(edit self, user: User, source: Str) -> Version {
   _ = parser.parse(source)

@@ -1,5 +1,6 @@
 // Handles one connection. A write gets its reply only once it's on disk, and a read sees only
 // what's on disk.
+import cores
 import error
 import net
 import scan { ParseError }
@@ -7,12 +8,18 @@ import server/auth_throttle
 import server/config
 import server/listener { Connection, EndReason }
 import server/rules
+import server/slots
+import ./explain
+import ./filter
+import ./message { Message }
 import ./protocol { Request }
 import ./refusal { Refusal }
-import ./sample { Sample }
+import ./sample { Sample, SampleName }
+import ./script { Script, Version }
 import ./state { database, State, User }
 
 const max_line_size = 1_024
+const max_wait_for_turn = 1m
 
 pub const options: listener.Options = listener.Options {
   idle_timeout: 30m,  // A person may be reading a reply.
@@ -132,8 +139,43 @@ fn respond(edit connection: Connection, user: User, request: Request, upload: Li
 
       connection.send("OK\n")
     }
+    :trial(version, only) => {
+      connection.flush()
+      in_turn(user, () => send_trials(edit connection, user, version, only))
+    }
     :quit => connection.send("OK\n")
   }
+}
+
+// Each sample's lines are sent as they're ready, since all of them together can be very large.
+fn send_trials(edit connection: Connection, user: User, version: Version, only: SampleName?) {
+  state = database.state()
+  script = state.script(user, version)
+  samples = if only is some(name) {
+    [(name, state.sample(user, name))]
+  } else {
+    state.samples_of(user)
+  }
+
+  for (name, sample) in samples {
+    connection.send(cores.compute(() => trial_lines(script, name, sample)) else fail Refusal.busy)
+  }
+
+  connection.send("OK\n")
+}
+
+fn trial_lines(script: Script, name: SampleName, sample: Sample) -> Text {
+  message = Message.read(sample.message)
+  trial = filter.run(script, message)
+  var lines = "* {name}: {explain.outcome_text(trial.outcome)}\n"
+  for reason in explain.reasons(trial, message) { lines.add("*   {reason}\n") }
+
+  lines
+}
+
+// Running scripts can take long and use much memory, so each user does it one request at a time.
+fn in_turn<T, E>(user: User, work: fn() -> T fails E) -> T {
+  slots.run_when_free(Text(user), () => 1, max_wait_for_turn, () => work()) else fail Refusal.busy
 }
 
 // Puts "* " before each line, so that none can be mistaken for the end of the reply.
