@@ -1,5 +1,6 @@
-// Puts a trial into words.
+// Puts trials and changes into words.
 import json
+import ./changes { Change }
 import ./filter { Event, Step, Trial }
 import ./message { Message, Value }
 import ./outcome { Outcome }
@@ -13,6 +14,10 @@ const max_excerpt_size = 80
 pub fn outcome_text(outcome: Outcome) -> Text {
   if outcome.is_empty() { return "discarded" }
   outcome.keys().sorted().map(folder => json.quote(folder)).join(" ")
+}
+
+pub fn change_text(change: Change) -> Text {
+  "{change.name}: {outcome_text(change.before)} -> {outcome_text(change.after)}"
 }
 
 // Returns the lines that say how the message got its outcome.

@@ -250,3 +250,14 @@ test "a trial uses only the caller's own scripts and samples" {
     expect is_refused(send("bob", "TRIAL 0 mum"), :no_sample)
   })
 }
+
+// ## Changes and activation
+
+test "the change list has the samples that a version would treat differently" {
+  with_server(() => {
+    set_up("a")
+    expect send("a", "CHANGES 1") == "* mum: \"INBOX\" -> \"Friends\"\nOK changed=1 samples=2"
+    expect send("a", "CHANGES 0") == "OK changed=0 samples=2"
+    expect is_refused(send("a", "CHANGES 2"), :no_version)
+  })
+}

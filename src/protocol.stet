@@ -15,6 +15,7 @@ pub table Verb | max_upload: Size? {
   delscript    | none
   scripts      | none
   trial        | none
+  changes      | none
   quit         | none
 }
 
@@ -28,6 +29,7 @@ pub type Request =
   | delete_script(version: Version)
   | list_scripts
   | trial(version: Version, only: SampleName?)
+  | list_changes(version: Version)
   | quit
 
 // Returns the token from an AUTH line, or none for any other line.
@@ -50,6 +52,7 @@ pub fn parse_request(verb: Verb, arguments: [Str]) -> Request {
     (:scripts, []) => :list_scripts
     (:trial, [version]) => :trial(parse_version(version), none)
     (:trial, [version, name]) => :trial(parse_version(version), parse_name(name))
+    (:changes, [version]) => :list_changes(parse_version(version))
     (:quit, []) => :quit
     else => fail Refusal.usage
   }

@@ -1,6 +1,7 @@
 // The stored data, and every way of changing it. Each key begins with the user who owns the row.
 import server/saved_state
 import server/store
+import ./changes { Change }
 import ./parser
 import ./refusal { Refusal }
 import ./sample { Sample, SampleName }
@@ -100,4 +101,16 @@ pub fn State.delete_script(edit self, user: User, version: Version) {
   if version == no_rules or version == @active_version(user) { fail Refusal.in_use }
   if not @scripts.has((user, version)) { fail Refusal.no_version }
   @scripts.remove((user, version))
+}
+
+// ## Activation
+
+// What activating a version would change.
+pub data Preview { changes: List<Change>, sample_count: Size }
+
+pub fn State.preview(self, user: User, version: Version) -> Preview {
+  current = @script(user, @active_version(user))
+  proposed = @script(user, version)
+  samples = @samples_of(user)
+  Preview { changes: changes.between(current, proposed, samples), sample_count: samples.size }
 }

@@ -143,6 +143,10 @@ fn respond(edit connection: Connection, user: User, request: Request, upload: Li
       connection.flush()
       in_turn(user, () => send_trials(edit connection, user, version, only))
     }
+    :list_changes(version) => {
+      connection.flush()
+      in_turn(user, () => send_changes(edit connection, user, version))
+    }
     :quit => connection.send("OK\n")
   }
 }
@@ -171,6 +175,14 @@ fn trial_lines(script: Script, name: SampleName, sample: Sample) -> Text {
   for reason in explain.reasons(trial, message) { lines.add("*   {reason}\n") }
 
   lines
+}
+
+fn send_changes(edit connection: Connection, user: User, version: Version) {
+  state = database.state()
+  preview = cores.compute(() => state.preview(user, version)) else fail Refusal.busy
+  for each_change in preview.changes { connection.send("* {explain.change_text(each_change)}\n") }
+
+  connection.send("OK changed={preview.changes.size} samples={preview.sample_count}\n")
 }
 
 // Running scripts can take long and use much memory, so each user does it one request at a time.
