@@ -253,11 +253,94 @@ test "a trial uses only the caller's own scripts and samples" {
 
 // ## Changes and activation
 
+// Returns a version's change list, and apart from it, the code that it ends with.
+fn preview(connection: Str, version: Int) -> (Text, Text) {
+  reply = send(connection, "CHANGES {version}")
+  (list, code) = reply.cut_text(" code=")
+  (list, code else panic("no code in {reply}"))
+}
+
+fn code_for(connection: Str, version: Int) -> Text { preview(connection, version).1 }
+
+fn active_version(connection: Str) -> Text {
+  listing = send(connection, "SCRIPTS")
+  line = listing.lines().first_where(line => line.ends_with(" active")) else panic("none is active")
+  line.trim_prefix("* ").trim_suffix(" active")
+}
+
 test "the change list has the samples that a version would treat differently" {
   with_server(() => {
     set_up("a")
-    expect send("a", "CHANGES 1") == "* mum: \"INBOX\" -> \"Friends\"\nOK changed=1 samples=2"
-    expect send("a", "CHANGES 0") == "OK changed=0 samples=2"
+    expect preview("a", 1).0 == "* mum: \"INBOX\" -> \"Friends\"\nOK changed=1 samples=2"
+    expect preview("a", 0).0 == "OK changed=0 samples=2"
     expect is_refused(send("a", "CHANGES 2"), :no_version)
+  })
+}
+
+test "an activated version is what later ones are compared with, and can be rolled back" {
+  with_server(() => {
+    set_up("a")
+    expect send("a", "ACTIVATE 1 {code_for("a", 1)}") == "OK"
+    expect active_version("a") == "1"
+    expect is_refused(send("a", "DELSCRIPT 1"), :in_use)
+
+    expect send("a", "PUTSCRIPT\ndiscard }\n.").starts_with("ERR bad_script ")
+    expect active_version("a") == "1"
+    expect send("a", "PUTSCRIPT\ndiscard\n.") == "OK 2"
+    expect preview("a", 2).0
+      == "* boss: \"INBOX\" -> discarded\n* mum: \"Friends\" -> discarded\nOK changed=2 samples=2"
+
+    expect send("a", "ACTIVATE 0 {code_for("a", 0)}") == "OK"
+    expect active_version("a") == "0"
+  })
+}
+
+test "activation takes the code from this connection's last list, for that version" {
+  with_server(() => {
+    set_up("a")
+    sign_in("other")
+    expect is_refused(send("a", "ACTIVATE 1 00000000"), :not_previewed)
+
+    earlier_code = code_for("a", 1)
+    code = code_for("a", 1)
+    expect is_refused(send("a", "ACTIVATE 1 {earlier_code}"), :not_previewed)
+    expect is_refused(send("a", "ACTIVATE 0 {code}"), :not_previewed)
+    expect is_refused(send("other", "ACTIVATE 1 {code}"), :not_previewed)
+    expect active_version("a") == "0"
+    expect send("a", "ACTIVATE 1 {code}") == "OK"
+  })
+}
+
+test "a list that's out of date activates nothing" {
+  with_server(() => {
+    set_up("a")
+    sign_in("other")
+    for edit_request in [
+      "PUTSAMPLE dad\n.",
+      "PUTSAMPLE dad\nFrom: dad@home.example\n.",
+      "DELSAMPLE dad",
+    ] {
+      code = code_for("a", 1)
+      expect send("other", edit_request) == "OK"
+      expect is_refused(send("a", "ACTIVATE 1 {code}"), :stale)
+    }
+
+    code = code_for("a", 1)
+    expect send("other", "DELSCRIPT 1") == "OK"
+    expect send("other", "PUTSCRIPT\ndiscard\n.") == "OK 2"
+    expect is_refused(send("a", "ACTIVATE 1 {code}"), :no_version)
+    expect active_version("a") == "0"
+  })
+}
+
+test "a list stays good through uploads of scripts, and through other users' edits" {
+  with_server(() => {
+    set_up("ann")
+    sign_in("bob", "bob")
+    code = code_for("ann", 1)
+    put_sample("bob", "mum", "mum@elsewhere.example")
+    expect send("ann", "PUTSCRIPT\ndiscard\n.") == "OK 2"
+    expect send("ann", "ACTIVATE 1 {code}") == "OK"
+    expect active_version("ann") == "1" and active_version("bob") == "0"
   })
 }

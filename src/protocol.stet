@@ -16,6 +16,7 @@ pub table Verb | max_upload: Size? {
   scripts      | none
   trial        | none
   changes      | none
+  activate     | none
   quit         | none
 }
 
@@ -30,6 +31,7 @@ pub type Request =
   | list_scripts
   | trial(version: Version, only: SampleName?)
   | list_changes(version: Version)
+  | activate(version: Version, code: Text)
   | quit
 
 // Returns the token from an AUTH line, or none for any other line.
@@ -53,6 +55,7 @@ pub fn parse_request(verb: Verb, arguments: [Str]) -> Request {
     (:trial, [version]) => :trial(parse_version(version), none)
     (:trial, [version, name]) => :trial(parse_version(version), parse_name(name))
     (:changes, [version]) => :list_changes(parse_version(version))
+    (:activate, [version, code]) => :activate(parse_version(version), code)
     (:quit, []) => :quit
     else => fail Refusal.usage
   }

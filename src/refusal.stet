@@ -15,6 +15,8 @@ pub table Refusal | message: Str {
   no_version      | "you have no script with that version number"
   in_use          | "the active version and version 0 can't be deleted"
   scripts_full    | "there's no room for another script, so delete one first"
+  not_previewed   | "send CHANGES for that version on this connection, and use the code it ends with"
+  stale           | "your samples or active version have changed since that list, so send CHANGES again"
   busy            | "nothing was done, so try again later"
 }
 

@@ -14,7 +14,11 @@ const max_scripts = 100
 
 pub type User = distinct Text
 
-data Workbench { active: Version = no_rules, latest: Version = no_rules }
+data Workbench {
+  active: Version = no_rules,
+  latest: Version = no_rules,
+  revision: Int = 0,  // This goes up with each edit that could alter a change list.
+}
 
 data SavedScript { source: Text }
 
@@ -36,10 +40,39 @@ pub State is saved_state.Stored {
     })
 
     tx.guard_rule("a saved script has no errors, and is never edited", scripts_are_valid)
+
+    active_is_saved = keeps_active_scripts(before, after)
+    tx.guard_rule("the active version is a saved script", active_is_saved)
+
+    previews_expire = expires_previews(before, after)
+    tx.guard_rule("a change of samples or of the active version expires previews", previews_expire)
   }
 }
 
+fn keeps_active_scripts(before: State, after: State) -> Bool {
+  after.workbenches.all_changes(before.workbenches, (user, _, _) => after.has_active_script(user))
+    and after.scripts.all_changes(before.scripts, ((user, version), _, later) => {
+      later is not none or version != after.active_version(user)
+    })
+}
+
+fn expires_previews(before: State, after: State) -> Bool {
+  after.samples.all_changes(before.samples, ((user, _), _, _) => {
+    after.workbench(user).revision > before.workbench(user).revision
+  })
+    and after.workbenches.all_changes(before.workbenches, (user, _, _) => {
+      (earlier, later) = (before.workbench(user), after.workbench(user))
+      later.revision > earlier.revision
+        or (later.revision == earlier.revision and later.active == earlier.active)
+    })
+}
+
 fn State.workbench(self, user: User) -> Workbench { @workbenches.get(user) else Workbench {} }
+
+fn State.expire_previews(edit self, user: User) {
+  workbench = @workbench(user)
+  @workbenches.put(user, Workbench { ..workbench, revision: workbench.revision + 1 })
+}
 
 // ## Samples
 
@@ -59,16 +92,24 @@ pub fn State.put_sample(edit self, user: User, name: SampleName, sample: Sample)
   if others.size >= max_samples or total_size > max_total_sample_size { fail Refusal.samples_full }
 
   @samples.put((user, name), sample)
+  @expire_previews(user)
 }
 
 pub fn State.delete_sample(edit self, user: User, name: SampleName) {
   if not @samples.has((user, name)) { fail Refusal.no_sample }
   @samples.remove((user, name))
+  @expire_previews(user)
 }
 
 // ## Scripts
 
 pub fn State.active_version(self, user: User) -> Version { @workbench(user).active }
+
+fn State.has_version(self, user: User, version: Version) -> Bool {
+  version == no_rules or @scripts.has((user, version))
+}
+
+fn State.has_active_script(self, user: User) -> Bool { @has_version(user, @active_version(user)) }
 
 pub fn State.versions(self, user: User) -> List<Version> {
   [no_rules] + @scripts.all().under(user).keys().map(key => key.1)
@@ -105,12 +146,29 @@ pub fn State.delete_script(edit self, user: User, version: Version) {
 
 // ## Activation
 
+// Activating a version takes one of these, and only `preview` makes them.
+pub type Ticket { user: User, pub readonly version: Version, revision: Int }
+
 // What activating a version would change.
-pub data Preview { changes: List<Change>, sample_count: Size }
+pub data Preview { changes: List<Change>, sample_count: Size, ticket: Ticket }
 
 pub fn State.preview(self, user: User, version: Version) -> Preview {
   current = @script(user, @active_version(user))
   proposed = @script(user, version)
   samples = @samples_of(user)
-  Preview { changes: changes.between(current, proposed, samples), sample_count: samples.size }
+  Preview {
+    changes: changes.between(current, proposed, samples),
+    sample_count: samples.size,
+    ticket: Ticket { user, version, revision: @workbench(user).revision },
+  }
+}
+
+pub fn State.activate(edit self, ticket: Ticket) {
+  Ticket { user, version, revision } = ticket
+  workbench = @workbench(user)
+  if revision != workbench.revision { fail Refusal.stale }
+  if not @has_version(user, version) { fail Refusal.no_version }
+
+  @workbenches.put(user, Workbench { ..workbench, active: version })
+  @expire_previews(user)
 }

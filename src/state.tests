@@ -36,10 +36,12 @@ test "a user has room for 100 scripts, and a version number is never used again"
 
 // ## The rules, broken on purpose
 
-// Returns whether the rules allow this edit, starting from a State in which Ann has two scripts.
+// Returns whether the rules allow this edit, starting from a State in which Ann has two scripts,
+// and the first is active.
 fn is_allowed(make_edit: fn(edit State)) -> Bool {
   var before = State {}
   for source in ["keep", "discard"] { _ = before.add_script(ann, source) }
+  before.activate(before.preview(ann, Version(1)).ticket)
 
   var after = copy before, tx = saved_state.fake_tx("", Moment.epoch())
   make_edit(edit after)
@@ -51,4 +53,28 @@ test "a script can't be saved with errors, or edited" {
   expect is_allowed(state => state.scripts.put((ann, Version(3)), SavedScript { source: "stop" }))
   expect not is_allowed(state => state.scripts.put((ann, Version(3)), SavedScript { source: "x" }))
   expect not is_allowed(state => state.scripts.put((ann, Version(2)), SavedScript { source: "" }))
+}
+
+fn State.set_active(edit self, version: Int) {
+  @workbenches.put(ann, Workbench { ..@workbench(ann), active: Version(version) })
+}
+
+test "the active version can't be missing" {
+  expect is_allowed(state => state.scripts.remove((ann, Version(2))))
+  expect not is_allowed(state => state.scripts.remove((ann, Version(1))))
+  expect not is_allowed(state => {
+    state.set_active(3)
+    state.expire_previews(ann)
+  })
+}
+
+test "the samples and the active version can't change while earlier previews stay good" {
+  expect not is_allowed(state => state.samples.put((ann, "a"), sample_of_size(1)))
+  expect not is_allowed(state => state.set_active(2))
+  expect not is_allowed(state => state.workbenches.remove(ann))
+  expect is_allowed(state => {
+    state.samples.put((ann, "a"), sample_of_size(1))
+    state.set_active(2)
+    state.expire_previews(ann)
+  })
 }

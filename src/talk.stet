@@ -1,5 +1,6 @@
 // Handles one connection. A write gets its reply only once it's on disk, and a read sees only
 // what's on disk.
+import codec
 import cores
 import error
 import net
@@ -16,7 +17,7 @@ import ./protocol { Request }
 import ./refusal { Refusal }
 import ./sample { Sample, SampleName }
 import ./script { Script, Version }
-import ./state { database, State, User }
+import ./state { database, State, Ticket, User }
 
 const max_line_size = 1_024
 const max_wait_for_turn = 1m
@@ -27,6 +28,10 @@ pub const options: listener.Options = listener.Options {
   shutdown_timeout: 4s,
   memory_per_connection: 4 * sample.max_message_size,
 }
+
+// The last change list that a connection was sent. Its code is random and comes at the end of the
+// list, so a client has to receive the whole list before it can use the ticket.
+type Offer { ticket: Ticket, code: Text }
 
 pub fn handle_connection(edit connection: Connection, tokens: config.Tokens) {
   serve(edit connection, tokens) catch Refusal(reason) { connection.send(reason.line()) }
@@ -43,6 +48,7 @@ pub fn send_goodbye(socket: net.Conn, reason: EndReason) {
 // Fails with a Refusal that ends the connection.
 fn serve(edit connection: Connection, tokens: config.Tokens) {
   user = sign_in(edit connection, tokens)
+  var offer: Offer? = none
   loop {
     connection.mark_idle()
     line = connection.read_line(max_line_size).utf8_lossy()
@@ -56,7 +62,7 @@ fn serve(edit connection: Connection, tokens: config.Tokens) {
 
     {
       request = protocol.parse_request(verb, words[1..])
-      respond(edit connection, user, request, upload)
+      respond(edit connection, user, edit offer, request, upload)
       if request is :quit { return }
     } catch Refusal(reason) {
       if reason is :down { fail reason }
@@ -93,7 +99,13 @@ fn read_upload(edit connection: Connection, max_size: Size) -> List<u8> {
   }
 }
 
-fn respond(edit connection: Connection, user: User, request: Request, upload: List<u8>) {
+fn respond(
+  edit connection: Connection,
+  user: User,
+  edit offer: Offer?,
+  request: Request,
+  upload: List<u8>,
+) {
   match request {
     :put_sample(name) => {
       sample = Sample { message: Frozen.of(upload) }
@@ -145,7 +157,13 @@ fn respond(edit connection: Connection, user: User, request: Request, upload: Li
     }
     :list_changes(version) => {
       connection.flush()
-      in_turn(user, () => send_changes(edit connection, user, version))
+      offer = in_turn(user, () => send_changes(edit connection, user, version))
+    }
+    :activate(version, code) => {
+      seen = offer else fail Refusal.not_previewed
+      if seen.ticket.version != version or seen.code != code { fail Refusal.not_previewed }
+      change(state => state.activate(seen.ticket))
+      connection.send("OK\n")
     }
     :quit => connection.send("OK\n")
   }
@@ -177,12 +195,14 @@ fn trial_lines(script: Script, name: SampleName, sample: Sample) -> Text {
   lines
 }
 
-fn send_changes(edit connection: Connection, user: User, version: Version) {
+fn send_changes(edit connection: Connection, user: User, version: Version) -> Offer {
   state = database.state()
   preview = cores.compute(() => state.preview(user, version)) else fail Refusal.busy
   for each_change in preview.changes { connection.send("* {explain.change_text(each_change)}\n") }
 
-  connection.send("OK changed={preview.changes.size} samples={preview.sample_count}\n")
+  code = codec.hex(Random.bytes(4))
+  connection.send("OK changed={preview.changes.size} samples={preview.sample_count} code={code}\n")
+  Offer { ticket: preview.ticket, code }
 }
 
 // Running scripts can take long and use much memory, so each user does it one request at a time.
