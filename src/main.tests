@@ -1,6 +1,9 @@
 // These tests run the real main on a simulated network, disk and clock.
 import tasks
-import server/scenarios { checkpoint, close, send_sigterm, write_bytes, write_bytes_until }
+import server/scenarios {
+  checkpoint, close, power_loss, send_sigterm, set_disk_fault, start, write_bytes,
+  write_bytes_until,
+}
 import ./refusal { Refusal }
 
 with scenarios
@@ -342,5 +345,104 @@ test "a list stays good through uploads of scripts, and through other users' edi
     expect send("ann", "PUTSCRIPT\ndiscard\n.") == "OK 2"
     expect send("ann", "ACTIVATE 1 {code}") == "OK"
     expect active_version("ann") == "1" and active_version("bob") == "0"
+  })
+}
+
+// ## Races and failures
+
+test "of two versions activated at once, only one gets in, since the other's list is then stale" {
+  with_server(() => {
+    set_up("1")
+    sign_in("2")
+    expect send("2", "PUTSCRIPT\ndiscard\n.") == "OK 2"
+    requests = [1, 2].map(version => "ACTIVATE {version} {code_for("{version}", version)}")
+    replies = simulate(only: [], () => tasks.map_index(2, i => send("{i + 1}", requests[i])))
+
+    winner = replies.find("OK") else panic("neither was activated")
+    expect is_refused(replies[1 - winner], :stale)
+    expect active_version("1") == "{winner + 1}"
+  })
+}
+
+test "a version that's activated and deleted at once is either active or gone" {
+  with_server(() => {
+    set_up("a")
+    sign_in("b")
+    code = code_for("a", 1)
+    (activated, deleted) = simulate(only: [], () => {
+      tasks.all(() => send("a", "ACTIVATE 1 {code}"), () => send("b", "DELSCRIPT 1"))
+    })
+
+    if activated == "OK" {
+      expect is_refused(deleted, :in_use) and send("a", "SCRIPTS") == "* 0\n* 1 active\nOK"
+    } else {
+      expect is_refused(activated, :no_version) and deleted == "OK"
+      expect send("a", "SCRIPTS") == "* 0 active\nOK"
+    }
+  })
+}
+
+test "a list that's made while a sample arrives either has that sample or is stale" {
+  with_server(() => {
+    set_up("a")
+    sign_in("b")
+    ((list, code), _) = simulate(only: [], () => {
+      tasks.all(() => preview("a", 1), () => put_sample("b", "dad", "dad@home.example"))
+    })
+
+    reply = send("a", "ACTIVATE 1 {code}")
+    expect if list.contains("* dad:") { reply == "OK" } else { is_refused(reply, :stale) }
+  })
+}
+
+test "what was confirmed survives a power failure" {
+  with_server(() => {
+    set_up("before")
+    expect send("before", "ACTIVATE 1 {code_for("before", 1)}") == "OK"
+    expect send("before", "DELSAMPLE boss") == "OK"
+    expect send("before", "PUTSCRIPT\nstop\n.") == "OK 2"
+    expect send("before", "DELSCRIPT 2") == "OK"
+
+    power_loss()
+    start([])
+    sign_in("after")
+    expect send("after", "SCRIPTS") == "* 0\n* 1 active\nOK"
+    expect preview("after", 0).0 == "* mum: \"Friends\" -> \"INBOX\"\nOK changed=1 samples=1"
+    expect send("after", "PUTSCRIPT\nstop\n.") == "OK 3"
+  })
+}
+
+test "an activation that can't be saved doesn't happen, and can be sent again" {
+  with_server(() => {
+    set_up("a")
+    code = code_for("a", 1)
+    set_disk_fault(:full)
+    expect is_refused(send("a", "ACTIVATE 1 {code}"), :busy)
+    expect active_version("a") == "0"
+
+    set_disk_fault(:ok)
+    expect send("a", "ACTIVATE 1 {code}") == "OK"
+  })
+}
+
+// This runs many times, each with a different fault: a crash, a power loss, a full disk or a failed
+// sync, at each write and sync in turn.
+test "whatever fails, the reply to an activation is true" {
+  with_server(() => {
+    set_up("writer")
+    code = code_for("writer", 1)
+    reply = simulate(() => send("writer", "ACTIVATE 1 {code}"))
+
+    sign_in("reader")
+    active = active_version("reader")
+    if reply == "OK" {
+      expect active == "1"
+    } else if is_refused(reply, :busy) {
+      expect active == "0"
+    } else {
+      expect reply.is_empty() or is_refused(reply, :down)
+    }
+
+    expect send("reader", "GETSCRIPT 1") == "* {friends_script}\nOK"
   })
 }
