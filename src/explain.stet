@@ -2,7 +2,7 @@
 import json
 import ./changes { Change }
 import ./filter { Event, Step, Trial }
-import ./message { Message, Value }
+import ./message { Message }
 import ./outcome { Outcome }
 import ./script { Action, Field, Test }
 
@@ -79,27 +79,27 @@ fn evidence(test: Test, passed: Bool, message: Message) -> Text {
     :size_over(_) | :size_under(_) => ", it has {message.size.with_noun("byte", "bytes")}"
     :compare(field, comparison, text) => {
       values = message.values(field)
-      if values.is_empty() { return ", it has none" }
+      if values.texts.is_empty() { return ", it has none" }
       if field is :body { return "" }  // The start of a body seldom shows why it matched.
       if passed {
-        at = message.find(field, comparison, text) else panic("the test passed")
-        return ", it has {excerpt(values[at])}"
+        matched = values.first_match(comparison, text) else panic("the test passed")
+        return ", it has {excerpt(matched)}"
       }
 
-      quoted = values.first_items(max_values_quoted).map(value => excerpt(value))
-      more = values.size - quoted.size
+      quoted = values.texts.first_items(max_values_quoted).map(value => excerpt(value))
+      more = values.texts.size - quoted.size
       ", it has {quoted.join(", ")}{if more > 0 { " and {more} more" } else { "" }}"
     }
   }
 }
 
 // A stranger wrote this text, so it mustn't be able to end the line or control a terminal.
-fn excerpt(value: Value) -> Text {
-  start = value.text.first_bytes(max_excerpt_size)
+fn excerpt(text: Str) -> Text {
+  start = text.first_bytes(max_excerpt_size)
   var safe = ""
   for c in start.chars {
     safe.push_char(if c > '~' and c.is_unsafe_to_print() { '\u{fffd}' } else { c })
   }
 
-  json.quote(safe) + if start.size < value.text.size { "..." } else { "" }
+  json.quote(safe) + if start.size < text.size { "..." } else { "" }
 }

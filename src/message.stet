@@ -3,56 +3,46 @@ import unicode
 import extra/mime
 import ./script { AddressField, Comparison, Field, Test }
 
-// One header's value, one address or one part of the body. Tests compare its key, and explanations
-// quote its text.
-pub data Value { text: Text, key: Text }
+// All that a message has for one field: a header's values, the addresses or the parts of the body.
+pub type Values {
+  pub readonly texts: List<Text> = [],
 
-pub type Message {
-  pub readonly size: Size,
-  pub readonly flaws: List<Text>,   // What's malformed in it, which may hide something from a test.
-  headers: Map<Text, List<Value>>,  // By their names in lower case.
-  addresses: Map<AddressField, List<Value>>,
-  body: List<Value>,
+  // Each text's key, between line feeds, which no key contains. So any comparison is one search,
+  // even if the message has 100,000 addresses.
+  keys: Text = "\n",
 }
 
-// Real mail is often malformed, so this reads what it can of any bytes.
-pub fn Message.read(bytes: [u8]) -> Message {
-  (root, problems) = mime.parse(bytes, mime.Limits {})
-  Message {
-    size: bytes.size,
-    flaws: problems.map(problem => "{problem}"),
-    headers: read_headers(root.headers),
-    addresses: Map.of(AddressField.all, field => (field, read_addresses(root.headers, field))),
-    body: root.body_parts("text/plain")
-      .map(part => value_of(part.text_lossy()))
-      .filter(value => not value.key.is_empty()),
+const no_values = Values {}
+
+fn Values.of(texts: [Text]) -> Values {
+  var values = Values {}
+  for text in texts { values.add(text) }
+
+  values
+}
+
+fn Values.add(edit self, text: Str) {
+  @texts.push(text.trim())
+  @keys.add(key_of(text).trim())
+  @keys.push('\n')
+}
+
+// Returns where the first match begins in `keys`, not counting a line feed that it begins with.
+fn Values.search(self, comparison: Comparison, text: Str) -> Int? {
+  key = key_of(text)
+  match comparison {
+    :equals => @keys.find_bytes("\n{key}\n").map(at => at + 1)
+    :contains => @keys.find_bytes(key)
+    :starts_with => @keys.find_bytes("\n{key}").map(at => at + 1)
+    :ends_with => @keys.find_bytes("{key}\n")
   }
 }
 
-fn read_headers(headers: mime.Headers) -> Map<Text, List<Value>> {
-  var by_name = Map<Text, List<Value>>()
-  for field in headers.fields() {
-    by_name.get_or_insert(field.name.lower_ascii(), []).push(header_value(field.unfolded_value()))
-  }
-
-  // Some programs write these in the body's charset, without saying so. Only `get_all` allows for
-  // that, and calling it for every name would take quadratic time.
-  for name in ["subject", "from", "to", "cc"] {
-    by_name[name] = headers.get_all(name).map(raw => header_value(raw))
-  }
-
-  by_name
+// Returns the first text that passes the comparison.
+pub fn Values.first_match(self, comparison: Comparison, text: Str) -> Str? {
+  at = try @search(comparison, text)
+  @texts[@keys[..at].count("\n") - 1]
 }
-
-fn read_addresses(headers: mime.Headers, field: AddressField) -> List<Value> {
-  headers.get_all(field.name)
-    .flat_map(raw => mime.parse_mailboxes_lossy(raw))
-    .map(mailbox => value_of(mailbox.address))
-}
-
-fn header_value(raw: [u8]) -> Value { value_of(mime.decode_header_text(raw)) }
-
-fn value_of(text: Str) -> Value { Value { text: text.trim(), key: key_of(text.trim()) } }
 
 // Two texts have the same key if they differ only in case, in how accents are encoded, or in how
 // their words are spaced and wrapped.
@@ -71,36 +61,61 @@ fn key_of(text: Str) -> Text {
   key
 }
 
-pub fn Message.values(self, field: Field) -> [Value] {
-  match field {
-    :addresses(kind) => @addresses[kind]
-    :subject => @header_values("subject")
-    :body => @body
-    :header(name) => @header_values(name.lower_ascii())
+pub type Message {
+  pub readonly size: Size,
+  pub readonly flaws: List<Text>,  // What's malformed in it, which may hide something from a test.
+  headers: Map<Text, Values>,      // By their names in lower case.
+  addresses: Map<AddressField, Values>,
+  body: Values,
+}
+
+// Real mail is often malformed, so this reads what it can of any bytes.
+pub fn Message.read(bytes: [u8]) -> Message {
+  (root, problems) = mime.parse(bytes, mime.Limits {})
+  body_parts = root.body_parts("text/plain").map(part => part.text_lossy())
+  Message {
+    size: bytes.size,
+    flaws: problems.map(problem => "{problem}"),
+    headers: read_headers(root.headers),
+    addresses: Map.of(AddressField.all, field => (field, read_addresses(root.headers, field))),
+    body: Values.of(body_parts.filter(text => not text.is_blank())),
   }
 }
 
-fn Message.header_values(self, name: Str) -> [Value] {
-  from self
+fn read_headers(headers: mime.Headers) -> Map<Text, Values> {
+  var by_name = Map<Text, Values>()
+  for field in headers.fields() {
+    text = mime.decode_header_text(field.unfolded_value())
+    by_name.get_or_insert(field.name.lower_ascii(), Values {}).add(text)
+  }
 
-  if @headers.get(name) is some(values) { values } else { [] }
+  // Some programs write these in the body's charset, without saying so. Only `get_all` allows for
+  // that, and calling it for every name would take quadratic time.
+  for name in ["subject", "from", "to", "cc"] {
+    by_name[name] = Values.of(headers.get_all(name).map(raw => mime.decode_header_text(raw)))
+  }
+
+  by_name
 }
 
-// Returns the position of the first of the field's values that passes the comparison.
-pub fn Message.find(self, field: Field, comparison: Comparison, text: Str) -> Int? {
-  wanted = key_of(text)
-  @values(field).find_where(value => match comparison {
-    :equals => value.key == wanted
-    :contains => value.key.contains(wanted)
-    :starts_with => value.key.starts_with(wanted)
-    :ends_with => value.key.ends_with(wanted)
-  })
+fn read_addresses(headers: mime.Headers, field: AddressField) -> Values {
+  mailboxes = headers.get_all(field.name).flat_map(raw => mime.parse_mailboxes_lossy(raw))
+  Values.of(mailboxes.map(mailbox => mailbox.address))
+}
+
+pub fn Message.values(self, field: Field) -> read Values {
+  match field {
+    :addresses(kind) => @addresses[kind]
+    :subject => @headers["subject"]
+    :body => @body
+    :header(name) => @headers.get(name.lower_ascii()) else no_values
+  }
 }
 
 pub fn Message.passes(self, test: Test) -> Bool {
   match test {
-    :compare(field, comparison, text) => @find(field, comparison, text) is not none
-    :exists(field) => not @values(field).is_empty()
+    :compare(field, comparison, text) => @values(field).search(comparison, text) is not none
+    :exists(field) => not @values(field).texts.is_empty()
     :size_over(size) => @size > size
     :size_under(size) => @size < size
   }

@@ -79,11 +79,40 @@ test "a message of exactly that size is neither over nor under it" {
 
 test "a malformed message is read as far as it can be, and its flaws are noted" {
   message = Message.read("Subject: a\nContent-Type: multipart/mixed; boundary=b\n\n--b\n\ncut o")
-  expect message.values(:body).map(value => value.text) == ["cut o"]
+  expect message.values(:body).texts == ["cut o"]
   expect message.flaws.size == 1
 }
 
 test "any bytes can be read" (bytes: List<u8>) {
   start = each("", "From: ", "Subject: =?", "Content-Type: multipart/mixed; boundary=b\n\n--b\n")
   expect Message.read(concat([start, bytes])).size == start.size + bytes.size
+}
+
+type Letter = a | b | space | line_feed
+
+fn spelled(letters: [Letter]) -> Text {
+  letters.map(letter => ["a", "B", " ", "\n"][Int(letter)]).join("")
+}
+
+test "one search finds what comparing each value would" (
+  all: List<List<Letter>>,
+  wanted: List<Letter>,
+) {
+  comparison = each(Comparison.all)
+  if wanted.is_empty() and comparison is not :equals { return }  // The parser refuses these.
+
+  texts = all.map(letters => spelled(letters))
+  key = key_of(spelled(wanted))
+  expected = texts.first_where(text => {
+    value = text.lower_ascii().words().list().join(" ")
+    match comparison {
+      :equals => value == key
+      :contains => value.contains(key)
+      :starts_with => value.starts_with(key)
+      :ends_with => value.ends_with(key)
+    }
+  })
+
+  expect Values.of(texts).first_match(comparison, spelled(wanted))
+    == expected.map(text => text.trim())
 }
