@@ -1,0 +1,91 @@
+// Runs the built server on the largest scripts and samples that its limits allow, and restarts it.
+// Tests of behavior, races and failures are in src/main.tests.
+import exec
+import net
+import settings
+import tasks
+import server/listener { Connection }
+
+const token: Literal = "secret-token-of-ann"
+const mebibyte = 1 << 20
+
+// Returns the number of data lines in the reply, and its last line.
+fn ask(edit server: Connection, request: Str) -> (Int, Text) {
+  server.send("{request}\n")
+  var count = 0
+  loop {
+    line = server.read_line(2 * mebibyte).utf8_lossy()
+    if not line.starts_with("* ") { return (count, line) }
+    count += 1
+  }
+}
+
+// Returns what follows `start` in the reply's last line.
+fn check(edit server: Connection, request: Str, data_lines: Int, start: Str) -> Text {
+  (count, last) = ask(edit server, request)
+  if count != data_lines or not last.starts_with(start) {
+    panic("{request.first_bytes(20)} got {count} data lines and {last}")
+  }
+
+  last.trim_prefix(start)
+}
+
+fn with_server(session: fn(edit Connection) fails listener.EndReason) {
+  program = Env.get("PROGRAM") else panic("PROGRAM isn't set")
+  port = settings.port("PORT") else panic("PORT isn't set")
+  command = exec.any_program(program, ["--listen", "127.0.0.1:{port}"])
+  tokens = exec.EnvVar { name: "TOKENS", value: "ann:{token}" }
+  :started(child) = exec.start(command, exec.Start {
+    output: :pipe,
+    error: :inherit,
+    settings: [tokens],
+  }) else panic("the server didn't start")
+
+  if Exec.stream(child, :output)?.next() is none { panic("the server didn't start") }
+
+  socket = net.connect("127.0.0.1", port)
+  var server = listener.wrap_outgoing(socket.id(), 60s)
+  _ = check(edit server, "AUTH {token}", 0, "OK ann")
+  session(edit server)
+  if exec.stop(child, :term, 10s) is not :exited(0) { panic("the server didn't stop cleanly") }
+}
+
+// This is the slowest work known: every test has to search half a million addresses.
+fn try_longest_headers(edit server: Connection) {
+  message = "To: {"a,".repeat(mebibyte / 2 - 4)}bb\n\n"
+  for number in 0..16 {
+    _ = check(edit server, "PUTSAMPLE s{number}\n{message}.", 0, "OK")
+  }
+
+  _ = check(edit server, "PUTSAMPLE more\n\n.", 0, "ERR samples_full")
+  _ = check(edit server, "GETSAMPLE s0", 2, "OK")
+  _ = check(edit server, "PUTSCRIPT\n{"if to is \"bb\" \{}\n".repeat(999)}discard\n.", 0, "OK 1")
+  _ = check(edit server, "TRIAL 1", 16 * 2_000, "OK")
+  _ = check(edit server, "CHANGES 1", 16, "OK changed=16 samples=16 ")
+}
+
+// This gets the largest replies: every sample is filed in 1,000 folders.
+fn try_most_folders(edit server: Connection) {
+  message = "\n{"a".repeat(80_000)}\n"
+  for number in 0..200 {
+    _ = check(edit server, "PUTSAMPLE s{number}\n{message}.", 0, "OK")
+  }
+
+  source = List.filled_by(1_000, number => "file \"{number.zero_pad(57)}\"\n").join("")
+  _ = check(edit server, "PUTSCRIPT\n{source}.", 0, "OK 2")
+  _ = check(edit server, "TRIAL 2", 200 * 1_001, "OK")
+  code = check(edit server, "CHANGES 2", 200, "OK changed=200 samples=200 code=")
+  _ = check(edit server, "ACTIVATE 2 {code}", 0, "OK")
+}
+
+fn main() {
+  with_server(server => {
+    try_longest_headers(edit server)
+    try_most_folders(edit server)
+  })
+
+  with_server(server => {
+    _ = check(edit server, "GETSCRIPT 2", 1_000, "OK")
+    _ = check(edit server, "CHANGES 2", 0, "OK changed=0 samples=200 ")
+  })
+}
