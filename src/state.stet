@@ -37,18 +37,43 @@ pub const database = saved_state.Database<State>.new()
 pub State is saved_state.Stored {
   // This runs after every change, and nothing is saved if a rule is broken.
   fn rules(before: State, after: State, edit tx: saved_state.Tx) {
-    scripts_are_valid = after.scripts.all_changes(before.scripts, (_, earlier, later) => {
-      if later is some(saved) { earlier is none and parser.is_valid(saved.source) } else { true }
-    })
+    versions_are_fixed = tx.keeps_rule(
+      "a script is saved only if it has no errors, and under a number that was never used",
+      only_adds_valid_versions(before, after),
+    )
+    proved require versions_are_fixed
 
-    tx.guard_rule("a saved script has no errors, and is never edited", scripts_are_valid)
+    previews_expire = tx.keeps_rule(
+      "a change of samples or of the active version expires previews",
+      expires_previews(before, after),
+    )
+    proved require previews_expire
 
     active_is_saved = keeps_active_scripts(before, after)
     tx.guard_rule("the active version is a saved script", active_is_saved)
-
-    previews_expire = expires_previews(before, after)
-    tx.guard_rule("a change of samples or of the active version expires previews", previews_expire)
+    if not tx.skips_proof {
+      proved require if before.is_sound() { after.is_sound() }
+      proved require if before.is_sound() { active_is_saved }
+    }
   }
+}
+
+// Every user's active version is a script that they saved, or else the empty one.
+spec fn State.is_sound(self) -> Bool {
+  every user: User { @has_active_script(user) }
+}
+
+pub proof fn new_state_is_sound() { claim State {}.is_sound() }
+
+fn only_adds_valid_versions(before: State, after: State) -> Bool {
+  after.scripts.all_changes(before.scripts, ((user, version), earlier, later) => {
+    saved = later else return true
+    is_new_number = before.workbench(user).latest < version <= after.workbench(user).latest
+    earlier is none and is_new_number and parser.is_valid(saved.source)
+  })
+    and after.workbenches.all_changes(before.workbenches, (user, _, _) => {
+      after.workbench(user).latest >= before.workbench(user).latest
+    })
 }
 
 fn keeps_active_scripts(before: State, after: State) -> Bool {
@@ -80,6 +105,13 @@ fn State.expire_previews(edit self, user: User) {
 
 // Returns the user's samples in the order of their names.
 pub fn State.samples_of(self, user: User) -> List<(SampleName, Sample)> {
+  // No sample is left out, and none is someone else's.
+  claim every name: SampleName {
+    if @samples.row((user, name)) is some(sample) { result.has((name, sample)) }
+  }
+
+  claim every (name, sample) in result { @samples.row((user, name)) == sample }
+
   @samples.all().under(user).to_list().map(((key, sample)) => (key.1, sample))
 }
 
@@ -130,6 +162,8 @@ pub fn State.script(self, user: User, version: Version) -> Script {
 
 // Saves a script as a new version, which isn't active. A script with errors is refused.
 pub fn State.add_script(edit self, user: User, source: Str) -> Version {
+  claim every anyone: User { @active_version(anyone) == old @active_version(anyone) }
+
   _ = parser.parse(source)
   if @scripts.count_under(user) >= max_scripts { fail Refusal.scripts_full }
 
@@ -155,6 +189,19 @@ pub type Ticket { user: User, pub readonly version: Version, revision: Int }
 pub data Preview { changes: List<Change>, sample_count: Size, ticket: Ticket }
 
 pub fn State.preview(self, user: User, version: Version) -> Preview {
+  // It compares the active script with the one that its ticket is for, on all the user's samples.
+  claim if succeeds {
+    result.changes == changes.between(
+      @script(user, @active_version(user)),
+      @script(user, version),
+      @samples_of(user),
+    )
+  }
+
+  claim if succeeds {
+    result.ticket == Ticket { user, version, revision: @workbench(user).revision }
+  }
+
   current = @script(user, @active_version(user))
   proposed = @script(user, version)
   samples = @samples_of(user)
@@ -166,6 +213,12 @@ pub fn State.preview(self, user: User, version: Version) -> Preview {
 }
 
 pub fn State.activate(edit self, ticket: Ticket) {
+  // A ticket works exactly when its preview hasn't expired and its version hasn't been deleted.
+  claim succeeds
+    == (ticket.revision == old @workbench(ticket.user).revision
+      and old @has_version(ticket.user, ticket.version))
+  claim if succeeds { @active_version(ticket.user) == ticket.version }
+
   Ticket { user, version, revision } = ticket
   workbench = @workbench(user)
   if revision != workbench.revision { fail Refusal.stale }

@@ -49,10 +49,19 @@ fn is_allowed(make_edit: fn(edit State)) -> Bool {
   tx.broken_rule is none
 }
 
-test "a script can't be saved with errors, or edited" {
-  expect is_allowed(state => state.scripts.put((ann, Version(3)), SavedScript { source: "stop" }))
-  expect not is_allowed(state => state.scripts.put((ann, Version(3)), SavedScript { source: "x" }))
-  expect not is_allowed(state => state.scripts.put((ann, Version(2)), SavedScript { source: "" }))
+fn State.force_script(edit self, version: Int, source: Str) {
+  @scripts.put((ann, Version(version)), SavedScript { source })
+  @workbenches.put(ann, Workbench { ..@workbench(ann), latest: Version(max(version, 2)) })
+}
+
+test "a script can't be saved with errors, edited, or given a number that may have been used" {
+  expect is_allowed(state => state.force_script(3, "stop"))
+  expect not is_allowed(state => state.force_script(3, "x"))
+  expect not is_allowed(state => state.force_script(2, "stop"))
+  expect not is_allowed(state => state.force_script(0, "stop"))
+  expect not is_allowed(state => state.scripts.put((ann, Version(3)), SavedScript { source: "" }))
+  expect not is_allowed(state => _ =
+    state.workbenches.update(ann, it => { it.latest = Version(1) }))
 }
 
 fn State.set_active(edit self, version: Int) {
