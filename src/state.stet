@@ -162,6 +162,11 @@ pub fn State.script(self, user: User, version: Version) -> Script {
 
 // Saves a script as a new version, which isn't active. A script with errors is refused.
 pub fn State.add_script(edit self, user: User, source: Str) -> Version {
+  // The new version is the text that was sent, and nobody's active version changes.
+  claim if succeeds {
+    @scripts.row((user, result)) is some(saved) and saved.source == source
+  }
+
   claim every anyone: User { @active_version(anyone) == old @active_version(anyone) }
 
   _ = parser.parse(source)
@@ -189,6 +194,8 @@ pub type Ticket { user: User, pub readonly version: Version, revision: Int }
 pub data Preview { changes: List<Change>, sample_count: Size, ticket: Ticket }
 
 pub fn State.preview(self, user: User, version: Version) -> Preview {
+  claim succeeds == (@has_active_script(user) and @has_version(user, version))
+
   // It compares the active script with the one that its ticket is for, on all the user's samples.
   claim if succeeds {
     result.changes == changes.between(
