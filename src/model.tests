@@ -7,6 +7,7 @@ import ./message { Message }
 import ./outcome { Outcome }
 import ./refusal { Refusal }
 import ./sample { Sample, SampleName }
+import ./script { Version }
 import ./state { Preview, State, User }
 
 // ## The model's language
@@ -135,15 +136,25 @@ fn names_in(outcome: Outcome) -> List<Text> { outcome.keys().map(folder => "{fol
 
 fn Mail.as_sample(self) -> Sample { Sample { message: Frozen.of(@written().into_bytes()) } }
 
+// Returns none if the script is over a limit, after checking that it's refused.
+fn upload(edit state: State, rules: [Rule], scripts_saved: Int) -> Version? {
+  source = written(rules)
+  if not is_within_limits(rules) {
+    expect state.add_script(ann, source) fails ParseError { .. }
+    none
+  } else if scripts_saved == 100 {
+    expect state.add_script(ann, source) fails Refusal.scripts_full
+    none
+  } else {
+    state.add_script(ann, source)
+  }
+}
+
 test "a script puts a message where the model does" (rules: List<Rule>, mail: Mail) {
   var state = State.new()
-  if not is_within_limits(rules) {
-    expect state.add_script(ann, written(rules)) fails ParseError { .. }
-    return
-  }
-
-  script = state.script(ann, state.add_script(ann, written(rules)))
-  expect names_in(filter.run(script, Message.read(mail.written())).outcome) == mail.folders(rules)
+  version = upload(edit state, rules, 0) else return
+  trial = filter.run(state.script(ann, version), Message.read(mail.written()))
+  expect names_in(trial.outcome) == mail.folders(rules)
 }
 
 type Step = put(Word, Mail) | delete(Word) | upload_and_preview(List<Rule>) | activate
@@ -177,18 +188,9 @@ test "change lists and activations agree with the model" (steps: List<Step>) {
         model.previewed = none
       }
       :upload_and_preview(rules) => {
-        if not is_within_limits(rules) {
-          expect state.add_script(ann, written(rules)) fails ParseError { .. }
-          continue
-        }
-
-        if model.script_count == 100 {
-          expect state.add_script(ann, written(rules)) fails Refusal.scripts_full
-          continue
-        }
-
+        version = upload(edit state, rules, model.script_count) else continue
         model.script_count += 1
-        preview = state.preview(ann, state.add_script(ann, written(rules)))
+        preview = state.preview(ann, version)
         expect preview.changes.map(it => ("{it.name}", names_in(it.before), names_in(it.after)))
           == model.changes(rules)
         last_preview = preview
