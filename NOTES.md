@@ -14,3 +14,18 @@
 5. A version becomes active only after I was sent its change list, and only while that list is still true.
 6. Nobody else can see or change my scripts and samples.
 7. What the server has confirmed survives a crash.
+
+## Other rules
+- Commands may be in any case. The rule language's words are in lower case.
+- A blank line between requests is skipped. A request's line may have 1,024 bytes, and a connection may be idle for 30 minutes.
+- An unknown command, a failed sign-in or an upload that's over its limit closes the connection, so that a message's text is never run as commands.
+- A sample's name is 1 to 64 ASCII letters, digits, dots, dashes and underscores, and its case matters.
+- Any bytes can be a sample. A malformed message is read as far as it can be, and its trial begins with a warning.
+- `body` is the plain text if the message has both that and HTML. With only HTML, it includes the markup.
+- A comparison on a field that the message lacks fails, even `is ""`.
+- An empty string is an error after `contains`, `starts with` and `ends with`, since it would match any text.
+- A folder's name has up to 255 bytes, with `/` between levels. No level may be empty, or have a space at either end. Names that differ only in how an accent is encoded are one folder.
+- Two outcomes are the same if they have the same folders, whatever actions led there.
+- Blocks, parentheses and `not` each count toward the nesting limit. An `else if` doesn't.
+- Saving a sample makes codes stale even if its bytes are the same as before.
+- A user's `TRIAL` and `CHANGES` requests run one at a time. One that has waited a minute for its turn gets `ERR busy`.

@@ -1,3 +1,102 @@
 # Mail Filter Workbench
 
 A TCP server where you upload mail sorting rules, try them against sample messages, and activate a version only after seeing what it would change.
+
+    stet build
+    TOKENS=ann:choose-a-long-random-token tmp/main --listen 127.0.0.1:4190 --data data
+
+`TOKENS` has a `name:token` pair for each user, with commas between them. There's no TLS, so listen on this machine only, or put a tunnel in front. The server keeps each user's active script, and doesn't deliver mail.
+
+## A session
+Connect with `nc 127.0.0.1 4190`, and type the lines marked `>`. Your code will differ.
+
+    > AUTH choose-a-long-random-token
+    OK ann
+    > PUTSAMPLE payslip
+    > From: Payroll <no-reply@work.example>
+    > Subject: Your payslip
+    > .
+    OK
+    > PUTSCRIPT
+    > if from starts with "no-reply@" { discard }
+    > .
+    OK 1
+    > CHANGES 1
+    * payslip: "INBOX" -> discarded
+    OK changed=1 samples=1 code=5be0c1d7
+    > PUTSCRIPT
+    > if from starts with "no-reply@" {
+    >   if from ends with "@work.example" { file "Work" } else { discard }
+    > }
+    > .
+    OK 2
+    > TRIAL 2
+    * payslip: "Work"
+    *   line 1: from starts with "no-reply@"? yes, it has "no-reply@work.example"
+    *   line 1: this branch is taken
+    *   line 2: from ends with "@work.example"? yes, it has "no-reply@work.example"
+    *   line 2: this branch is taken
+    *   line 2: file "Work"
+    OK
+    > CHANGES 2
+    * payslip: "INBOX" -> "Work"
+    OK changed=1 samples=1 code=9a41f20c
+    > ACTIVATE 2 9a41f20c
+    OK
+
+## The protocol
+A request is a line of words. Its reply is any number of lines that begin with `* `, and then `OK …` or `ERR reason message`. The reasons are `bad_script`, which gives the line and column of the first mistake, and those in src/refusal.stet. An upload ends at a line with just a dot, so double a dot that begins any other line.
+
+| Request | What it does |
+|-|-|
+| `AUTH token` | Signs in. It has to come first |
+| `PUTSAMPLE name`, then a message | Saves or replaces a sample |
+| `SAMPLES`, `GETSAMPLE name`, `DELSAMPLE name` | Lists the samples and their sizes, fetches one, or deletes one |
+| `PUTSCRIPT`, then a script | Saves it as a new version, unless it has errors |
+| `SCRIPTS`, `GETSCRIPT version`, `DELSCRIPT version` | Lists the versions, fetches one, or deletes one that isn't active |
+| `TRIAL version [name]` | Explains the outcome for every sample, or for one |
+| `CHANGES version` | Lists the samples that it and the active version treat differently, and ends with a code |
+| `ACTIVATE version code` | Activates it, given the code from this connection's last `CHANGES` |
+| `QUIT` | Closes the connection |
+
+A code goes stale when you save or delete a sample, or activate a version. Everyone starts on version 0, the empty script, so activate that to turn filtering off. An outcome is `discarded`, or a list of folders as JSON strings.
+
+Each user may have 100 scripts of 64 KiB each, and 200 samples of up to 1 MiB each and 16 MiB in all. A script may have 1,000 tests and actions, and nest 32 deep. At those limits, the slowest trial we could make takes about 3 seconds.
+
+## The rule language
+    # Statements run from top to bottom.
+    if header "List-Id" exists and not (to is "ann@home.example" or cc is "ann@home.example") {
+      file "Lists"
+      stop
+    }
+
+    if subject contains "invoice" {
+      file "Money/Invoices"
+      if size under 100K { keep }
+    } else if body contains "you have won" {
+      discard
+    }
+
+| Action | What it does |
+|-|-|
+| `file "Folder"` | Puts the message in that folder, in place of the inbox |
+| `keep` | Puts it in the inbox, even if it's filed too. It's the same as `file "INBOX"` |
+| `discard` | Drops it, unless another action files or keeps it |
+| `stop` | Ends the script |
+
+A message that no action files, keeps or discards stays in the inbox.
+
+- **A test** is a field followed by `exists`, or by `is`, `contains`, `starts with` or `ends with` and a string. Or it's `size over` or `size under` a number of bytes, which may end in `K` or `M`.
+- **The fields** are `from`, `to` and `cc` (the addresses, without display names), `subject`, `body` (the decoded text, without attachments) and `header "Name"`. If a field has several values, a test passes if any of them does.
+- **Comparisons** ignore case, and treat any run of spaces and line breaks as one space. A string's only escapes are `\"` and `\\`.
+- **Conditions** join tests with `not`, `and` and `or`. Mixing `and` with `or` takes parentheses.
+
+## What's proved, and what's tested
+Proved, for every script and message:
+- Only a script that the parser accepts is ever saved, a saved version never changes, and the active version is always a saved one or version 0. That the parser finds every mistake is only tested.
+- A run takes just the actions that the parsed script calls for, given its tests' answers. Reading the message and answering the tests are only tested.
+- A message goes to just the folders that those actions name, or to the inbox if none claims it. It's lost only if a `discard` ran. An outcome is a set of folders, so it can't have one twice.
+- The change list has exactly those of the user's samples whose outcomes differ between the active version and the proposed one. Writing it out as text is only tested.
+- A change list can't be used to activate its version once the user's samples or active version have changed. That `ACTIVATE` needs the list's code is only tested.
+
+The rest is only tested. That includes the wording of explanations, that users can't reach each other's data, races between connections, and that confirmed writes survive a crash. Outcomes and change lists are also compared with a plain model, on generated scripts.
