@@ -6,6 +6,14 @@ import ./script { Action }
 // folder gets two copies, and the order of filing makes no difference to ==.
 pub type Outcome = Set<Folder>
 
+// No message is filed twice in one folder, even under two spellings of its name.
+pub proof fn has_no_folder_twice(outcome: Outcome) {
+  spec folders = outcome.keys()
+  claim every later in 0..folders.size {
+    every earlier in 0..later { not folder.are_same(folders[earlier], folders[later]) }
+  }
+}
+
 // Returns the outcome for a message on which these actions ran.
 pub fn of(actions: [Action]) -> Outcome {
   // A message is in just the folders that it was put in, or in the inbox if nothing claimed it.
