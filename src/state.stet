@@ -112,6 +112,9 @@ pub fn State.samples_of(self, user: User) -> List<(SampleName, Sample)> {
 
   claim every (name, sample) in result { @samples.row((user, name)) == sample }
 
+  // They're in order, so none is there twice.
+  claim result.strictly_sorted((a, b) => a.0 < b.0)
+
   @samples.all().under(user).to_list().map(((key, sample)) => (key.1, sample))
 }
 
@@ -119,8 +122,33 @@ pub fn State.sample(self, user: User, name: SampleName) -> Sample {
   @samples.get((user, name)) else fail Refusal.no_sample
 }
 
+// Nothing differs from `earlier`, except for this sample and that the user's previews have expired.
+spec fn State.differs_only_in_sample(self, earlier: State, user: User, name: SampleName) -> Bool {
+  (now, was) = (@workbench(user), earlier.workbench(user))
+  @samples.differs_only_at(earlier.samples, (user, name))
+    and identical(@scripts, earlier.scripts)
+    and @workbenches.differs_only_at(earlier.workbenches, user)
+    and now == Workbench { ..was, revision: now.revision }
+    and now.revision > was.revision
+}
+
 // Adds a sample, or replaces the one that has this name.
 pub fn State.put_sample(edit self, user: User, name: SampleName, sample: Sample) {
+  // It's refused exactly when the user would have over 200 samples, or over 16 MiB of them.
+  spec kept = (old @samples_of(user)).filter(((other, _)) => other != name)
+  spec size_after = kept.sum(((_, other)) => other.message.size) + sample.message.size
+  claim if kept.size + 1 <= 200 and size_after <= 16 << 20 {
+    succeeds
+  } else {
+    fails Refusal.samples_full
+  }
+
+  claim if succeeds {
+    @samples.row((user, name)) == sample and @differs_only_in_sample(old self, user, name)
+  }
+
+  claim if fails { identical(self, old self) }
+
   others = @samples_of(user).filter(((other, _)) => other != name)
   total_size = others.sum(((_, other)) => other.message.size) + sample.message.size
   if others.size >= max_samples or total_size > max_total_sample_size { fail Refusal.samples_full }
@@ -130,6 +158,14 @@ pub fn State.put_sample(edit self, user: User, name: SampleName, sample: Sample)
 }
 
 pub fn State.delete_sample(edit self, user: User, name: SampleName) {
+  // Any sample that the user has can be deleted, and only that one goes.
+  claim if old @samples.row((user, name)) is none { fails Refusal.no_sample } else { succeeds }
+  claim if succeeds {
+    @samples.row((user, name)) is none and @differs_only_in_sample(old self, user, name)
+  }
+
+  claim if fails { identical(self, old self) }
+
   if not @samples.has((user, name)) { fail Refusal.no_sample }
   @samples.remove((user, name))
   @expire_previews(user)
@@ -156,18 +192,38 @@ pub fn State.source(self, user: User, version: Version) -> Text {
 }
 
 pub fn State.script(self, user: User, version: Version) -> Script {
+  // It's what the parser makes of the text that the user saved under this number.
+  claim if version == Version(0) {
+    succeeds and result == parser.parse("")
+  } else if @scripts.row((user, version)) is some(saved) {
+    succeeds and result == parser.parse(saved.source)
+  } else {
+    fails Refusal.no_version
+  }
+
   source = @source(user, version)
   parser.parse(source) catch _ { panic("a saved script has no errors") }
 }
 
 // Saves a script as a new version, which isn't active. A script with errors is refused.
 pub fn State.add_script(edit self, user: User, source: Str) -> Version {
+  // It's saved exactly when it has no errors and the user has fewer than 100 scripts.
+  claim succeeds == (parser.is_valid(source) and old @scripts.count_under(user) < 100)
+  claim if fails { identical(self, old self) }
+
   // The new version is the text that was sent, and nobody's active version changes.
   claim if succeeds {
     @scripts.row((user, result)) is some(saved) and saved.source == source
   }
 
   claim every anyone: User { @active_version(anyone) == old @active_version(anyone) }
+
+  // No other script is replaced or dropped, and the samples stay as they were.
+  claim if succeeds {
+    (old @scripts).row((user, result)) is none
+      and @scripts.differs_only_at(old @scripts, (user, result))
+      and identical(@samples, old @samples)
+  }
 
   _ = parser.parse(source)
   if @scripts.count_under(user) >= max_scripts { fail Refusal.scripts_full }
@@ -180,6 +236,22 @@ pub fn State.add_script(edit self, user: User, source: Str) -> Version {
 }
 
 pub fn State.delete_script(edit self, user: User, version: Version) {
+  // Any saved version but the active one can be deleted, and only that one goes.
+  claim if version == Version(0) or version == old @workbench(user).active {
+    fails Refusal.in_use
+  } else if old @scripts.row((user, version)) is none {
+    fails Refusal.no_version
+  } else {
+    succeeds and @scripts.row((user, version)) is none
+  }
+
+  claim if succeeds {
+    @scripts.differs_only_at(old @scripts, (user, version))
+      and identical(self, State { ..old self, scripts: @scripts })
+  }
+
+  claim if fails { identical(self, old self) }
+
   if version == no_rules or version == @active_version(user) { fail Refusal.in_use }
   if not @scripts.has((user, version)) { fail Refusal.no_version }
   @scripts.remove((user, version))
@@ -225,6 +297,8 @@ pub fn State.activate(edit self, ticket: Ticket) {
     == (ticket.revision == old @workbench(ticket.user).revision
       and old @has_version(ticket.user, ticket.version))
   claim if succeeds { @active_version(ticket.user) == ticket.version }
+  claim identical(self, State { ..old self, workbenches: @workbenches })
+  claim if fails { identical(self, old self) }
 
   Ticket { user, version, revision } = ticket
   workbench = @workbench(user)
