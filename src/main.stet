@@ -11,6 +11,9 @@ import server/saved_state
 import ./state { database }
 import ./talk
 
+// Every change is an Update, so the claims on `replies.to_update` cover them all.
+claim never uses saved_state.Database.change except [talk.save]
+
 data Options is cli.Cli {
   listen: net.Address,  // where clients connect
   data: cli.File?,      // the folder that holds the scripts and samples (data by default)

@@ -199,10 +199,10 @@ test "change lists and activations agree with the model" (steps: List<Step>) {
       :activate => {
         preview = last_preview else continue
         if model.previewed.take() is some(rules) {
-          state.activate(preview.ticket)
+          state.activate(ann, preview.ticket)
           model.active = rules
         } else {
-          expect state.activate(preview.ticket) fails Refusal.stale
+          expect state.activate(ann, preview.ticket) fails Refusal.stale
         }
       }
     }

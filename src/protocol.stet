@@ -21,18 +21,22 @@ pub table Verb | max_upload: Size? {
 }
 
 pub type Request =
-  | put_sample(name: SampleName)
+  | update(Update)
   | get_sample(name: SampleName)
-  | delete_sample(name: SampleName)
   | list_samples
-  | put_script
   | get_script(version: Version)
-  | delete_script(version: Version)
   | list_scripts
   | trial(version: Version, only: SampleName?)
   | list_changes(version: Version)
-  | activate(version: Version, code: Text)
   | quit
+
+// A request that changes what's stored.
+pub type Update =
+  | put_sample(name: SampleName)
+  | delete_sample(name: SampleName)
+  | put_script
+  | delete_script(version: Version)
+  | activate(version: Version, code: Text)
 
 // Returns the token from an AUTH line, or none for any other line.
 pub fn parse_auth(line: Str) -> Str? {
@@ -44,18 +48,18 @@ pub fn parse_verb(word: Str) -> Verb? { Verb.from_name(word.lower_ascii()) }
 
 pub fn parse_request(verb: Verb, arguments: [Str]) -> Request {
   match (verb, arguments) {
-    (:putsample, [name]) => :put_sample(parse_name(name))
+    (:putsample, [name]) => :update(:put_sample(parse_name(name)))
     (:getsample, [name]) => :get_sample(parse_name(name))
-    (:delsample, [name]) => :delete_sample(parse_name(name))
+    (:delsample, [name]) => :update(:delete_sample(parse_name(name)))
     (:samples, []) => :list_samples
-    (:putscript, []) => :put_script
+    (:putscript, []) => :update(:put_script)
     (:getscript, [version]) => :get_script(parse_version(version))
-    (:delscript, [version]) => :delete_script(parse_version(version))
+    (:delscript, [version]) => :update(:delete_script(parse_version(version)))
     (:scripts, []) => :list_scripts
     (:trial, [version]) => :trial(parse_version(version), none)
     (:trial, [version, name]) => :trial(parse_version(version), parse_name(name))
     (:changes, [version]) => :list_changes(parse_version(version))
-    (:activate, [version, code]) => :activate(parse_version(version), code)
+    (:activate, [version, code]) => :update(:activate(parse_version(version), code))
     (:quit, []) => :quit
     else => fail Refusal.usage
   }

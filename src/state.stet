@@ -101,6 +101,19 @@ fn State.expire_previews(edit self, user: User) {
   @workbenches.put(user, Workbench { ..workbench, revision: workbench.revision + 1 })
 }
 
+// Whether two States have the same data for this user, whatever they have for anyone else.
+pub spec fn State.agrees_with(self, other: State, user: User) -> Bool {
+  // This names every table, so that a new one can't be left out.
+  State { workbenches, samples, scripts } = self
+  identical(workbenches.row(user), other.workbenches.row(user))
+    and (every name: SampleName {
+      identical(samples.row((user, name)), other.samples.row((user, name)))
+    })
+    and (every version: Version {
+      identical(scripts.row((user, version)), other.scripts.row((user, version)))
+    })
+}
+
 // ## Samples
 
 // Returns the user's samples in the order of their names.
@@ -222,6 +235,7 @@ pub fn State.add_script(edit self, user: User, source: Str) -> Version {
   claim if succeeds {
     (old @scripts).row((user, result)) is none
       and @scripts.differs_only_at(old @scripts, (user, result))
+      and @workbenches.differs_only_at(old @workbenches, user)
       and identical(@samples, old @samples)
   }
 
@@ -291,16 +305,21 @@ pub fn State.preview(self, user: User, version: Version) -> Preview {
   }
 }
 
-pub fn State.activate(edit self, ticket: Ticket) {
-  // A ticket works exactly when its preview hasn't expired and its version hasn't been deleted.
+pub fn State.activate(edit self, user: User, ticket: Ticket) {
+  // A ticket works exactly when it's the user's own, its preview hasn't expired and its version
+  // hasn't been deleted.
   claim succeeds
-    == (ticket.revision == old @workbench(ticket.user).revision
-      and old @has_version(ticket.user, ticket.version))
-  claim if succeeds { @active_version(ticket.user) == ticket.version }
+    == (ticket.user == user
+      and ticket.revision == old @workbench(user).revision
+      and old @has_version(user, ticket.version))
+  claim if succeeds { @active_version(user) == ticket.version }
   claim identical(self, State { ..old self, workbenches: @workbenches })
+  claim if succeeds { @workbenches.differs_only_at(old @workbenches, user) }
   claim if fails { identical(self, old self) }
 
-  Ticket { user, version, revision } = ticket
+  if ticket.user != user { fail Refusal.not_previewed }
+
+  Ticket { version, revision, .. } = ticket
   workbench = @workbench(user)
   if revision != workbench.revision { fail Refusal.stale }
   if not @has_version(user, version) { fail Refusal.no_version }

@@ -34,6 +34,14 @@ test "a user has room for 100 scripts, and a version number is never used again"
   expect state.add_script(ann, "keep") == Version(101)
 }
 
+test "one user's ticket activates nothing for another" {
+  var state = State {}
+  for user in [ann, bob] { _ = state.add_script(user, "discard") }
+
+  ticket = state.preview(ann, Version(1)).ticket
+  expect state.activate(bob, ticket) fails Refusal.not_previewed
+}
+
 // ## The rules, broken on purpose
 
 // Returns whether the rules allow this edit, starting from a State in which Ann has two scripts,
@@ -41,7 +49,7 @@ test "a user has room for 100 scripts, and a version number is never used again"
 fn is_allowed(make_edit: fn(edit State)) -> Bool {
   var before = State {}
   for source in ["keep", "discard"] { _ = before.add_script(ann, source) }
-  before.activate(before.preview(ann, Version(1)).ticket)
+  before.activate(ann, before.preview(ann, Version(1)).ticket)
 
   var after = copy before, tx = saved_state.fake_tx("", Moment.epoch())
   make_edit(edit after)

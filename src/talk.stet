@@ -13,11 +13,12 @@ import server/slots
 import ./explain
 import ./filter
 import ./message { Message }
-import ./protocol { Request }
+import ./protocol { Request, Update }
 import ./refusal { Refusal }
+import ./replies { Offer }
 import ./sample { Sample, SampleName }
 import ./script { Script, Version }
-import ./state { database, State, Ticket, User }
+import ./state { database, User }
 
 const max_line_size = 1_024
 const max_wait_for_turn = 1m
@@ -28,10 +29,6 @@ pub const options: listener.Options = listener.Options {
   shutdown_timeout: 4s,
   memory_per_connection: 4 * sample.max_message_size,
 }
-
-// The last change list that a connection was sent. Its code is random and comes at the end of the
-// list, so a client has to receive the whole list before it can use the ticket.
-type Offer { ticket: Ticket, code: Text }
 
 pub fn handle_connection(edit connection: Connection, tokens: config.Tokens) {
   serve(edit connection, tokens) catch Refusal(reason) { connection.send(reason.line()) }
@@ -107,18 +104,16 @@ fn respond(
   upload: List<u8>,
 ) {
   match request {
-    :put_sample(name) => {
-      sample = Sample { message: Frozen.of(upload) }
-      change(state => state.put_sample(user, name, sample))
-      connection.send("OK\n")
+    :update(update) => {
+      reply = save(user, offer, update, Frozen.of(upload)) catch ParseError(e) {
+        "ERR bad_script line {e.line}, column {e.column}: {e.message}\n"
+      }
+
+      connection.send(reply)
     }
     :get_sample(name) => {
       sample = database.state().sample(user, name)
       connection.send(data_lines(sample.message))
-      connection.send("OK\n")
-    }
-    :delete_sample(name) => {
-      change(state => state.delete_sample(user, name))
       connection.send("OK\n")
     }
     :list_samples => {
@@ -126,20 +121,8 @@ fn respond(
       for (name, sample) in samples { connection.send("* {name} {sample.message.size}\n") }
       connection.send("OK\n")
     }
-    :put_script => {
-      source = upload.utf8() else fail Refusal.not_utf8
-      version = change(state => state.add_script(user, source)) catch ParseError(e) {
-        return connection.send("ERR bad_script line {e.line}, column {e.column}: {e.message}\n")
-      }
-
-      connection.send("OK {version}\n")
-    }
     :get_script(version) => {
       connection.send(data_lines(database.state().source(user, version)))
-      connection.send("OK\n")
-    }
-    :delete_script(version) => {
-      change(state => state.delete_script(user, version))
       connection.send("OK\n")
     }
     :list_scripts => {
@@ -158,12 +141,6 @@ fn respond(
     :list_changes(version) => {
       connection.flush()
       offer = in_turn(user, () => send_changes(edit connection, user, version))
-    }
-    :activate(version, code) => {
-      seen = offer else fail Refusal.not_previewed
-      if seen.ticket.version != version or seen.code != code { fail Refusal.not_previewed }
-      change(state => state.activate(seen.ticket))
-      connection.send("OK\n")
     }
     :quit => connection.send("OK\n")
   }
@@ -224,12 +201,12 @@ fn data_lines(text: [u8]) -> List<u8> {
   lines
 }
 
-// Runs `apply` on a draft of the State, and waits until its edits are on disk. If it fails, they're
-// discarded.
-fn change<T: Copy + Owned, E: Copy + Owned>(
-  apply: pure fn(edit State) -> T fails E uses nothing,
-) -> T {
-  database.change(rules.no_caller(), (state, _) => apply(edit state)) catch error.Error(failure) {
+// Makes the update on a draft of the State, and returns its reply once the edits are on disk. If it
+// fails, they're discarded.
+fn save(user: User, offer: Offer?, update: Update, upload: Frozen<List<u8>>) -> Text {
+  database.change(rules.no_caller(), (state, _) => {
+    replies.to_update(edit state, user, offer, update, upload)
+  }) catch error.Error(failure) {
     Log.line("can't save a change: {failure}")
     fail if failure.had_no_effect() { Refusal.busy } else { Refusal.down }
   }
