@@ -22,10 +22,7 @@ pub table Verb | max_upload: Size? {
 
 pub type Request =
   | update(Update)
-  | get_sample(name: SampleName)
-  | list_samples
-  | get_script(version: Version)
-  | list_scripts
+  | lookup(Lookup)
   | trial(version: Version, only: SampleName?)
   | list_changes(version: Version)
   | quit
@@ -38,6 +35,13 @@ pub type Update =
   | delete_script(version: Version)
   | activate(version: Version, code: Text)
 
+// A request that shows what's stored, and runs no script.
+pub type Lookup =
+  | get_sample(name: SampleName)
+  | list_samples
+  | get_script(version: Version)
+  | list_scripts
+
 // Returns the token from an AUTH line, or none for any other line.
 pub fn parse_auth(line: Str) -> Str? {
   [verb, token] = line.words().list() else return none
@@ -49,13 +53,13 @@ pub fn parse_verb(word: Str) -> Verb? { Verb.from_name(word.lower_ascii()) }
 pub fn parse_request(verb: Verb, arguments: [Str]) -> Request {
   match (verb, arguments) {
     (:putsample, [name]) => :update(:put_sample(parse_name(name)))
-    (:getsample, [name]) => :get_sample(parse_name(name))
+    (:getsample, [name]) => :lookup(:get_sample(parse_name(name)))
     (:delsample, [name]) => :update(:delete_sample(parse_name(name)))
-    (:samples, []) => :list_samples
+    (:samples, []) => :lookup(:list_samples)
     (:putscript, []) => :update(:put_script)
-    (:getscript, [version]) => :get_script(parse_version(version))
+    (:getscript, [version]) => :lookup(:get_script(parse_version(version)))
     (:delscript, [version]) => :update(:delete_script(parse_version(version)))
-    (:scripts, []) => :list_scripts
+    (:scripts, []) => :lookup(:list_scripts)
     (:trial, [version]) => :trial(parse_version(version), none)
     (:trial, [version, name]) => :trial(parse_version(version), parse_name(name))
     (:changes, [version]) => :list_changes(parse_version(version))

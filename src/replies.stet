@@ -1,7 +1,11 @@
 // What each request does and is told, as a function of the stored data and of who is asking.
-import ./protocol { Update }
+import ./explain
+import ./filter
+import ./message { Message }
+import ./protocol { Lookup, Update }
 import ./refusal { Refusal }
-import ./sample { Sample }
+import ./sample { Sample, SampleName }
+import ./script { Script, Version }
 import ./state { State, Ticket, User }
 
 // The last change list that a connection was sent. Its code is random and comes at the end of the
@@ -35,4 +39,60 @@ pub fn to_update(
   }
 
   "OK\n"
+}
+
+pub fn to_lookup(state: State, user: User, lookup: Lookup) -> List<u8> {
+  var lines = match lookup {
+    :get_sample(name) => data_lines(state.sample(user, name).message)
+    :list_samples => sample_lines(state.samples_of(user))
+    :get_script(version) => data_lines(state.source(user, version))
+    :list_scripts => version_lines(state.versions(user), state.active_version(user))
+  }
+
+  lines.extend("OK\n")
+  lines
+}
+
+fn sample_lines(samples: [(SampleName, Sample)]) -> List<u8> {
+  samples.map(((name, sample)) => "* {name} {sample.message.size}\n").join("").into_bytes()
+}
+
+fn version_lines(versions: [Version], active: Version) -> List<u8> {
+  lines = versions.map(version => "* {version}{if version == active { " active" } else { "" }}\n")
+  lines.join("").into_bytes()
+}
+
+// Puts "* " before each line, so that none can be mistaken for the end of the reply.
+fn data_lines(text: [u8]) -> List<u8> {
+  var lines = List<u8>()
+  if text.is_empty() { return lines }
+
+  for line in (text.strip_suffix("\n") else text).split('\n') {
+    lines.extend("* ")
+    lines.extend(line)
+    lines.push('\n')
+  }
+
+  lines
+}
+
+// Returns all that a trial's reply is made from.
+pub fn trial_inputs(
+  state: State,
+  user: User,
+  version: Version,
+  only: SampleName?,
+) -> (Script, List<(SampleName, Sample)>) {
+  script = state.script(user, version)
+  name = only else return (script, state.samples_of(user))
+  (script, [(name, state.sample(user, name))])
+}
+
+pub fn trial_lines(script: Script, name: SampleName, sample: Sample) -> Text {
+  message = Message.read(sample.message)
+  trial = filter.run(script, message)
+  var lines = "* {name}: {explain.outcome_text(trial.outcome)}\n"
+  for reason in explain.reasons(trial, message) { lines.add("*   {reason}\n") }
+
+  lines
 }

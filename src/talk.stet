@@ -11,14 +11,12 @@ import server/listener { Connection, EndReason }
 import server/rules
 import server/slots
 import ./explain
-import ./filter
-import ./message { Message }
 import ./protocol { Request, Update }
 import ./refusal { Refusal }
 import ./replies { Offer }
-import ./sample { Sample, SampleName }
-import ./script { Script, Version }
-import ./state { database, User }
+import ./sample { SampleName }
+import ./script { Version }
+import ./state { database, State, User }
 
 const max_line_size = 1_024
 const max_wait_for_turn = 1m
@@ -44,6 +42,12 @@ pub fn send_goodbye(socket: net.Conn, reason: EndReason) {
 
 // Fails with a Refusal that ends the connection.
 fn serve(edit connection: Connection, tokens: config.Tokens) {
+  // Every request is answered for the user who signed in.
+  claim before save(user: asker) { sign_in returned asker }
+  claim before replies.to_lookup(user: asker) { sign_in returned asker }
+  claim before replies.trial_inputs(user: asker) { sign_in returned asker }
+  claim before State.preview(user: asker) { sign_in returned asker }
+
   user = sign_in(edit connection, tokens)
   var offer: Offer? = none
   loop {
@@ -69,6 +73,10 @@ fn serve(edit connection: Connection, tokens: config.Tokens) {
 }
 
 fn sign_in(edit connection: Connection, tokens: config.Tokens) -> User {
+  claim if succeeds {
+    any auth_throttle.verify_token_text(_, _, _) returned :valid(name) { result == User(name) }
+  }
+
   connection.mark_idle()
   line = connection.read_line(max_line_size).utf8_lossy()
   token = protocol.parse_auth(line) else fail Refusal.denied
@@ -111,29 +119,7 @@ fn respond(
 
       connection.send(reply)
     }
-    :get_sample(name) => {
-      sample = database.state().sample(user, name)
-      connection.send(data_lines(sample.message))
-      connection.send("OK\n")
-    }
-    :list_samples => {
-      samples = database.state().samples_of(user)
-      for (name, sample) in samples { connection.send("* {name} {sample.message.size}\n") }
-      connection.send("OK\n")
-    }
-    :get_script(version) => {
-      connection.send(data_lines(database.state().source(user, version)))
-      connection.send("OK\n")
-    }
-    :list_scripts => {
-      state = database.state()
-      for version in state.versions(user) {
-        mark = if version == state.active_version(user) { " active" } else { "" }
-        connection.send("* {version}{mark}\n")
-      }
-
-      connection.send("OK\n")
-    }
+    :lookup(lookup) => connection.send(replies.to_lookup(database.state(), user, lookup))
     :trial(version, only) => {
       connection.flush()
       in_turn(user, () => send_trials(edit connection, user, version, only))
@@ -148,28 +134,13 @@ fn respond(
 
 // Each sample's lines are sent as they're ready, since all of them together can be very large.
 fn send_trials(edit connection: Connection, user: User, version: Version, only: SampleName?) {
-  state = database.state()
-  script = state.script(user, version)
-  samples = if only is some(name) {
-    [(name, state.sample(user, name))]
-  } else {
-    state.samples_of(user)
-  }
-
+  (script, samples) = replies.trial_inputs(database.state(), user, version, only)
   for (name, sample) in samples {
-    connection.send(cores.compute(() => trial_lines(script, name, sample)) else fail Refusal.busy)
+    lines = cores.compute(() => replies.trial_lines(script, name, sample)) else fail Refusal.busy
+    connection.send(lines)
   }
 
   connection.send("OK\n")
-}
-
-fn trial_lines(script: Script, name: SampleName, sample: Sample) -> Text {
-  message = Message.read(sample.message)
-  trial = filter.run(script, message)
-  var lines = "* {name}: {explain.outcome_text(trial.outcome)}\n"
-  for reason in explain.reasons(trial, message) { lines.add("*   {reason}\n") }
-
-  lines
 }
 
 fn send_changes(edit connection: Connection, user: User, version: Version) -> Offer {
@@ -185,20 +156,6 @@ fn send_changes(edit connection: Connection, user: User, version: Version) -> Of
 // Running scripts can take long and use much memory, so each user does it one request at a time.
 fn in_turn<T, E>(user: User, work: fn() -> T fails E) -> T {
   slots.run_when_free(Text(user), () => 1, max_wait_for_turn, () => work()) else fail Refusal.busy
-}
-
-// Puts "* " before each line, so that none can be mistaken for the end of the reply.
-fn data_lines(text: [u8]) -> List<u8> {
-  var lines = List<u8>()
-  if text.is_empty() { return lines }
-
-  for line in (text.strip_suffix("\n") else text).split('\n') {
-    lines.extend("* ")
-    lines.extend(line)
-    lines.push('\n')
-  }
-
-  lines
 }
 
 // Makes the update on a draft of the State, and returns its reply once the edits are on disk. If it
