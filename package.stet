@@ -6,3 +6,5 @@ limits src/main.stet
   may read $BACKUP_SENT
   may edit $--data, data
   nobody may use saved_state.Tx.skip_proof
+  // A connection reads the stored data only in the ways that src/privacy.stet covers.
+  only src/replies, src/privacy may use src/state.stet except src/state.State.rules, src/state.State.preview

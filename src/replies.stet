@@ -1,4 +1,5 @@
 // What each request does and is told, as a function of the stored data and of who is asking.
+// privacy.stet has a proof for each function here that takes the State, so add one for any new one.
 import ./explain
 import ./filter
 import ./message { Message }

@@ -114,6 +114,18 @@ pub spec fn State.agrees_with(self, other: State, user: User) -> Bool {
     })
 }
 
+// Other users' rows make no difference to a walk over this user's.
+pub proof fn listings_agree(a: State, b: State, user: User) {
+  require a.agrees_with(b, user)
+  claim identical(a.samples_of(user), b.samples_of(user)) by {
+    same_members_sorted(a.samples_of(user), b.samples_of(user), (x, y) => x.0 < y.0)
+  }
+
+  claim identical(a.saved_versions(user), b.saved_versions(user)) by {
+    same_members_sorted(a.saved_versions(user), b.saved_versions(user), (x, y) => x < y)
+  }
+}
+
 // ## Samples
 
 // Returns the user's samples in the order of their names.
@@ -194,8 +206,17 @@ fn State.has_version(self, user: User, version: Version) -> Bool {
 
 fn State.has_active_script(self, user: User) -> Bool { @has_version(user, @active_version(user)) }
 
-pub fn State.versions(self, user: User) -> List<Version> {
-  [no_rules] + @scripts.all().under(user).keys().map(key => key.1)
+pub fn State.versions(self, user: User) -> List<Version> { [no_rules] + @saved_versions(user) }
+
+fn State.saved_versions(self, user: User) -> List<Version> {
+  claim every version: Version {
+    result.has(version) == (@scripts.row((user, version)) is not none)
+  }
+
+  claim result.strictly_sorted((a, b) => a < b)
+  claim result.size == @scripts.count_under(user)
+
+  @scripts.keys_in(:under(user)).map(key => key.1)
 }
 
 pub fn State.source(self, user: User, version: Version) -> Text {
@@ -240,7 +261,7 @@ pub fn State.add_script(edit self, user: User, source: Str) -> Version {
   }
 
   _ = parser.parse(source)
-  if @scripts.count_under(user) >= max_scripts { fail Refusal.scripts_full }
+  if @saved_versions(user).size >= max_scripts { fail Refusal.scripts_full }
 
   workbench = @workbench(user)
   version = Version(Int(workbench.latest) + 1)

@@ -43,7 +43,7 @@ pub fn send_goodbye(socket: net.Conn, reason: EndReason) {
 // Fails with a Refusal that ends the connection.
 fn serve(edit connection: Connection, tokens: config.Tokens) {
   // Every request is answered for the user who signed in.
-  claim before save(user: asker) { sign_in returned asker }
+  claim before replies.to_update(user: asker) { sign_in returned asker }
   claim before replies.to_lookup(user: asker) { sign_in returned asker }
   claim before replies.trial_inputs(user: asker) { sign_in returned asker }
   claim before State.preview(user: asker) { sign_in returned asker }
