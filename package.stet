@@ -8,3 +8,5 @@ limits src/main.stet
   nobody may use saved_state.Tx.skip_proof
   // A connection reads the stored data only in the ways that src/privacy.stet covers.
   only src/replies, src/privacy may use src/state.stet except src/state.State.rules, src/state.State.preview
+  // Code that could make its own offer could accept it too, and activate a version unseen.
+  only src/talk may use src/offer.Offer.new

@@ -4,6 +4,7 @@
 import scan { ParseError }
 import ./filter
 import ./message { Message }
+import ./offer { Offer }
 import ./outcome { Outcome }
 import ./refusal { Refusal }
 import ./sample { Sample, SampleName }
@@ -198,11 +199,13 @@ test "change lists and activations agree with the model" (steps: List<Step>) {
       }
       :activate => {
         preview = last_preview else continue
+        offer = Offer.new(preview.ticket)
+        consent = offer.accept(preview.ticket.version, offer.code)
         if model.previewed.take() is some(rules) {
-          state.activate(ann, preview.ticket)
+          state.activate(ann, consent)
           model.active = rules
         } else {
-          expect state.activate(ann, preview.ticket) fails Refusal.stale
+          expect state.activate(ann, consent) fails Refusal.stale
         }
       }
     }

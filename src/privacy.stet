@@ -1,9 +1,10 @@
 // Proves that no reply depends on another user's data. Each function makes one request of two
 // States, which agree on the caller's own rows and may differ in all the rest. Nothing calls them.
 import scan { ParseError }
+import ./offer { Offer }
 import ./protocol { Lookup, Update }
 import ./refusal { Refusal }
-import ./replies { Offer }
+import ./replies
 import ./sample { SampleName }
 import ./script { Version }
 import ./state { State, User }

@@ -3,15 +3,12 @@
 import ./explain
 import ./filter
 import ./message { Message }
+import ./offer { Offer }
 import ./protocol { Lookup, Update }
 import ./refusal { Refusal }
 import ./sample { Sample, SampleName }
 import ./script { Script, Version }
-import ./state { State, Ticket, User }
-
-// The last change list that a connection was sent. Its code is random and comes at the end of the
-// list, so a client has to receive the whole list before it can use the ticket.
-pub data Offer { ticket: Ticket, code: Text }
+import ./state { State, User }
 
 // Carries out an update, and returns its reply.
 pub fn to_update(
@@ -34,8 +31,7 @@ pub fn to_update(
     :delete_script(version) => state.delete_script(user, version)
     :activate(version, code) => {
       seen = offer else fail Refusal.not_previewed
-      if seen.ticket.version != version or seen.code != code { fail Refusal.not_previewed }
-      state.activate(user, seen.ticket)
+      state.activate(user, seen.accept(version, code))
     }
   }
 

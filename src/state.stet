@@ -2,6 +2,7 @@
 import server/saved_state
 import server/store
 import ./changes { Change }
+import ./offer { Consent }
 import ./parser
 import ./refusal { Refusal }
 import ./sample { Sample, SampleName }
@@ -26,6 +27,9 @@ pub type State {
   workbenches: store.Table<User, Workbench> = store.Table(),
   samples: store.Table<(User, SampleName), Sample> = store.Table(),
   scripts: store.Table<(User, Version), SavedScript> = store.Table(),
+
+  // What allowed each user's last activation. It's here only for the rules to see.
+  consents: store.Table<User, Consent, store.Unsaved> = store.Table(),
 }
 
 pub State is store.Tables
@@ -48,6 +52,12 @@ pub State is saved_state.Stored {
       expires_previews(before, after),
     )
     proved require previews_expire
+
+    has_consent = tx.keeps_rule(
+      "the active version changes only with its user's consent to a change list that's still true",
+      activates_only_by_consent(before, after),
+    )
+    proved require has_consent
 
     active_is_saved = keeps_active_scripts(before, after)
     tx.guard_rule("the active version is a saved script", active_is_saved)
@@ -94,6 +104,18 @@ fn expires_previews(before: State, after: State) -> Bool {
     })
 }
 
+fn activates_only_by_consent(before: State, after: State) -> Bool {
+  after.workbenches.all_changes(before.workbenches, (user, _, _) => {
+    (earlier, later) = (before.workbench(user), after.workbench(user))
+    needed = Ticket { user, version: later.active, revision: earlier.revision }
+    later.active == earlier.active or after.consents.get(user)?.ticket == needed
+  })
+    // An edit to the samples in the same change would make the list untrue.
+    and after.samples.all_changes(before.samples, ((user, _), _, _) => {
+      after.workbench(user).active == before.workbench(user).active
+    })
+}
+
 fn State.workbench(self, user: User) -> Workbench { @workbenches.get(user) else Workbench {} }
 
 fn State.expire_previews(edit self, user: User) {
@@ -104,8 +126,9 @@ fn State.expire_previews(edit self, user: User) {
 // Whether two States have the same data for this user, whatever they have for anyone else.
 pub spec fn State.agrees_with(self, other: State, user: User) -> Bool {
   // This names every table, so that a new one can't be left out.
-  State { workbenches, samples, scripts } = self
+  State { workbenches, samples, scripts, consents } = self
   identical(workbenches.row(user), other.workbenches.row(user))
+    and identical(consents.row(user), other.consents.row(user))
     and (every name: SampleName {
       identical(samples.row((user, name)), other.samples.row((user, name)))
     })
@@ -151,7 +174,7 @@ pub fn State.sample(self, user: User, name: SampleName) -> Sample {
 spec fn State.differs_only_in_sample(self, earlier: State, user: User, name: SampleName) -> Bool {
   (now, was) = (@workbench(user), earlier.workbench(user))
   @samples.differs_only_at(earlier.samples, (user, name))
-    and identical(@scripts, earlier.scripts)
+    and identical(self, State { ..earlier, samples: @samples, workbenches: @workbenches })
     and @workbenches.differs_only_at(earlier.workbenches, user)
     and now == Workbench { ..was, revision: now.revision }
     and now.revision > was.revision
@@ -257,7 +280,7 @@ pub fn State.add_script(edit self, user: User, source: Str) -> Version {
     (old @scripts).row((user, result)) is none
       and @scripts.differs_only_at(old @scripts, (user, result))
       and @workbenches.differs_only_at(old @workbenches, user)
-      and identical(@samples, old @samples)
+      and identical(self, State { ..old self, scripts: @scripts, workbenches: @workbenches })
   }
 
   _ = parser.parse(source)
@@ -294,7 +317,7 @@ pub fn State.delete_script(edit self, user: User, version: Version) {
 
 // ## Activation
 
-// Activating a version takes one of these, and only `preview` makes them.
+// Says whose change list this was, for which version, and when it was made.
 pub type Ticket { user: User, pub readonly version: Version, revision: Int }
 
 // What activating a version would change.
@@ -326,25 +349,34 @@ pub fn State.preview(self, user: User, version: Version) -> Preview {
   }
 }
 
-pub fn State.activate(edit self, user: User, ticket: Ticket) {
+pub fn State.activate(edit self, user: User, consent: Consent) {
   // A ticket works exactly when it's the user's own, its preview hasn't expired and its version
   // hasn't been deleted.
-  claim succeeds
-    == (ticket.user == user
-      and ticket.revision == old @workbench(user).revision
-      and old @has_version(user, ticket.version))
-  claim if succeeds { @active_version(user) == ticket.version }
-  claim identical(self, State { ..old self, workbenches: @workbenches })
-  claim if succeeds { @workbenches.differs_only_at(old @workbenches, user) }
+  claim succeeds == (old self).is_usable(consent.ticket, user)
+  claim if succeeds { @active_version(user) == consent.ticket.version }
+
+  // No script or sample changes, and nothing of anyone else's.
+  claim if succeeds {
+    @workbenches.differs_only_at(old @workbenches, user)
+      and @consents.differs_only_at(old @consents, user)
+      and identical(self, State { ..old self, workbenches: @workbenches, consents: @consents })
+  }
+
   claim if fails { identical(self, old self) }
 
-  if ticket.user != user { fail Refusal.not_previewed }
-
-  Ticket { version, revision, .. } = ticket
+  Ticket { user: owner, version, revision } = consent.ticket
   workbench = @workbench(user)
+  if owner != user { fail Refusal.not_previewed }
   if revision != workbench.revision { fail Refusal.stale }
   if not @has_version(user, version) { fail Refusal.no_version }
 
+  @consents.put(user, consent)
   @workbenches.put(user, Workbench { ..workbench, active: version })
   @expire_previews(user)
+}
+
+pub spec fn State.is_usable(self, ticket: Ticket, user: User) -> Bool {
+  ticket.user == user
+    and ticket.revision == @workbench(user).revision
+    and @has_version(user, ticket.version)
 }

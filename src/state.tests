@@ -1,3 +1,5 @@
+import ./offer { Offer }
+
 const ann = User("ann")
 const bob = User("bob")
 
@@ -34,12 +36,20 @@ test "a user has room for 100 scripts, and a version number is never used again"
   expect state.add_script(ann, "keep") == Version(101)
 }
 
+fn consent_for(ticket: Ticket) -> Consent {
+  offer = Offer.new(ticket)
+  offer.accept(ticket.version, offer.code) catch _ { panic("that's the offer's own code") }
+}
+
+fn State.consent_to(self, version: Int) -> Consent {
+  consent_for(Ticket { user: ann, version: Version(version), revision: @workbench(ann).revision })
+}
+
 test "one user's ticket activates nothing for another" {
   var state = State {}
   for user in [ann, bob] { _ = state.add_script(user, "discard") }
 
-  ticket = state.preview(ann, Version(1)).ticket
-  expect state.activate(bob, ticket) fails Refusal.not_previewed
+  expect state.activate(bob, state.consent_to(1)) fails Refusal.not_previewed
 }
 
 // ## The rules, broken on purpose
@@ -49,7 +59,7 @@ test "one user's ticket activates nothing for another" {
 fn is_allowed(make_edit: fn(edit State)) -> Bool {
   var before = State {}
   for source in ["keep", "discard"] { _ = before.add_script(ann, source) }
-  before.activate(ann, before.preview(ann, Version(1)).ticket)
+  before.activate(ann, before.consent_to(1))
 
   var after = copy before, tx = saved_state.fake_tx("", Moment.epoch())
   make_edit(edit after)
@@ -73,6 +83,7 @@ test "a script can't be saved with errors, edited, or given a number that may ha
 }
 
 fn State.set_active(edit self, version: Int) {
+  @consents.put(ann, @consent_to(version))
   @workbenches.put(ann, Workbench { ..@workbench(ann), active: Version(version) })
 }
 
@@ -90,6 +101,37 @@ test "the samples and the active version can't change while earlier previews sta
   expect not is_allowed(state => state.set_active(2))
   expect not is_allowed(state => state.workbenches.remove(ann))
   expect is_allowed(state => {
+    state.samples.put((ann, "a"), sample_of_size(1))
+    state.expire_previews(ann)
+  })
+
+  expect is_allowed(state => {
+    state.set_active(2)
+    state.expire_previews(ann)
+  })
+}
+
+// Returns whether the rules let Ann's version 2 become active, if her consent is for this ticket.
+fn may_activate_with(ticket: Ticket?) -> Bool {
+  is_allowed(state => {
+    state.set_active(2)
+    state.expire_previews(ann)
+    state.consents.remove(ann)
+    if ticket is some(given) { state.consents.put(ann, consent_for(given)) }
+  })
+}
+
+test "the active version changes only with consent to that user's current list for that version" {
+  ticket = Ticket { user: ann, version: Version(2), revision: 1 }
+  expect may_activate_with(ticket)
+  expect not may_activate_with(none)
+  expect not may_activate_with(Ticket { ..ticket, user: bob })
+  expect not may_activate_with(Ticket { ..ticket, version: Version(1) })
+  expect not may_activate_with(Ticket { ..ticket, revision: each(0, 2) })
+}
+
+test "one change can't both activate a version and edit the samples that its list was made from" {
+  expect not is_allowed(state => {
     state.samples.put((ann, "a"), sample_of_size(1))
     state.set_active(2)
     state.expire_previews(ann)

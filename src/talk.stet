@@ -1,6 +1,5 @@
 // Handles one connection. A write gets its reply only once it's on disk, and a read sees only
 // what's on disk.
-import codec
 import cores
 import error
 import net
@@ -11,9 +10,10 @@ import server/listener { Connection, EndReason }
 import server/rules
 import server/slots
 import ./explain
+import ./offer { Offer }
 import ./protocol { Request, Update }
 import ./refusal { Refusal }
-import ./replies { Offer }
+import ./replies
 import ./sample { SampleName }
 import ./script { Version }
 import ./state { database, State, User }
@@ -148,9 +148,11 @@ fn send_changes(edit connection: Connection, user: User, version: Version) -> Of
   preview = cores.compute(() => state.preview(user, version)) else fail Refusal.busy
   for each_change in preview.changes { connection.send("* {explain.change_text(each_change)}\n") }
 
-  code = codec.hex(Random.bytes(4))
-  connection.send("OK changed={preview.changes.size} samples={preview.sample_count} code={code}\n")
-  Offer { ticket: preview.ticket, code }
+  offer = Offer.new(preview.ticket)
+  connection.send(
+    "OK changed={preview.changes.size} samples={preview.sample_count} code={offer.code}\n"
+  )
+  offer
 }
 
 // Running scripts can take long and use much memory, so each user does it one request at a time.
