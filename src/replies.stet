@@ -1,5 +1,6 @@
 // What each request does and is told, as a function of the stored data and of who is asking.
 // privacy.stet has a proof for each function here that takes the State, so add one for any new one.
+import ./changes { Change }
 import ./explain
 import ./filter
 import ./message { Message }
@@ -8,7 +9,7 @@ import ./protocol { Lookup, Update }
 import ./refusal { Refusal }
 import ./sample { Sample, SampleName }
 import ./script { Script, Version }
-import ./state { State, User }
+import ./state { Preview, State, User }
 
 // Carries out an update, and returns its reply.
 pub fn to_update(
@@ -20,6 +21,23 @@ pub fn to_update(
 ) -> Text {
   // Everyone else's data stays as it was.
   claim every other: User { other == user or state.agrees_with(old state, other) }
+
+  // ACTIVATE works exactly when it repeats the version and the code of an offer that's still good.
+  // No other update changes the active version.
+  claim if update is :activate(version, code) {
+    succeeds
+      == (offer is some(seen)
+        and seen.ticket.version == version
+        and seen.code == code
+        and (old state).is_usable(seen.ticket, user))
+  }
+
+  claim state.active_version(user)
+    == if update is :activate(version, _) and succeeds {
+      version
+    } else {
+      (old state).active_version(user)
+    }
 
   match update {
     :put_sample(name) => state.put_sample(user, name, Sample { message: upload })
@@ -92,4 +110,10 @@ pub fn trial_lines(script: Script, name: SampleName, sample: Sample) -> Text {
   for reason in explain.reasons(trial, message) { lines.add("*   {reason}\n") }
 
   lines
+}
+
+pub fn change_line(change: Change) -> Text { "* {explain.change_text(change)}\n" }
+
+pub fn end_of_changes(preview: Preview, offer: Offer) -> Text {
+  "OK changed={preview.changes.size} samples={preview.sample_count} code={offer.code}\n"
 }

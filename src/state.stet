@@ -339,6 +339,8 @@ pub fn State.preview(self, user: User, version: Version) -> Preview {
     result.ticket == Ticket { user, version, revision: @workbench(user).revision }
   }
 
+  claim if succeeds { result.sample_count == @samples_of(user).size }
+
   current = @script(user, @active_version(user))
   proposed = @script(user, version)
   samples = @samples_of(user)

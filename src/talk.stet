@@ -9,14 +9,13 @@ import server/config
 import server/listener { Connection, EndReason }
 import server/rules
 import server/slots
-import ./explain
 import ./offer { Offer }
 import ./protocol { Request, Update }
 import ./refusal { Refusal }
 import ./replies
 import ./sample { SampleName }
 import ./script { Version }
-import ./state { database, State, User }
+import ./state { database, Preview, State, User }
 
 const max_line_size = 1_024
 const max_wait_for_turn = 1m
@@ -47,6 +46,13 @@ fn serve(edit connection: Connection, tokens: config.Tokens) {
   claim before replies.to_lookup(user: asker) { sign_in returned asker }
   claim before replies.trial_inputs(user: asker) { sign_in returned asker }
   claim before State.preview(user: asker) { sign_in returned asker }
+
+  // An update is the one that the client just asked for, and its offer is from this connection.
+  claim before save(offer: held, update: asked) {
+    last protocol.parse_request returned :update(parsed)
+      and parsed == asked
+      and (if held is some(seen) { send_list returned seen })
+  }
 
   user = sign_in(edit connection, tokens)
   var offer: Offer? = none
@@ -144,15 +150,38 @@ fn send_trials(edit connection: Connection, user: User, version: Version, only: 
 }
 
 fn send_changes(edit connection: Connection, user: User, version: Version) -> Offer {
+  claim before send_list(preview: sent) {
+    any State.preview(version: asked) returned made { asked == version and identical(made, sent) }
+  }
+
   state = database.state()
   preview = cores.compute(() => state.preview(user, version)) else fail Refusal.busy
-  for each_change in preview.changes { connection.send("* {explain.change_text(each_change)}\n") }
+  send_list(edit connection, preview)
+}
+
+fn send_list(edit connection: Connection, preview: Preview) -> Offer {
+  // The code isn't even made until each line of its list has been sent.
+  claim before Offer.new(_) {
+    every change in preview.changes { was_sent(replies.change_line(change)) }
+  }
+
+  claim if succeeds {
+    result.ticket == preview.ticket and was_sent(replies.end_of_changes(preview, result))
+  }
+
+  for at, change in preview.changes {
+    invariant every earlier in preview.changes[..at] { was_sent(replies.change_line(earlier)) }
+
+    connection.send(replies.change_line(change))
+  }
 
   offer = Offer.new(preview.ticket)
-  connection.send(
-    "OK changed={preview.changes.size} samples={preview.sample_count} code={offer.code}\n"
-  )
+  connection.send(replies.end_of_changes(preview, offer))
   offer
+}
+
+spec fn was_sent(line: Str) -> Bool {
+  any Connection.send(_, sent) returned _ { sent == line }
 }
 
 // Running scripts can take long and use much memory, so each user does it one request at a time.
@@ -163,6 +192,10 @@ fn in_turn<T, E>(user: User, work: fn() -> T fails E) -> T {
 // Makes the update on a draft of the State, and returns its reply once the edits are on disk. If it
 // fails, they're discarded.
 fn save(user: User, offer: Offer?, update: Update, upload: Frozen<List<u8>>) -> Text {
+  claim before replies.to_update(_, asker, held, asked, _) {
+    asker == user and held == offer and asked == update
+  }
+
   database.change(rules.no_caller(), (state, _) => {
     replies.to_update(edit state, user, offer, update, upload)
   }) catch error.Error(failure) {
