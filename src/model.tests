@@ -7,25 +7,60 @@ import ./message { Message }
 import ./offer { Offer }
 import ./outcome { Outcome }
 import ./refusal { Refusal }
+import ./replies
 import ./sample { Sample, SampleName }
 import ./script { Version }
 import ./state { Preview, State, User }
 
 // ## The model's language
 
-type Word = red | green | blue
-type Mail { subject: Word?, to: (Word, Word), body: Word }
+pub type Word = red | green | blue
+
+// A value in a message, such as "RED GREEN" or "RED@GREEN.BLUE", and what a script looks for in
+// one.
+type Value = List<Word> where 2 <= it.size <= 3
+type Wanted = List<Word> where 1 <= it.size <= 2
+
+type Values = List<Value> where it.size <= 5
+
+// Every size is close to 1K, so that a message is often just at a script's limit.
+type ByteCount = Int where 1023 <= it <= 1025
+
+pub type Mail {
+  from: Value?,
+  to: Values,
+  cc: Values,
+  subject: Value?,
+  tags: Values,
+  body: Value?,
+  size: ByteCount,
+}
+
+table Part       | written: Str       | has_addresses: Bool {
+  from           | "from"             | true
+  to             | "to"               | true
+  cc             | "cc"               | true
+  subject        | "subject"          | false
+  subject_header | `header "Subject"` | false
+  tag_header     | `header "x-TAG"`   | false
+  body           | "body"             | false
+}
+
+table Match | written: Str {
+  whole     | "is"
+  anywhere  | "contains"
+  start     | "starts with"
+  end       | "ends with"
+}
+
+type Test = has(Part) | compare(Part, Match, Wanted) | over(ByteCount) | under(ByteCount)
 
 type Question =
-  | subject_is(Word)
-  | has_subject
-  | is_sent_to(Word)
-  | body_has(Word)
+  | simple(Test)
   | opposite(Question)
-  | both(Question, Question)
-  | either(Question, Question)
+  | joined(needs_all: Bool, first: Question, second: Question, more: List<Question>)
 
-type Rule =
+pub type Rule =
   | file(Word)
   | file_in_inbox
   | keep
@@ -34,47 +69,102 @@ type Rule =
   | when(Question, List<Rule>)
   | when_else(Question, List<Rule>, List<Rule>)
 
-fn Mail.written(self) -> Text {
-  subject = if @subject is some(word) { "Subject: {word.name.upper_ascii()}\r\n" } else { "" }
-  "{subject}To: {@to.0.name}@x, B <{@to.1.name}@x>\r\n\r\nIt is {@body.name} today.\r\n"
-}
-
-fn Question.written(self) -> Text {
-  match self {
-    :subject_is(word) => "subject is \"{word.name}\""
-    :has_subject => "header \"Subject\" exists"
-    :is_sent_to(word) => "to starts with \"{word.name}@\""
-    :body_has(word) => "body contains \"{word.name}\""
-    :opposite(inner) => "not {inner.written()}"
-    :both(left, right) => "({left.written()} and {right.written()})"
-    :either(left, right) => "({left.written()} or {right.written()})"
+fn Part.text(self, words: [Word]) -> Text {
+  names = words.map(word => word.name)
+  if @has_addresses and names.size > 1 {
+    "{names[0]}@{names[1..].join(".")}"
+  } else {
+    names.join(" ")
   }
 }
 
-fn written(rules: [Rule]) -> Text { rules.map(rule => rule.written()).join("\n") }
+fn listed(value: Value?) -> List<Value> {
+  if value is some(only) { [only] } else { [] }
+}
+
+// A message is in upper case, and a script in lower case.
+fn Mail.texts(self, part: Part) -> List<Text> {
+  values: List<Value> = match part {
+    :from => listed(@from)
+    :to => @to
+    :cc => @cc
+    :subject | :subject_header => listed(@subject)
+    :tag_header => @tags
+    :body => listed(@body)
+  }
+
+  values.map(value => part.text(value).upper_ascii())
+}
+
+pub fn Mail.written(self) -> Text {
+  var text = ""
+  for from in @texts(:from) { text.add("From: Red Green Blue <{from}>\r\n") }
+  if not @to.is_empty() { text.add("To: {@texts(:to).join(",\r\n ")}\r\n") }
+  if not @cc.is_empty() {
+    text.add("Cc: {@texts(:cc).map(cc => "Red <{cc}>").join(", ")}\r\n")
+  }
+
+  for subject in @texts(:subject) { text.add("Subject: {subject}\r\n") }
+  for tag in @texts(:tag_header) { text.add("X-Tag: {tag}\r\n") }
+  text.add("\r\n")
+  for body in @texts(:body) { text.add("{body}\r\n") }
+
+  padding(500) + padding(@size - 500 - text.size) + text
+}
+
+// Returns a header that has this many bytes.
+fn padding(size: Int) -> Text { "X-Padding: ".pad_end(size - 2, 'x') + "\r\n" }
+
+fn Test.shown(self) -> Text {
+  match self {
+    :has(part) => "{part.written} exists"
+    :compare(part, how, wanted) => "{part.written} {how.written} \"{part.text(wanted)}\""
+    :over(size) => "size over {size}"
+    :under(size) => "size under {size}"
+  }
+}
+
+// Each test of an `and` or an `or` is on a line of its own.
+fn Question.written(self) -> Text {
+  match self {
+    :simple(test) => test.shown().replace("1024", "1K")
+    :opposite(inner) => "not {inner.written()}"
+    :joined(needs_all, first, second, more) => {
+      parts = ([first, second] + more).map(part => part.written())
+      "({parts.join(if needs_all { "\nand " } else { "\nor " })})"
+    }
+  }
+}
+
+pub fn written(rules: [Rule]) -> Text { rules.map(rule => rule.written()).join("") }
 
 fn Rule.written(self) -> Text {
   match self {
-    :file(word) => "file \"{word.name}\""
-    :file_in_inbox => "file \"Inbox\""
-    :keep => "keep"
-    :discard => "discard"
-    :stop => "stop"
-    :when(question, yes) => "if {question.written()} \{ {written(yes)} }"
+    :file(word) => "file \"{word.name}\"\n"
+    :file_in_inbox => "file \"Inbox\"\n"
+    :keep => "keep\n"
+    :discard => "discard\n"
+    :stop => "stop\n"
+    :when(question, yes) => "{if_part(question, yes)}\n"
     :when_else(question, yes, no) => {
-      otherwise: Text = if is_else_if(no) { written(no) } else { "\{ {written(no)} }" }
-      "if {question.written()} \{ {written(yes)} } else {otherwise}"
+      otherwise: Text = if is_else_if(no) { written(no) } else { "\{\n{written(no)}}\n" }
+      "{if_part(question, yes)} else {otherwise}"
     }
   }
+}
+
+fn if_part(question: Question, yes: [Rule]) -> Text {
+  "if {question.written()} \{\n{written(yes)}}"
 }
 
 fn is_else_if(otherwise: [Rule]) -> Bool { otherwise is [:when(_, _) | :when_else(_, _, _)] }
 
 fn Question.depth(self) -> Int {
   match self {
+    :simple(_) => 0
     :opposite(inner) => 1 + inner.depth()
-    :both(left, right) | :either(left, right) => 1 + max(left.depth(), right.depth())
-    else => 0
+    :joined(_, first, second, more) =>
+      1 + (([first, second] + more).map(part => part.depth()).max() else 0)
   }
 }
 
@@ -91,42 +181,150 @@ fn depth_of(rules: [Rule]) -> Int {
   depths.max() else 0
 }
 
-fn is_within_limits(rules: [Rule]) -> Bool {
+pub fn is_within_limits(rules: [Rule]) -> Bool {
   text = written(rules)
-  first_words = ["subject", "header", "to ", "body", "file", "keep", "discard", "stop"]
+  first_words = [
+    "from", "to ", "cc", "subject", "header", "body", "size", "file", "keep", "discard", "stop",
+  ]
   depth_of(rules) <= 32 and first_words.sum(word => text.count(word)) <= 1_000
 }
 
-fn Mail.answer(self, question: Question) -> Bool {
-  match question {
-    :subject_is(word) => @subject == word
-    :has_subject => @subject is not none
-    :is_sent_to(word) => @to.0 == word or @to.1 == word
-    :body_has(word) => @body == word
-    :opposite(inner) => not @answer(inner)
-    :both(left, right) => @answer(left) and @answer(right)
-    :either(left, right) => @answer(left) or @answer(right)
+// ## What a script does, and how that's explained
+
+fn Match.holds(self, value: Str, wanted: Str) -> Bool {
+  match self {
+    :whole => value == wanted
+    :anywhere => value.contains(wanted)
+    :start => value.starts_with(wanted)
+    :end => value.ends_with(wanted)
   }
 }
 
-// Returns the sorted folders that the rules put this mail in.
-fn Mail.folders(self, rules: [Rule]) -> List<Text> {
-  var waiting = copy rules, folders = List<Text>(), is_claimed = false
-  while not waiting.is_empty() {
-    rule = waiting.remove(0)
-    if rule is :file(_) | :file_in_inbox | :keep | :discard { is_claimed = true }
-    match rule {
-      :file(word) => folders.push_unique(word.name)
-      :file_in_inbox | :keep => folders.push_unique("INBOX")
-      :discard => {}
-      :stop => break
-      :when(question, yes) => if @answer(question) { waiting = yes + waiting }
-      :when_else(question, yes, no) =>
-        waiting = (if @answer(question) { yes } else { no }) + waiting
+// Returns the test's answer, and what a trial says that the message has.
+fn Mail.answer(self, test: Test) -> (Bool, Text?) {
+  match test {
+    :has(part) => (not @texts(part).is_empty(), none)
+    :over(size) => (@size > size, "{@size.with_commas()} bytes")
+    :under(size) => (@size < size, "{@size.with_commas()} bytes")
+    :compare(part, how, wanted) => {
+      texts = @texts(part)
+      matches = texts.filter(text => how.holds(text.lower_ascii(), part.text(wanted)))
+      if texts.is_empty() { return (false, "none") }
+      if part is :body { return (not matches.is_empty(), none) }
+      if matches.first() is some(text) { return (true, "\"{text}\"") }
+
+      quoted = texts.first_items(3).map(text => "\"{text}\"").join(", ")
+      (false, if texts.size > 3 { "{quoted} and {texts.size - 3} more" } else { quoted })
     }
   }
+}
 
-  if is_claimed { folders.sorted() } else { ["INBOX"] }
+type Run {
+  mail: Mail,
+  filings: List<Text> = [],
+  is_discarded: Bool = false,
+  is_stopped: Bool = false,
+  reasons: List<Text> = [],
+}
+
+fn Run.note(edit self, line: Int, reason: Str) { @reasons.push("line {line}: {reason}") }
+
+fn Run.ask(edit self, question: Question, first_line: Int) -> Bool {
+  match question {
+    :simple(test) => {
+      (passes, found) = @mail.answer(test)
+      evidence: Text = if found is some(text) { ", it has {text}" } else { "" }
+      @note(first_line, "{test.shown()}? {if passes { "yes" } else { "no" }}{evidence}")
+      passes
+    }
+    :opposite(inner) => not @ask(inner, first_line)
+    :joined(needs_all, first, second, more) => {
+      var line = first_line
+      for part in [first, second] + more {
+        if @ask(part, line) != needs_all { return not needs_all }
+        line += part.written().count("\n") + 1
+      }
+
+      needs_all
+    }
+  }
+}
+
+// Returns whether the branch was taken.
+fn Run.branch(edit self, question: Question, block: [Rule], line: Int) -> Bool {
+  is_taken = @ask(question, line)
+  @note(line, "this branch is {if is_taken { "taken" } else { "skipped" }}")
+  if is_taken { @follow(block, line + question.written().count("\n") + 1) }
+
+  is_taken
+}
+
+fn Run.file(edit self, folder: Str, line: Int, reason: Str) {
+  @filings.push(folder)
+  @note(line, reason)
+}
+
+fn Run.follow(edit self, rules: [Rule], first_line: Int) {
+  var line = first_line
+  for rule in rules {
+    if @is_stopped { return }
+
+    match rule {
+      :file(word) => @file(word.name, line, "file \"{word.name}\"")
+      :file_in_inbox => @file("INBOX", line, `file "INBOX"`)
+      :keep => @file("INBOX", line, "keep")
+      :discard => {
+        @is_discarded = true
+        @note(line, "discard")
+      }
+      :stop => {
+        @is_stopped = true
+        @note(line, "stop")
+      }
+      :when(question, yes) => _ = @branch(question, yes, line)
+      :when_else(question, yes, no) => if not @branch(question, yes, line) {
+        else_line = line + if_part(question, yes).count("\n")
+        if is_else_if(no) {
+          @follow(no, else_line)
+        } else {
+          @note(else_line, "this branch is taken")
+          @follow(no, else_line + 1)
+        }
+      }
+    }
+
+    line += rule.written().count("\n")
+  }
+}
+
+fn Mail.run(self, rules: [Rule]) -> Run {
+  var run = Run { mail: self }
+  run.follow(rules, 1)
+  if run.filings.is_empty() and not run.is_discarded {
+    run.filings.push("INBOX")
+    run.reasons.push("no action claims it, so it stays in the inbox")
+  } else if run.is_discarded and not run.filings.is_empty() {
+    run.reasons.push("it's filed or kept too, so discard has no effect")
+  }
+
+  if Set.of(run.filings).size < run.filings.size {
+    run.reasons.push("it's put in a folder more than once, and that folder gets one copy")
+  }
+
+  run
+}
+
+// Returns the sorted folders that the rules put this mail in.
+fn Mail.folders(self, rules: [Rule]) -> List<Text> { Set.of(@run(rules).filings).keys().sorted() }
+
+pub fn Mail.outcome_text(self, rules: [Rule]) -> Text {
+  folders = @folders(rules)
+  if folders.is_empty() { "discarded" } else { folders.map(name => "\"{name}\"").join(" ") }
+}
+
+pub fn Mail.trial_lines(self, name: Str, rules: [Rule]) -> Text {
+  reasons = @run(rules).reasons.map(reason => "*   {reason}\n")
+  "* {name}: {@outcome_text(rules)}\n{reasons.join("")}"
 }
 
 // ## The comparison
@@ -156,6 +354,44 @@ test "a script puts a message where the model does" (rules: List<Rule>, mail: Ma
   version = upload(edit state, rules, 0) else return
   trial = filter.run(state.script(ann, version), Message.read(mail.written()))
   expect names_in(trial.outcome) == mail.folders(rules)
+}
+
+fn expect_same_trial(rules: [Rule], mail: Mail) {
+  var state = State.new()
+  version = upload(edit state, rules, 0) else return
+  expect replies.trial_lines(state.script(ann, version), "a", mail.as_sample())
+    == mail.trial_lines("a", rules)
+}
+
+test "a trial is explained as the model explains it" (rules: List<Rule>, mail: Mail) {
+  expect_same_trial(rules, mail)
+}
+
+// A generated script seldom reaches any one kind of test, so this one has them all.
+test "every comparison on every field agrees with the model" (
+  wanted: Wanted,
+  size: ByteCount,
+  mail: Mail,
+) {
+  var tests: List<Test> = [:over(size), :under(size)]
+  for part in Part.all {
+    tests.push(:has(part))
+    for how in Match.all { tests.push(:compare(part, how, wanted)) }
+  }
+
+  expect_same_trial(tests.map(test => Rule.when(:simple(test), [])), mail)
+}
+
+test "an `and` or an `or` of three or more tests agrees with the model" (
+  first: Test,
+  second: Test,
+  third: Test,
+  more: List<Test>,
+  mail: Mail,
+) {
+  rest = ([third] + more).map(test => Question.simple(test))
+  question = Question.joined(each(true, false), :simple(first), :simple(second), rest)
+  expect_same_trial([:when(question, [:discard])], mail)
 }
 
 type Step = put(Word, Mail) | delete(Word) | upload_and_preview(List<Rule>) | activate
