@@ -4,7 +4,9 @@ import server/scenarios {
   checkpoint, close, power_loss, send_sigterm, set_disk_fault, start, write_bytes,
   write_bytes_until,
 }
+import ./model { Mail, Rule }
 import ./refusal { Refusal }
+import ./sessions { Account, Step }
 
 with scenarios
 
@@ -346,6 +348,61 @@ test "a list stays good through uploads of scripts, and through other users' edi
     expect send("ann", "ACTIVATE 1 {code}") == "OK"
     expect active_version("ann") == "1" and active_version("bob") == "0"
   })
+}
+
+// ## Whole sessions, compared with the model
+
+fn expect_model_reply(connection: Str, edit account: Account, step: Step) {
+  reply = send(connection, account.request(step))
+  compared: Text = if reply.words().list() is ["ERR", reason, ..] { "ERR {reason}" } else { reply }
+  expect compared == account.reply(step, code: reply.cut_text(" code=").1 else "")
+}
+
+type Person = ann | bob
+type Event = by_ann(Step) | by_bob(Step) | switch_version(Person, List<Rule>) | power_failure
+type Events = List<Event> where it.size <= 24
+
+test "every reply in two users' sessions is the model's" (mails: [Mail; 3], events: Events) {
+  with_server(() => {
+    var accounts = [Account.new(), Account.new()]
+    for person in Person.all { sign_in(person.name, person.name) }
+    play(edit accounts, :ann, [:put_sample(:red, mails[0]), :put_sample(:green, mails[1])])
+    play(edit accounts, :bob, [:put_sample(:red, mails[2])])
+
+    for event in events {
+      match event {
+        :by_ann(step) => play(edit accounts, :ann, [step])
+        :by_bob(step) => play(edit accounts, :bob, [step])
+        :switch_version(person, rules) =>
+          play(edit accounts, person, [:put_script(rules), :list_changes(1), :activate])
+        :power_failure => {
+          power_loss()
+          start([])
+          for person in Person.all {
+            close(person.name)
+            sign_in(person.name, person.name)
+            accounts[Int(person)].reconnect()
+          }
+        }
+      }
+    }
+
+    for person in Person.all {
+      play(edit accounts, person, [
+        :activate,
+        :list_samples,
+        :list_scripts,
+        :trial(1, none),
+        :list_changes(2),
+      ])
+    }
+  })
+}
+
+fn play(edit accounts: [Account; 2], person: Person, steps: [Step]) {
+  for step in steps {
+    expect_model_reply(person.name, edit accounts[Int(person)], step)
+  }
 }
 
 // ## Races and failures
