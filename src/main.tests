@@ -503,3 +503,34 @@ test "whatever fails, the reply to an activation is true" {
     expect send("reader", "GETSCRIPT 1") == "* {friends_script}\nOK"
   })
 }
+
+table Write     | request: Str       | success: Str | listings_after: Str {
+  put_sample    | "PUTSAMPLE mum\n." | "OK"         | "* boss 31\n* mum 0\nOK * 0 active\n* 1\nOK"
+  delete_sample | "DELSAMPLE mum"    | "OK"         | "* boss 31\nOK * 0 active\n* 1\nOK"
+  put_script    | "PUTSCRIPT\n."     | "OK 2"       | "* boss 31\n* mum 30\nOK * 0 active\n* 1\n* 2\nOK"
+  delete_script | "DELSCRIPT 1"      | "OK"         | "* boss 31\n* mum 30\nOK * 0 active\nOK"
+}
+
+fn listings(connection: Str) -> Text {
+  "{send(connection, "SAMPLES")} {send(connection, "SCRIPTS")}"
+}
+
+test "whatever fails, the reply to an upload or a deletion is true" {
+  write = each(Write.all)
+  with_server(() => {
+    set_up("writer")
+    before = listings("writer")
+    reply = simulate(() => send("writer", write.request))
+
+    sign_in("reader")
+    after = listings("reader")
+    if reply == write.success {
+      expect after == write.listings_after
+    } else if is_refused(reply, :busy) {
+      expect after == before
+    } else {
+      expect reply.is_empty() or is_refused(reply, :down)
+      expect after == before or after == write.listings_after
+    }
+  })
+}
