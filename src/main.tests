@@ -1,7 +1,7 @@
 // These tests run the real main on a simulated network, disk and clock.
 import tasks
 import server/scenarios {
-  checkpoint, close, power_loss, send_sigterm, set_disk_fault, start, write_bytes,
+  checkpoint, close, power_loss, send_sigterm, set_disk_fault, start, wait, write_bytes,
   write_bytes_until,
 }
 import ./model { Mail, Rule }
@@ -80,6 +80,24 @@ test "a message may have 1 MiB, and no more" {
     half = "x".repeat((1 << 19) - 1)
     expect send("a", "PUTSAMPLE a\n{half}\n{half}\n.") == "OK"
     expect_closed("a", "PUTSAMPLE a\n{half}\n{half}x\n.\n", :too_long)
+  })
+}
+
+test "a request's line may have 1,024 bytes, and no more" {
+  with_server(() => {
+    sign_in("a")
+    expect send("a", "SAMPLES".pad_end(1_024)) == "OK"
+    expect_closed("a", "SAMPLES".pad_end(1_025) + "\n", :too_long)
+  })
+}
+
+test "a connection may be idle for 30 minutes, and no more" {
+  with_server(() => {
+    sign_in("a")
+    wait(29m)
+    expect send("a", "SAMPLES") == "OK"
+    wait(31m)
+    expect write_bytes("a", "", 1s).is_closed()
   })
 }
 
@@ -253,6 +271,22 @@ test "a trial uses only the caller's own scripts and samples" {
     expect send("bob", "TRIAL 0") == "OK"
     expect is_refused(send("bob", "TRIAL 1"), :no_version)
     expect is_refused(send("bob", "TRIAL 0 mum"), :no_sample)
+  })
+}
+
+test "a client that stops reading a trial holds up its own user's trials, and nobody else's" {
+  with_server(() => {
+    for connection in ["stuck", "waiting"] { sign_in(connection) }
+    sign_in("bob", "bob")
+    for number in 0..40 { put_sample("stuck", "s{number}", "mum@home.example") }
+    expect send("stuck", "PUTSCRIPT\n{"if from is \"a\" \{}\n".repeat(1_000)}.") == "OK 1"
+
+    _ = write_bytes("stuck", "TRIAL 1\n", 0s)
+    expect write_bytes("waiting", "TRIAL 0 s0\n", 5s).bytes().is_empty()
+    expect write_bytes("bob", "TRIAL 0\n", 1s).bytes() == "OK\n"
+
+    close("stuck")
+    expect send("waiting", "").ends_with("so it stays in the inbox\nOK")
   })
 }
 

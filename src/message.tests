@@ -71,6 +71,13 @@ test "the body is the decoded text, without attachments" {
   expect not passes("Subject: a\n\n \n", "body exists")
 }
 
+test "the body is the plain text if there is one, and otherwise the HTML with its markup" {
+  html = "Content-Type: text/html\n\n<b>rich</b>\n"
+  both = "Content-Type: multipart/alternative; boundary=b\n\n--b\n\nplain\n--b\n{html}--b--\n"
+  expect passes(both, `body is "plain"`) and not passes(both, `body contains "rich"`)
+  expect passes(html, `body is "<b>rich</b>"`)
+}
+
 test "a message of exactly that size is neither over nor under it" {
   mail = "x".repeat(1024)
   expect passes(mail, each("size over 1023", "size under 1025"))
