@@ -169,11 +169,7 @@ fn send_list(edit connection: Connection, preview: Preview) -> Offer {
     result.ticket == preview.ticket and was_sent(replies.end_of_changes(preview, result))
   }
 
-  for at, change in preview.changes {
-    invariant every earlier in preview.changes[..at] { was_sent(replies.change_line(earlier)) }
-
-    connection.send(replies.change_line(change))
-  }
+  for change in preview.changes { connection.send(replies.change_line(change)) }
 
   offer = Offer.new(preview.ticket)
   connection.send(replies.end_of_changes(preview, offer))
