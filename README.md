@@ -92,11 +92,32 @@ A message that no action files, keeps or discards stays in the inbox.
 - **Conditions** join tests with `not`, `and` and `or`. Mixing `and` with `or` takes parentheses.
 
 ## What's proved, and what's tested
-Proved, for every script and message:
-- Only a script that the parser accepts is ever saved, a saved version never changes, and the active version is always a saved one or version 0. That the parser finds every mistake is only tested.
-- A run takes just the actions that the parsed script calls for, given its tests' answers. Reading the message and answering the tests are only tested.
-- A message goes to just the folders that those actions name, or to the inbox if none claims it. It's lost only if a `discard` ran. An outcome is a set of folders, so it can't have one twice.
-- The change list has exactly those of the user's samples whose outcomes differ between the active version and the proposed one. Writing it out as text is only tested.
-- A change list can't be used to activate its version once the user's samples or active version have changed. That `ACTIVATE` needs the list's code is only tested.
+The proofs are about calls that return, so they don't rule out a panic. They take the store and Stet's other libraries at their word.
 
-The rest is only tested. That includes the wording of explanations, that users can't reach each other's data, races between connections, and that confirmed writes survive a crash. Outcomes and change lists are also compared with a plain model, on generated scripts.
+**Scripts with errors**
+- Proved: only a script that the parser accepts is ever saved, a saved version never changes, and the active version is always a saved one or version 0.
+- Only tested: that the parser finds every mistake, and reads a script as described above.
+
+**Where a message goes**
+- Proved: a run takes just the actions that the parsed script calls for, given its tests' answers. The message goes to just the folders that those actions name, or to the inbox if none claims it. It's lost only if a `discard` ran. No outcome has a folder twice, even as "inbox" and "INBOX" or with an accent encoded in two ways.
+- Only tested: reading the message, answering the tests, and turning a name in a script into its folder's one spelling.
+
+**The change list**
+- Proved: it has exactly those of your samples whose outcomes differ between the active version and the proposed one, each once. A line is sent for each of them before the code is made.
+- Only tested: the wording of those lines and of the counts, and that no other lines are sent.
+
+**Activation**
+- Proved: only `ACTIVATE` changes your active version. It needs the version and the code of a change list that the same connection was sent, and your samples and active version mustn't have changed since. The list that the connection holds does work then, unless its version was deleted.
+- Only tested: that the connection holds its last list, and that each list has a new code. Nothing can show that you read the list.
+
+**Saving and deleting**
+- Proved: a sample, or a script that parses, is accepted exactly when it fits your quota. Any sample of yours can be deleted, and so can any saved version but the active one. Each of those touches no other sample or script, and changes nothing if it's refused.
+- Only tested: that a request's text is turned into the right one of those edits, the limit on each upload's size, races between connections, and that what's confirmed survives a crash or a failing disk.
+
+**Other users**
+- Proved: every request is carried out for the user whose token was verified, and leaves everyone else's data as it was. Nothing that another user has stored makes any difference to what it does or what you're told, including a count, a version number or a refusal.
+- Where that stops: it says nothing of timing, or of `ERR busy` and `ERR down`, since users share one machine and one disk. The proofs in src/privacy.stet end at the values that a reply is written from. Checking a token, and writing to the right connection, are only tested.
+
+The store also checks four rules at each write, and saves nothing if one is broken: a saved script is valid and never edited, the active version is a saved one, an edit makes earlier codes stale, and switching versions takes a code that's still good.
+
+The explanations of `TRIAL` are only tested. They and the other replies are compared with a plain model, on generated scripts that use every field, test and action, and in generated sessions of two users with power failures.
