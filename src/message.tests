@@ -1,3 +1,4 @@
+import tasks
 import ./parser
 
 fn passes(mail: [u8], test_text: Str) -> Bool {
@@ -93,6 +94,18 @@ test "a malformed message is read as far as it can be, and its flaws are noted" 
 test "any bytes can be read" (bytes: List<u8>) {
   start = each("", "From: ", "Subject: =?", "Content-Type: multipart/mixed; boundary=b\n\n--b\n")
   expect Message.read(concat([start, bytes])).size == start.size + bytes.size
+}
+
+const uuencoded_file = "begin 644 a\n!80``\n`\nend\n"
+
+// Fails the test if reading takes more memory than 200 times the message's size.
+fn expect_cheap_to_read(mail: Str) {
+  limits = tasks.Limits { memory: 200 * mail.size }
+  expect tasks.isolated(limits, () => Message.read(mail).size) == mail.size
+}
+
+test "a long header above many uuencoded files is cheap to read" {
+  expect_cheap_to_read("X: {"x".repeat(50_000)}\n\n{"text\n{uuencoded_file}".repeat(2_000)}")
 }
 
 type Letter = a | b | space | line_feed
