@@ -108,6 +108,30 @@ test "a long header above many uuencoded files is cheap to read" {
   expect_cheap_to_read("X: {"x".repeat(50_000)}\n\n{"text\n{uuencoded_file}".repeat(2_000)}")
 }
 
+fn repeated(piece: Str) -> Text { piece.repeat(20_000 / piece.size) }
+
+// If something in the header were copied for each thing in the body, their costs would multiply.
+test "whatever a message has many of, it's cheap to read" {
+  multipart = "Content-Type: multipart/mixed; boundary=b\n"
+  outside = each("", "{multipart}\n--b\n", "Content-Type: message/rfc822\n\n")
+  header = each(
+    "X: {repeated("x")}\n",
+    repeated("X:\n"),
+    "To: {repeated("a,")}\n",
+    "Content-Type: text/plain{repeated("; a=b")}\n",
+    "Content-Disposition: inline; filename={repeated("x")}\n",
+    multipart + repeated("X:\n"),
+  )
+  body = each(
+    "text\n{uuencoded_file}",
+    "begin 644 a\n",
+    "--b\n\ntext\n",
+    "--b\n\ntext\n{uuencoded_file}",
+    "{multipart}\n--b\n",
+  )
+  expect_cheap_to_read("{outside}{header}\n{repeated(body)}")
+}
+
 type Letter = a | b | space | line_feed
 
 fn spelled(letters: [Letter]) -> Text {
