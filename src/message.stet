@@ -1,6 +1,7 @@
 // A mail message as a script's tests see it.
 import unicode
 import extra/mime
+import ./body
 import ./script { AddressField, Comparison, Field, Test }
 
 // All that a message has for one field: a header's values, the addresses or the parts of the body.
@@ -72,13 +73,12 @@ pub type Message {
 // Real mail is often malformed, so this reads what it can of any bytes.
 pub fn Message.read(bytes: [u8]) -> Message {
   (root, problems) = mime.parse(bytes, mime.Limits {})
-  body_parts = root.body_parts("text/plain").map(part => part.text_lossy())
   Message {
     size: bytes.size,
     flaws: problems.map(problem => "{problem}"),
     headers: read_headers(root.headers),
     addresses: Map.of(AddressField.all, field => (field, read_addresses(root.headers, field))),
-    body: Values.of(body_parts.filter(text => not text.is_blank())),
+    body: Values.of(body.texts(root, bytes).filter(text => not text.is_blank())),
   }
 }
 

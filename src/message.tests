@@ -72,6 +72,13 @@ test "the body is the decoded text, without attachments" {
   expect not passes("Subject: a\n\n \n", "body exists")
 }
 
+const uuencoded_file = "begin 644 a\n!80``\n`\nend\n"
+
+test "the body leaves out uuencoded files, and keeps the text around them" {
+  expect Message.read("\nbefore\n{uuencoded_file}after\n").values(:body).texts
+    == ["before", "after"]
+}
+
 test "the body is the plain text if there is one, and otherwise the HTML with its markup" {
   html = "Content-Type: text/html\n\n<b>rich</b>\n"
   both = "Content-Type: multipart/alternative; boundary=b\n\n--b\n\nplain\n--b\n{html}--b--\n"
@@ -95,8 +102,6 @@ test "any bytes can be read" (bytes: List<u8>) {
   start = each("", "From: ", "Subject: =?", "Content-Type: multipart/mixed; boundary=b\n\n--b\n")
   expect Message.read(concat([start, bytes])).size == start.size + bytes.size
 }
-
-const uuencoded_file = "begin 644 a\n!80``\n`\nend\n"
 
 // Fails the test if reading takes more memory than 200 times the message's size.
 fn expect_cheap_to_read(mail: Str) {

@@ -35,10 +35,11 @@ fn with_server(session: fn(edit Connection) fails listener.EndReason) {
   port = settings.port("PORT") else panic("PORT isn't set")
   command = exec.any_program(program, ["--listen", "127.0.0.1:{port}"])
   tokens = exec.EnvVar { name: "TOKENS", value: "ann:{token}" }
+  memory = exec.EnvVar { name: "STET_MEMORY", value: "1073741824" }  // 1 GiB
   :started(child) = exec.start(command, exec.Start {
     output: :pipe,
     error: :inherit,
-    settings: [tokens],
+    settings: [tokens, memory],
   }) else panic("the server didn't start")
 
   if Exec.stream(child, :output)?.next() is none { panic("the server didn't start") }
@@ -64,6 +65,13 @@ fn try_longest_headers(edit server: Connection) {
   _ = check(edit server, "CHANGES 1", 16, "OK changed=16 samples=16 ")
 }
 
+// This would take some 70 GB if the header were copied for each file.
+fn try_most_files(edit server: Connection) {
+  message = "X:\n".repeat(170_000) + "\n" + "a\nbegin 644 a\n!80``\n`\nend\n".repeat(20_000)
+  _ = check(edit server, "PUTSAMPLE s0\n{message}.", 0, "OK")
+  _ = check(edit server, "TRIAL 0 s0", 2, "OK")
+}
+
 // This gets the largest replies: every sample is filed in 1,000 folders.
 fn try_most_folders(edit server: Connection) {
   message = "\n{"a".repeat(80_000)}\n"
@@ -81,6 +89,7 @@ fn try_most_folders(edit server: Connection) {
 fn main() {
   with_server(server => {
     try_longest_headers(edit server)
+    try_most_files(edit server)
     try_most_folders(edit server)
   })
 
