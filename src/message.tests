@@ -86,6 +86,22 @@ test "the body is the plain text if there is one, and otherwise the HTML with it
   expect passes(html, `body is "<b>rich</b>"`)
 }
 
+test "blank plain text doesn't hide the HTML" {
+  mail = """
+    Content-Type: multipart/alternative; boundary=b
+
+    --b
+    Content-Type: text/plain
+
+    --b
+    Content-Type: text/html
+
+    <p>Your invoice</p>
+    --b--
+    """
+  expect passes(mail, each("body exists", `body contains "invoice"`))
+}
+
 test "a message of exactly that size is neither over nor under it" {
   mail = "x".repeat(1024)
   expect passes(mail, each("size over 1023", "size under 1025"))
