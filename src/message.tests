@@ -102,6 +102,44 @@ test "blank plain text doesn't hide the HTML" {
   expect passes(mail, each("body exists", `body contains "invoice"`))
 }
 
+table Leaf     | written: Str                                  | has_text: Bool {
+  plain        | "Content-Type: text/plain\n\nwords"           | true
+  html         | "Content-Type: text/html\n\n<p>words"         | true
+  blank_plain  | "Content-Type: text/plain\n\n \n"             | false
+  blank_html   | "Content-Type: text/html\n\n"                 | false
+  blank_base64 | "Content-Transfer-Encoding: base64\n\nDQo="   | false
+  only_a_file  | "\n{uuencoded_file}"                          | false
+  attachment   | "Content-Disposition: attachment\n\nattached" | false
+}
+
+type Multipart = mixed | alternative
+type Branches = List<Tree> where 1 <= it.size <= 3
+type Tree = leaf(Leaf) | multipart(Multipart, Branches)
+
+fn Tree.written(self, depth: Int = 0) -> Text {
+  match self {
+    :leaf(leaf) => leaf.written
+    :multipart(kind, branches) => {
+      boundary = "b{depth}b"
+      parts = branches.map(branch => "--{boundary}\n{branch.written(depth + 1)}\n").join("")
+      "Content-Type: multipart/{kind.name}; boundary={boundary}\n\n{parts}--{boundary}--"
+    }
+  }
+}
+
+fn Tree.has_text(self) -> Bool {
+  match self {
+    :leaf(leaf) => leaf.has_text
+    :multipart(_, branches) => branches.any(branch => branch.has_text())
+  }
+}
+
+test "a message has a body exactly when it has text outside its attachments" (tree: Tree) {
+  mail = tree.written()
+  expect passes(mail, each("body exists", `body contains "words"`)) == tree.has_text()
+  expect not passes(mail, `body contains "attached"`)
+}
+
 test "a message of exactly that size is neither over nor under it" {
   mail = "x".repeat(1024)
   expect passes(mail, each("size over 1023", "size under 1025"))
