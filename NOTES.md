@@ -21,7 +21,7 @@
 - An unknown command, a failed sign-in or an upload that's over its limit closes the connection, so that a message's text is never run as commands.
 - A sample's name is 1 to 64 ASCII letters, digits, dots, dashes and underscores, and its case matters.
 - Any bytes can be a sample. A malformed message is read as far as it can be, and its trial begins with a warning.
-- `body` is the plain text if the message has both that and HTML. With only HTML, it includes the markup.
+- If a message has both a plain and an HTML version, `body` is the plain one, unless that's blank. Other HTML counts as it's written, with its markup and entities. No other type of text counts, such as text/enriched.
 - A comparison on a field that the message lacks fails, even `is ""`.
 - An empty string is an error after `contains`, `starts with` and `ends with`, since it would match any text.
 - A folder's name has up to 255 bytes, with `/` between levels. No level may be empty, or have a space at either end. Names that differ only in how an accent is encoded are one folder.

@@ -6,25 +6,34 @@ import extra/mime { Part }
 
 // Returns the decoded text of `root`, which was parsed from `bytes`.
 pub fn texts(root: Part, bytes: [u8]) -> List<Text> {
-  outline = outline_of(root)
+  outline = outline_of(root, is_in_version: false)
   outline.body_parts("text/plain")
     .flat_map(part => texts_in(Part { ..part, body: bytes[part.body_start..part.end] }))
 }
 
-// Keeps just enough of each body to show whether it's blank.
-fn outline_of(part: Part) -> Part {
-  Part {
-    ..part,
-    body: part.body.trim().first_items(1),
-    parts: part.parts.map(inner => outline_of(inner)),
-  }
+// Keeps just enough of each body to show whether it's blank. Where a message has several versions,
+// their blank parts are left out, so that blank plain text is never chosen over HTML.
+fn outline_of(part: Part, is_in_version: Bool) -> Part {
+  has_versions = is_in_version or part.headers.content_type() == "multipart/alternative"
+  parts = part.parts.filter_map(inner => {
+    if has_versions and is_blank(inner) { none } else { outline_of(inner, has_versions) }
+  })
+
+  Part { ..part, body: part.body.trim().first_items(1), parts }
 }
 
-// A part has several texts if there are uuencoded files between them.
+fn is_blank(part: Part) -> Bool {
+  part.headers.content_type().starts_with("text/") and texts_in(part).is_empty()
+}
+
+// A part has several texts if there are uuencoded files between them, and none if it's blank.
 fn texts_in(part: Part) -> List<Text> {
   text = part.text_lossy()
-  if part.headers.content_type() != "text/plain" { return [text] }
+  pieces = if part.headers.content_type() == "text/plain" { without_files(text) } else { [text] }
+  pieces.filter(piece => not piece.is_blank())
+}
 
+fn without_files(text: Str) -> List<Text> {
   alone = "Content-Type: text/plain; charset=utf-8\n\n{text}"
   (root, _) = mime.parse(alone, mime.Limits {})
   root.body_parts("text/plain").map(piece => piece.text_lossy())

@@ -78,7 +78,7 @@ pub fn Message.read(bytes: [u8]) -> Message {
     flaws: problems.map(problem => "{problem}"),
     headers: read_headers(root.headers),
     addresses: Map.of(AddressField.all, field => (field, read_addresses(root.headers, field))),
-    body: Values.of(body.texts(root, bytes).filter(text => not text.is_blank())),
+    body: Values.of(body.texts(root, bytes)),
   }
 }
 
