@@ -43,6 +43,12 @@ test "a malformed message gets a warning" {
   expect explained("", "Content-Type: multipart/mixed; boundary=b\n\n")[1].starts_with("warning: ")
 }
 
+test "so does one whose sender or text can't be read" {
+  mail =
+    each("From: Boss <boss@work.example\n\n", "Content-Transfer-Encoding: base64\n\nPay now!\n")
+  expect explained("", mail)[1].starts_with("warning: ")
+}
+
 test "only the start of a long value, or of a long list, is quoted" {
   expect explained(`if to is "z" {}`, "To: a@x, b@x, c@x, d@x, e@x\n\n")[1]
     == `line 1: to is "z"? no, it has "a@x", "b@x", "c@x" and 2 more`
