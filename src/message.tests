@@ -152,6 +152,39 @@ test "a malformed message is read as far as it can be, and its flaws are noted" 
   expect message.flaws.size == 1
 }
 
+test "a message has a flaw exactly when its addresses or text weren't read as they were meant" {
+  field = each(AddressField.all)
+  addresses = each("a@x, B <b@x>", "Team: A <a@x>, b@x;", "a@x, B <b@x", "A <a@x, b@x")
+  outside = each(
+    "",
+    "Content-Type: multipart/mixed; boundary=b\n\n--b\n\n--b\n",
+    "Content-Type: multipart/alternative; boundary=b\n\n--b\n\n--b\n",
+  )
+  kind = each("plain", "html")
+
+  // The text is "да!" in KOI8-R.
+  charset = each("koi8-r", "utf-8", "x-unknown")
+  (encoding, text) = each(
+    ("base64", "xMEh"),
+    ("base64", "xM*h"),
+    ("quoted-printable", "=C4=C1!"),
+    ("quoted-printable", "=C4=C!"),
+    ("x-unknown", "xMEh"),
+  )
+
+  message = Message.read("""
+    {field.name}: {addresses}
+    {outside}Content-Type: text/{kind}; charset={charset}
+    Content-Transfer-Encoding: {encoding}
+
+    {text}
+    {if outside.is_empty() { "" } else { "--b--" }}
+    """)
+  is_as_meant = message.values(:addresses(field)).texts == ["a@x", "b@x"]
+    and message.values(:body).texts == ["да!"]
+  expect message.flaws.is_empty() == is_as_meant
+}
+
 test "any bytes can be read" (bytes: List<u8>) {
   start = each("", "From: ", "Subject: =?", "Content-Type: multipart/mixed; boundary=b\n\n--b\n")
   expect Message.read(concat([start, bytes])).size == start.size + bytes.size
