@@ -20,7 +20,7 @@
 - A blank line between requests is skipped. A request's line may have 1,024 bytes, and a connection may be idle for 30 minutes.
 - An unknown command, a failed sign-in or an upload that's over its limit closes the connection, so that a message's text is never run as commands.
 - A sample's name is 1 to 64 ASCII letters, digits, dots, dashes and underscores, and its case matters.
-- Any bytes can be a sample. A malformed message is read as far as it can be, and its trial begins with a warning.
+- Any bytes can be a sample, and a malformed message is read as far as it can be. Its trial begins with a warning if its header or its parts are broken, if an address has a `<` with no `>`, or if its body can't be decoded exactly.
 - If a message has both a plain and an HTML version, `body` is the plain one, unless that's blank. Other HTML counts as it's written, with its markup and entities. No other type of text counts, such as text/enriched.
 - A comparison on a field that the message lacks fails, even `is ""`.
 - An empty string is an error after `contains`, `starts with` and `ends with`, since it would match any text.

@@ -4,11 +4,22 @@
 // for every piece, which can take gigabytes. So it never gets a sender's header and text at once.
 import extra/mime { Part }
 
-// Returns the decoded text of `root`, which was parsed from `bytes`.
-pub fn texts(root: Part, bytes: [u8]) -> List<Text> {
+pub data Body { texts: List<Text>, is_damaged: Bool }
+
+// Decodes what it can of the text of `root`, which was parsed from `bytes`.
+pub fn of(root: Part, bytes: [u8]) -> Body {
   outline = outline_of(root, is_in_version: false)
-  outline.body_parts("text/plain")
-    .flat_map(part => texts_in(Part { ..part, body: bytes[part.body_start..part.end] }))
+  parts = outline.body_parts("text/plain")
+    .map(part => Part { ..part, body: bytes[part.body_start..part.end] })
+  Body {
+    texts: parts.flat_map(part => texts_in(part)),
+    is_damaged: parts.any(part => is_damaged(part)),
+  }
+}
+
+fn is_damaged(part: Part) -> Bool {
+  _ = part.text_strict() catch _ { return true }
+  false
 }
 
 // Keeps just enough of each body to show whether it's blank. Where a message has several versions,

@@ -73,12 +73,21 @@ pub type Message {
 // Real mail is often malformed, so this reads what it can of any bytes.
 pub fn Message.read(bytes: [u8]) -> Message {
   (root, problems) = mime.parse(bytes, mime.Limits {})
+  var flaws = problems.map(problem => "{problem}")
+  addresses =
+    Map.of(AddressField.all, field => { (field, read_addresses(root.headers, field, edit flaws)) })
+
+  text = body.of(root, bytes)
+  if text.is_damaged {
+    flaws.push("the body's encoding or charset is unknown or doesn't fit, so it may be misread")
+  }
+
   Message {
     size: bytes.size,
-    flaws: problems.map(problem => "{problem}"),
+    flaws,
     headers: read_headers(root.headers),
-    addresses: Map.of(AddressField.all, field => (field, read_addresses(root.headers, field))),
-    body: Values.of(body.texts(root, bytes)),
+    addresses,
+    body: Values.of(text.texts),
   }
 }
 
@@ -98,9 +107,18 @@ fn read_headers(headers: mime.Headers) -> Map<Text, Values> {
   by_name
 }
 
-fn read_addresses(headers: mime.Headers, field: AddressField) -> Values {
-  mailboxes = headers.get_all(field.name).flat_map(raw => mime.parse_mailboxes_lossy(raw))
-  Values.of(mailboxes.map(mailbox => mailbox.address))
+fn read_addresses(headers: mime.Headers, field: AddressField, edit flaws: List<Text>) -> Values {
+  var values = Values {}
+  for raw in headers.get_all(field.name) {
+    mailboxes = mime.parse_mailboxes_strict(raw) catch problem {
+      flaws.push_unique("in {field.name}, {problem}, so the rest of that header is left out")
+      mime.parse_mailboxes_lossy(raw)
+    }
+
+    for mailbox in mailboxes { values.add(mailbox.address) }
+  }
+
+  values
 }
 
 pub fn Message.values(self, field: Field) -> read Values {
