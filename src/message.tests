@@ -53,6 +53,12 @@ test "case, encoding and wrapping don't matter" {
   expect passes("\nPay\r\nnow, Straße\r\n", `body is "pay now, STRASSE"`)
 }
 
+test "Reply-To may be in the body's charset" {
+  koi8: [u8; 2] = [0xc4, 0xc1]
+  mail = concat(["Content-Type: text/plain; charset=koi8-r\nReply-To: ", koi8, " <a@x>\n\n"])
+  expect passes(mail, `header "Reply-To" contains "да"`)
+}
+
 test "the body is the decoded text, without attachments" {
   mail = """
     Content-Type: multipart/mixed; boundary=b
