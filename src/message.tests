@@ -59,6 +59,25 @@ test "Reply-To may be in the body's charset" {
   expect passes(mail, `header "Reply-To" contains "да"`)
 }
 
+test "a value reads the same in any header as in the subject" (bytes: List<u8>) {
+  name = each("From", "Sender", "List-Id", "X-Anything")
+  content_type = each(
+    "text/plain",
+    "text/plain; charset=koi8-r",
+    "text/plain; charset=iso-2022-jp",
+    "multipart/mixed; boundary=b\n\n--b\nContent-Type: text/plain; charset=shift_jis",
+  )
+  value = concat([each("", "\u{1b}$B$3\u{1b}(B"), bytes.filter(c => c is not '\r' | '\n')])
+  message = Message.read(concat([
+    "Subject: ",
+    value,
+    "\n{name}: ",
+    value,
+    "\nContent-Type: {content_type}\n\n",
+  ]))
+  expect message.values(:header(name)).texts == message.values(:subject).texts
+}
+
 test "the body is the decoded text, without attachments" {
   mail = """
     Content-Type: multipart/mixed; boundary=b
