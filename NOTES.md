@@ -22,6 +22,7 @@
 - A sample's name is 1 to 64 ASCII letters, digits, dots, dashes and underscores, and its case matters.
 - Any bytes can be a sample, and a malformed message is read as far as it can be. Its trial begins with a warning if its header or its parts are broken, if an address has a `<` with no `>`, or if its body can't be decoded exactly.
 - If a message has both a plain and an HTML version, `body` is the plain one, unless that's blank. Other HTML counts as it's written, with its markup and entities. No other type of text counts, such as text/enriched.
+- A header may be written in the body's charset. That's allowed for in Subject, From, To, Cc and up to 28 other names in one message.
 - A comparison on a field that the message lacks fails, even `is ""`.
 - An empty string is an error after `contains`, `starts with` and `ends with`, since it would match any text.
 - A folder's name has up to 255 bytes, with `/` between levels. No level may be empty, or have a space at either end. Names that differ only in how an accent is encoded are one folder.

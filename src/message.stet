@@ -91,16 +91,23 @@ pub fn Message.read(bytes: [u8]) -> Message {
   }
 }
 
+// Recoding the headers of one name takes a pass over all the others.
+const max_recoded_names = 32
+
 fn read_headers(headers: mime.Headers) -> Map<Text, Values> {
   var by_name = Map<Text, Values>()
+  var recoded_names: Set<Text> = Set.of(["subject", "from", "to", "cc"])
   for field in headers.fields() {
-    text = mime.decode_header_text(field.unfolded_value())
-    by_name.get_or_insert(field.name.lower_ascii(), Values {}).add(text)
+    (name, raw) = (field.name.lower_ascii(), field.unfolded_value())
+    by_name.get_or_insert(name, Values {}).add(mime.decode_header_text(raw))
+
+    is_plain = raw.all(c => c is ' '..='~' | '\t')
+    if not is_plain and recoded_names.size < max_recoded_names { recoded_names.add(name) }
   }
 
-  // Some programs write these in the body's charset, without saying so. Only `get_all` allows for
-  // that, and calling it for every name would take quadratic time.
-  for name in ["subject", "from", "to", "cc"] {
+  // Some programs write a header in the body's charset, without saying so. Only `get_all` allows
+  // for that.
+  for name in recoded_names {
     by_name[name] = Values.of(headers.get_all(name).map(raw => mime.decode_header_text(raw)))
   }
 
