@@ -127,6 +127,29 @@ test "blank plain text doesn't hide the HTML" {
   expect passes(mail, each("body exists", `body contains "invoice"`))
 }
 
+test "a file that follows blank text is still an attachment" {
+  mail = """
+    Content-Type: multipart/alternative; boundary=b
+
+    --b
+    Content-Type: text/html
+
+    <p>Your invoice</p>
+    --b
+    Content-Type: multipart/mixed; boundary=c
+
+    --c
+
+    --c
+    Content-Type: text/plain; name=terms.txt
+
+    small print
+    --c--
+    --b--
+    """
+  expect passes(mail, `body is "<p>Your invoice</p>"`)
+}
+
 table Leaf     | written: Str                                  | has_text: Bool {
   plain        | "Content-Type: text/plain\n\nwords"           | true
   html         | "Content-Type: text/html\n\n<p>words"         | true
