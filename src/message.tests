@@ -188,6 +188,20 @@ test "a message has a body exactly when it has text outside its attachments" (tr
   expect not passes(mail, `body contains "attached"`)
 }
 
+fn multipart_of(kind: Str, parts: [Text]) -> Text {
+  written = parts.map(part => "--{kind}\n{part}\n").join("")
+  "Content-Type: multipart/{kind}; boundary={kind}\n\n{written}--{kind}--"
+}
+
+test "a message reads the same when it's offered as the only version" (trees: Branches) {
+  // Whether these are attachments depends on where they are.
+  last = each("Content-Type: text/plain; name=a.txt\n\nnamed", "Content-ID: <a@x>\n\nlinked")
+  mail = multipart_of(each("mixed", "related"), trees.map(tree => tree.written()) + [last])
+
+  (alone, offered) = (Message.read(mail), Message.read(multipart_of("alternative", [mail])))
+  expect offered.values(:body).texts == alone.values(:body).texts
+}
+
 test "a message of exactly that size is neither over nor under it" {
   mail = "x".repeat(1024)
   expect passes(mail, each("size over 1023", "size under 1025"))
