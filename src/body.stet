@@ -23,14 +23,20 @@ fn is_damaged(part: Part) -> Bool {
 }
 
 // Keeps just enough of each body to show whether it's blank. Where a message has several versions,
-// their blank parts are left out, so that blank plain text is never chosen over HTML.
+// their blank parts don't count as text, so that blank plain text is never chosen over HTML.
 fn outline_of(part: Part, is_in_version: Bool) -> Part {
   has_versions = is_in_version or part.headers.content_type() == "multipart/alternative"
-  parts = part.parts.filter_map(inner => {
-    if has_versions and is_blank(inner) { none } else { outline_of(inner, has_versions) }
-  })
+  Part {
+    ..part,
+    headers: if is_in_version and is_blank(part) { as_file(part.headers) } else { part.headers },
+    body: part.body.trim().first_items(1),
+    parts: part.parts.map(inner => outline_of(inner, has_versions)),
+  }
+}
 
-  Part { ..part, body: part.body.trim().first_items(1), parts }
+// A blank part has to keep its place and its name, since they decide which others are attachments.
+fn as_file(headers: mime.Headers) -> mime.Headers {
+  mime.Headers.parse(concat(["Content-Type: application/octet-stream\n", headers.raw]))
 }
 
 fn is_blank(part: Part) -> Bool {
