@@ -49,6 +49,19 @@ test "so does one whose sender or text can't be read" {
   expect explained("", mail)[1].starts_with("warning: ")
 }
 
+test "so does one whose only version is too damaged to have any text" {
+  mail = """
+    Content-Type: multipart/alternative; boundary=b
+
+    --b
+    Content-Transfer-Encoding: base64
+
+    Привет
+    --b--
+    """
+  expect explained("", mail)[1].starts_with("warning: ")
+}
+
 test "only the start of a long value, or of a long list, is quoted" {
   expect explained(`if to is "z" {}`, "To: a@x, b@x, c@x, d@x, e@x\n\n")[1]
     == `line 1: to is "z"? no, it has "a@x", "b@x", "c@x" and 2 more`
