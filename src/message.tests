@@ -202,6 +202,13 @@ test "a message reads the same when it's offered as the only version" (trees: Br
   expect offered.values(:body).texts == alone.values(:body).texts
 }
 
+test "whatever a body holds, it has the same flaws when it's the only version" (text: Text) {
+  encoding = each("8bit", "base64", "quoted-printable", "x-uuencode")
+  part = "Content-Transfer-Encoding: {encoding}\n\n{text}"
+  expect Message.read(multipart_of("alternative", [part])).flaws
+    == Message.read(multipart_of("mixed", [part])).flaws
+}
+
 test "a message of exactly that size is neither over nor under it" {
   mail = "x".repeat(1024)
   expect passes(mail, each("size over 1023", "size under 1025"))
@@ -229,6 +236,9 @@ test "a message has a flaw exactly when its addresses or text weren't read as th
   (encoding, text) = each(
     ("base64", "xMEh"),
     ("base64", "xM*h"),
+    ("base64", "****"),
+    ("base64", "IA*="),
+    ("x-uuencode", "xMEh"),
     ("quoted-printable", "=C4=C1!"),
     ("quoted-printable", "=C4=C!"),
     ("x-unknown", "xMEh"),
