@@ -8,12 +8,13 @@ pub data Body { texts: List<Text>, is_damaged: Bool }
 
 // Decodes what it can of the text of `root`, which was parsed from `bytes`.
 pub fn of(root: Part, bytes: [u8]) -> Body {
-  outline = outline_of(root, is_in_version: false)
+  var has_damaged_blank = false
+  outline = outline_of(root, is_in_version: false, edit has_damaged_blank)
   parts = outline.body_parts("text/plain")
     .map(part => Part { ..part, body: bytes[part.body_start..part.end] })
   Body {
     texts: parts.flat_map(part => texts_in(part)),
-    is_damaged: parts.any(part => is_damaged(part)),
+    is_damaged: has_damaged_blank or parts.any(part => is_damaged(part)),
   }
 }
 
@@ -23,14 +24,18 @@ fn is_damaged(part: Part) -> Bool {
 }
 
 // Keeps just enough of each body to show whether it's blank. Where a message has several versions,
-// their blank parts don't count as text, so that blank plain text is never chosen over HTML.
-fn outline_of(part: Part, is_in_version: Bool) -> Part {
+// their blank parts don't count as text, so that blank plain text is never chosen over HTML. One
+// that's damaged may have had text, so that's noted.
+fn outline_of(part: Part, is_in_version: Bool, edit has_damaged_blank: Bool) -> Part {
+  is_passed_over = is_in_version and is_blank(part)
+  if is_passed_over and is_damaged(part) { has_damaged_blank = true }
+
   has_versions = is_in_version or part.headers.content_type() == "multipart/alternative"
   Part {
     ..part,
-    headers: if is_in_version and is_blank(part) { as_file(part.headers) } else { part.headers },
+    headers: if is_passed_over { as_file(part.headers) } else { part.headers },
     body: part.body.trim().first_items(1),
-    parts: part.parts.map(inner => outline_of(inner, has_versions)),
+    parts: part.parts.map(inner => outline_of(inner, has_versions, edit has_damaged_blank)),
   }
 }
 
