@@ -7,6 +7,7 @@ import tasks
 import server/listener { Connection }
 
 const token: Literal = "secret-token-of-ann"
+const other_token: Literal = "secret-token-of-bob"
 const mebibyte = 1 << 20
 
 // Returns the number of data lines in the reply, and its last line.
@@ -30,11 +31,12 @@ fn check(edit server: Connection, request: Str, data_lines: Int, start: Str) -> 
   last.trim_prefix(start)
 }
 
-fn with_server(session: fn(edit Connection) fails listener.EndReason) {
+fn server_port() -> net.Port { settings.port("PORT") else panic("PORT isn't set") }
+
+fn with_server<E>(session: fn(edit Connection) fails E) {
   program = Env.get("PROGRAM") else panic("PROGRAM isn't set")
-  port = settings.port("PORT") else panic("PORT isn't set")
-  command = exec.any_program(program, ["--listen", "127.0.0.1:{port}"])
-  tokens = exec.EnvVar { name: "TOKENS", value: "ann:{token}" }
+  command = exec.any_program(program, ["--listen", "127.0.0.1:{server_port()}"])
+  tokens = exec.EnvVar { name: "TOKENS", value: "ann:{token},bob:{other_token}" }
   memory = exec.EnvVar { name: "STET_MEMORY", value: "1073741824" }  // 1 GiB
   :started(child) = exec.start(command, exec.Start {
     output: :pipe,
@@ -44,7 +46,7 @@ fn with_server(session: fn(edit Connection) fails listener.EndReason) {
 
   if Exec.stream(child, :output)?.next() is none { panic("the server didn't start") }
 
-  socket = net.connect("127.0.0.1", port)
+  socket = net.connect("127.0.0.1", server_port())
   var server = listener.wrap_outgoing(socket.id(), 60s)
   _ = check(edit server, "AUTH {token}", 0, "OK ann")
   session(edit server)
@@ -86,6 +88,21 @@ fn try_most_folders(edit server: Connection) {
   _ = check(edit server, "ACTIVATE 2 {code}", 0, "OK")
 }
 
+// With 1 GiB, the server has room for 128 connections.
+fn try_most_connections() {
+  var left_open = List<net.Conn>()
+  for _ in 0..150 {
+    socket = net.connect("127.0.0.1", server_port())
+    var as_ann = listener.wrap_outgoing(socket.id(), 60s)
+    _ = ask(edit as_ann, "AUTH {token}")
+    left_open.push(socket)
+  }
+
+  socket = net.connect("127.0.0.1", server_port())
+  var as_bob = listener.wrap_outgoing(socket.id(), 60s)
+  _ = check(edit as_bob, "AUTH {other_token}", 0, "OK bob")
+}
+
 fn main() {
   with_server(server => {
     try_longest_headers(edit server)
@@ -96,5 +113,6 @@ fn main() {
   with_server(server => {
     _ = check(edit server, "GETSCRIPT 2", 1_000, "OK")
     _ = check(edit server, "CHANGES 2", 0, "OK changed=0 samples=200 ")
+    try_most_connections()
   })
 }
