@@ -101,6 +101,41 @@ test "a connection may be idle for 30 minutes, and no more" {
   })
 }
 
+type Ending = quit | hang_up | bad_command | long_line
+type Movement = connect | leave(Ending)
+type Movements = List<(Person, Movement)> where it.size <= 12
+
+fn leave(connection: Str, ending: Ending) {
+  match ending {
+    :quit => expect send(connection, "QUIT") == "OK"
+    :hang_up => close(connection)
+    :bad_command => expect_closed(connection, "HELLO\n", :unknown)
+    :long_line => expect_closed(connection, "x".repeat(2_000), :too_long)
+  }
+
+  wait(100ms)
+}
+
+test "a user can sign in exactly when they have under 16 connections, whatever others have" (
+  movements: Movements,
+) {
+  with_server(() => {
+    var open: [List<Text>; 2] = [[], []]
+    crowd = List.filled_by(31, i => (Person.all[i % 2], Movement.connect))
+    for number, (person, movement) in crowd + movements + crowd[..4] {
+      edit own = open[Int(person)]
+      if movement is :leave(ending) {
+        leave(own.remove(0), ending)
+      } else if own.size < 16 {
+        sign_in("{number}", person.name)
+        own.push("{number}")
+      } else {
+        expect send("{number}", "AUTH secret-token-of-{person.name}").starts_with("ERR crowded ")
+      }
+    }
+  })
+}
+
 test "a shutdown doesn't wait for an idle client" {
   with_server(() => {
     sign_in("a")
