@@ -61,7 +61,7 @@ A request is a line of words. Its reply is any number of lines that begin with `
 
 A code goes stale when you save or delete a sample, or activate a version. Everyone starts on version 0, the empty script, so activate that to turn filtering off. An outcome is `discarded`, or a list of folders as JSON strings.
 
-Each user may have 100 scripts of 64 KiB each, and 200 samples of up to 1 MiB each and 16 MiB in all. A script may have 1,000 tests and actions, and nest 32 deep. At those limits, the slowest trial we could make takes about 3 seconds.
+Each user may have 16 connections, 100 scripts of 64 KiB each, and 200 samples of up to 1 MiB each and 16 MiB in all. A script may have 1,000 tests and actions, and nest 32 deep. At those limits, the slowest trial we could make takes about 3 seconds.
 
 ## The rule language
     # Statements run from top to bottom.

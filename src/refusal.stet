@@ -3,6 +3,7 @@ pub table Refusal | message: Str {
   // The server closes the connection after these.
   unknown         | "there's no such command"
   denied          | "begin with AUTH and your token"
+  crowded         | "you have too many connections open, so close one first"
   too_long        | "that's over the size limit"
   down            | "that may not have been saved, so check before you send it again"
 

@@ -20,6 +20,9 @@ import ./state { database, Preview, State, User }
 const max_line_size = 1_024
 const max_wait_for_turn = 1m
 
+// The listener's places are shared, so one user mustn't be able to take them all.
+const connections_per_user: slots.Limit = slots.Limit { name: "connections", max_per_key: 16 }
+
 pub const options: listener.Options = listener.Options {
   idle_timeout: 30m,  // A person may be reading a reply.
   request_read_timeout: 10m,
@@ -55,6 +58,13 @@ fn serve(edit connection: Connection, tokens: config.Tokens) {
   }
 
   user = sign_in(edit connection, tokens)
+  slots.try_run(connections_per_user, Text(user), () => {
+    connection.send("OK {Text(user)}\n")
+    answer_requests(edit connection, user)
+  }) else fail Refusal.crowded
+}
+
+fn answer_requests(edit connection: Connection, user: User) {
   var offer: Offer? = none
   loop {
     connection.mark_idle()
@@ -86,14 +96,11 @@ fn sign_in(edit connection: Connection, tokens: config.Tokens) -> User {
   connection.mark_idle()
   line = connection.read_line(max_line_size).utf8_lossy()
   token = protocol.parse_auth(line) else fail Refusal.denied
-  name = match auth_throttle.verify_token_text(connection.socket, token, tokens) {
-    :valid(name) => name
+  match auth_throttle.verify_token_text(connection.socket, token, tokens) {
+    :valid(name) => User(name)
     :invalid => fail Refusal.denied
     :try_later => fail Refusal.busy
   }
-
-  connection.send("OK {name}\n")
-  User(name)
 }
 
 // Reads lines up to one that has just a dot. As in SMTP, a dot at the start of any other line is
