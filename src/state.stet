@@ -320,8 +320,12 @@ pub fn State.delete_script(edit self, user: User, version: Version) {
 // Says whose change list this was, for which version, and when it was made.
 pub type Ticket { user: User, pub readonly version: Version, revision: Int }
 
-// What activating a version would change.
-pub data Preview { changes: List<Change>, sample_count: Size, ticket: Ticket }
+// What activating a version would change. No other module can make one or edit its list.
+pub type Preview {
+  pub readonly changes: List<Change>,
+  pub readonly sample_count: Size,
+  pub readonly ticket: Ticket,
+}
 
 pub fn State.preview(self, user: User, version: Version) -> Preview {
   claim succeeds == (@has_active_script(user) and @has_version(user, version))

@@ -57,6 +57,11 @@ fn serve(edit connection: Connection, tokens: config.Tokens) {
       and (if held is some(seen) { send_list returned seen })
   }
 
+  // A change list is for the version that the client just asked about.
+  claim before State.preview(version: asked) {
+    last protocol.parse_request returned :list_changes(parsed) and parsed == asked
+  }
+
   user = sign_in(edit connection, tokens)
   slots.try_run(connections_per_user, Text(user), () => {
     connection.send("OK {Text(user)}\n")
