@@ -9,7 +9,7 @@ import ./protocol { Lookup, Update }
 import ./refusal { Refusal }
 import ./sample { Sample, SampleName }
 import ./script { Script, Version }
-import ./state { Preview, State, User }
+import ./state { Preview, State, Ticket, User }
 
 // Carries out an update, and returns its reply.
 pub fn to_update(
@@ -38,6 +38,17 @@ pub fn to_update(
     } else {
       (old state).active_version(user)
     }
+
+  // A change list stays good until a sample is edited, a version is activated or its own is
+  // deleted.
+  claim every ticket: Ticket {
+    if (old state).is_usable(ticket, user) {
+      state.is_usable(ticket, user)
+        == (fails
+          or update is :put_script
+          or (update is :delete_script(deleted) and deleted != ticket.version))
+    }
+  }
 
   match update {
     :put_sample(name) => state.put_sample(user, name, Sample { message: upload })
