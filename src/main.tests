@@ -325,6 +325,24 @@ test "a client that stops reading a trial holds up its own user's trials, and no
   })
 }
 
+test "a request that has waited a minute for its turn is refused, and can be sent again" {
+  with_server(() => {
+    for connection in ["stuck", "also stuck", "waiting"] { sign_in(connection) }
+    for number in 0..40 { put_sample("stuck", "s{number}", "mum@home.example") }
+    expect send("stuck", "PUTSCRIPT\n{"if from is \"a\" \{}\n".repeat(1_000)}.") == "OK 1"
+
+    // Each of these keeps its turn for a minute, until it's dropped for not reading.
+    for connection in ["stuck", "also stuck"] {
+      _ = write_bytes(connection, "TRIAL 1\n", 0s)
+      wait(20s)
+    }
+
+    expect write_bytes("waiting", "CHANGES 1\n", 59s).bytes().is_empty()
+    expect write_bytes("waiting", "", 2s).bytes() == Refusal.busy.line()
+    expect preview("waiting", 1).0 == "OK changed=0 samples=40"
+  })
+}
+
 // ## Changes and activation
 
 // Returns a version's change list, and apart from it, the code that it ends with.
