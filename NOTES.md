@@ -5,6 +5,14 @@
 - **May a user with no samples activate a script?** Here they may. The change list is empty, and says that it compared no samples.
 - **Are "Work" and "work" one folder?** Mail stores disagree. Here they're two. Only INBOX is the same folder in any case.
 - **Who uses the active script?** The spec has no delivery of mail, so the server only keeps the script and says which one it is.
+- **Is 16 connections for each user right?** The spec gives no limit, but without one a user can shut out everyone else. A server has room for 128 for each GiB of memory, so eight users could still fill a small one.
+- **Should the slowest scripts be refused?** A user can keep a core busy for 40 seconds with each request, and send one after another. Here that's allowed. The alternative is a time limit or fewer tests, which could refuse honest scripts too.
+- **Should `body` be the text that a reader sees?** Here HTML keeps its markup and entities, and format=flowed lines aren't joined. So `body contains "you have won"` misses `you <b>have</b> won`. Rendering them would change what active scripts do.
+- **Should more scripts count as having errors?** These are accepted, though they're probably mistakes:
+  - A test that can't pass, such as `subject is "hello "`, since a value's outer spaces are dropped and a string's aren't.
+  - Lines that end in just CR. A comment runs to the next LF, so it hides the rules after it.
+  - A folder that's named `..`, or whose name has invisible characters or controls beyond ASCII.
+- **Should `GETSAMPLE` escape control characters?** Here it returns the exact bytes, so a stranger's mail can send escape codes to the terminal of someone who uses `nc`. `TRIAL` does escape them.
 
 ## What must always hold
 1. A script with errors never replaces my active one.
@@ -14,10 +22,12 @@
 5. A version becomes active only after I was sent its change list, and only while that list is still true.
 6. Nobody else can see or change my scripts and samples.
 7. What the server has confirmed survives a crash.
+8. A script that I saved can always be run. It's parsed again at each use, so a stricter rule may apply only to new uploads.
 
 ## Other rules
 - Commands may be in any case. The rule language's words are in lower case.
 - A blank line between requests is skipped. A request's line may have 1,024 bytes, and a connection may be idle for 30 minutes.
+- A connection counts toward its user's limit from when it signs in until the server sees it close. One too many gets `ERR crowded`, and a client of a full server gets `ERR busy`. Both are then closed.
 - An unknown command, a failed sign-in or an upload that's over its limit closes the connection, so that a message's text is never run as commands.
 - A sample's name is 1 to 64 ASCII letters, digits, dots, dashes and underscores, and its case matters.
 - Any bytes can be a sample, and a malformed message is read as far as it can be. Its trial begins with a warning if its header or its parts are broken, if an address has a `<` with no `>`, or if its body can't be decoded exactly.

@@ -61,7 +61,7 @@ A request is a line of words. Its reply is any number of lines that begin with `
 
 A code goes stale when you save or delete a sample, or activate a version. Everyone starts on version 0, the empty script, so activate that to turn filtering off. An outcome is `discarded`, or a list of folders as JSON strings.
 
-Each user may have 16 connections, 100 scripts of 64 KiB each, and 200 samples of up to 1 MiB each and 16 MiB in all. A script may have 1,000 tests and actions, and nest 32 deep. At those limits, the slowest trial we could make takes about 3 seconds.
+Each user may have 16 connections, 100 scripts of 64 KiB each, and 200 samples of up to 1 MiB each and 16 MiB in all. A script may have 1,000 tests and actions, and nest 32 deep. At those limits, a script and samples that were made to be slow to search took about 40 seconds for a `TRIAL` or `CHANGES`, without holding up other users.
 
 ## The rule language
     # Statements run from top to bottom.
@@ -103,8 +103,8 @@ The proofs are about calls that return, so they don't rule out a panic. They tak
 - Only tested: reading the message, answering the tests, and turning a name in a script into its folder's one spelling.
 
 **The change list**
-- Proved: it has exactly those of your samples whose outcomes differ between the active version and the proposed one, each once. A line is sent for each of them before the code is made.
-- Only tested: the wording of those lines and of the counts, and that no other lines are sent.
+- Proved: it has exactly those of your samples whose outcomes differ between the active version and the proposed one, each once. The proposed one is the version in the parsed request. A line is sent for each of them before the code is made.
+- Only tested: parsing the request, the wording of those lines and of the counts, and that no other lines are sent.
 
 **Activation**
 - Proved: only `ACTIVATE` changes your active version. It needs the version and the code of a change list that the same connection was sent, and your samples and active version mustn't have changed since. The list that the connection holds does work then, unless its version was deleted.
@@ -116,7 +116,7 @@ The proofs are about calls that return, so they don't rule out a panic. They tak
 
 **Other users**
 - Proved: every request is carried out for the user whose token was verified, and leaves everyone else's data as it was. Nothing that another user has stored makes any difference to what it does or what you're told, including a count, a version number or a refusal.
-- Where that stops: it says nothing of timing, or of `ERR busy` and `ERR down`, since users share one machine and one disk. The proofs in src/privacy.stet end at the values that a reply is written from. Checking a token, and writing to the right connection, are only tested.
+- Where that stops: it says nothing of timing, or of `ERR busy` and `ERR down`, since users share one machine and one disk. The proofs in src/privacy.stet end at the values that a reply is written from. Checking a token, the limit on each user's connections, and writing to the right connection are only tested.
 
 The store also checks four rules at each write, and saves nothing if one is broken: a saved script is valid and never edited, the active version is a saved one, an edit makes earlier codes stale, and switching versions takes a code that's still good.
 

@@ -53,7 +53,7 @@ fn with_server<E>(session: fn(edit Connection) fails E) {
   if exec.stop(child, :term, 10s) is not :exited(0) { panic("the server didn't stop cleanly") }
 }
 
-// This is the slowest work known: every test has to search half a million addresses.
+// Every test has to search half a million addresses.
 fn try_longest_headers(edit server: Connection) {
   message = "To: {"a,".repeat(mebibyte / 2 - 4)}bb\n\n"
   for number in 0..16 {
