@@ -189,8 +189,13 @@ test "a message has a body exactly when it has text outside its attachments" (tr
 }
 
 fn multipart_of(kind: Str, parts: [Text]) -> Text {
-  written = parts.map(part => "--{kind}\n{part}\n").join("")
-  "Content-Type: multipart/{kind}; boundary={kind}\n\n{written}--{kind}--"
+  // As a sender must, this picks a boundary that no part has in it.
+  var number = 0
+  while parts.any(part => part.contains("x{number}x")) { number += 1 }
+
+  boundary = "x{number}x"
+  written = parts.map(part => "--{boundary}\n{part}\n").join("")
+  "Content-Type: multipart/{kind}; boundary={boundary}\n\n{written}--{boundary}--"
 }
 
 test "a message reads the same when it's offered as the only version" (trees: Branches) {
