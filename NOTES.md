@@ -1,18 +1,11 @@
 # Notes
 
 ## Open questions
-- **Does `discard` beat `file`?** The spec doesn't say. Here it doesn't: a message that a script both files and discards is filed, since that's the reading that loses no mail.
-- **May a user with no samples activate a script?** Here they may. The change list is empty, and says that it compared no samples.
-- **Are "Work" and "work" one folder?** Mail stores disagree. Here they're two. Only INBOX is the same folder in any case.
-- **Who uses the active script?** The spec has no delivery of mail, so the server only keeps the script and says which one it is.
-- **Is 16 connections for each user right?** The spec gives no limit, but without one a user can shut out everyone else. A server has room for 128 for each GiB of memory, so eight users could still fill a small one.
-- **Should the slowest scripts be refused?** A user can keep a core busy for 40 seconds with each request, and send one after another. Here that's allowed. The alternative is a time limit or fewer tests, which could refuse honest scripts too.
 - **Should `body` be the text that a reader sees?** Here HTML keeps its markup and entities, and format=flowed lines aren't joined. So `body contains "you have won"` misses `you <b>have</b> won`. Rendering them would change what active scripts do.
 - **Should more scripts count as having errors?** These are accepted, though they're probably mistakes:
   - A test that can't pass, such as `subject is "hello "`, since a value's outer spaces are dropped and a string's aren't.
   - Lines that end in just CR. A comment runs to the next LF, so it hides the rules after it.
   - A folder that's named `..`, or whose name has invisible characters or controls beyond ASCII.
-- **Should `GETSAMPLE` escape control characters?** Here it returns the exact bytes, so a stranger's mail can send escape codes to the terminal of someone who uses `nc`. `TRIAL` does escape them.
 
 ## What must always hold
 1. A script with errors never replaces my active one.
@@ -30,13 +23,15 @@
 - A connection counts toward its user's limit from when it signs in until the server sees it close. One too many gets `ERR crowded`, and a client of a full server gets `ERR busy`. Both are then closed.
 - An unknown command, a failed sign-in or an upload that's over its limit closes the connection, so that a message's text is never run as commands.
 - A sample's name is 1 to 64 ASCII letters, digits, dots, dashes and underscores, and its case matters.
+- `GETSAMPLE` returns a sample's exact bytes, even ones that control a terminal. `TRIAL` escapes those.
 - Any bytes can be a sample, and a malformed message is read as far as it can be. Its trial begins with a warning if its header or its parts are broken, if an address has a `<` with no `>`, or if its body can't be decoded exactly.
 - If a message has both a plain and an HTML version, `body` is the plain one, unless that's blank. Other HTML counts as it's written, with its markup and entities. No other type of text counts, such as text/enriched.
 - A header may be written in the body's charset. That's allowed for in Subject, From, To, Cc and up to 28 other names in one message.
 - A comparison on a field that the message lacks fails, even `is ""`.
 - An empty string is an error after `contains`, `starts with` and `ends with`, since it would match any text.
-- A folder's name has up to 255 bytes, with `/` between levels. No level may be empty, or have a space at either end. Names that differ only in how an accent is encoded are one folder.
+- A folder's name has up to 255 bytes, with `/` between levels. No level may be empty, or have a space at either end. Names that differ only in how an accent is encoded are one folder. Only INBOX ignores case, so "Work" and "work" are two.
 - Two outcomes are the same if they have the same folders, whatever actions led there.
 - Blocks, parentheses and `not` each count toward the nesting limit. An `else if` doesn't.
+- A user with no samples may activate a version. Its change list is empty, and says that it compared no samples.
 - Saving a sample makes codes stale even if its bytes are the same as before.
-- A user's `TRIAL` and `CHANGES` requests run one at a time. One that has waited a minute for its turn gets `ERR busy`.
+- A user's `TRIAL` and `CHANGES` requests run one at a time. One that has waited a minute for its turn gets `ERR busy`. No script is refused or stopped for being slow.
