@@ -369,6 +369,22 @@ test "the change list has the samples that a version would treat differently" {
   })
 }
 
+test "a word that's only in a message's markup doesn't get it discarded" {
+  with_server(() => {
+    sign_in("a")
+    html = `<style>.unsubscribe{color:gray}</style>`
+      + `<p>Your <b>state</b>ment is&nbsp;ready. AT&amp;T paid &euro;5.</p>`
+      + `<a href="https://bank.example/?c=sale">Open</a>`
+    script = `if body contains "sale" or body contains "unsubscribe" { discard }`
+    expect send("a", "PUTSAMPLE bank\nContent-Type: text/html\n\n{html}\n.") == "OK"
+    expect send("a", "PUTSCRIPT\n{script}\n.") == "OK 1"
+
+    expect send("a", "TRIAL 1").lines()[0] == `* bank: "INBOX"`
+    expect preview("a", 1).0 == "OK changed=0 samples=1"
+    expect send("a", "GETSAMPLE bank") == "* Content-Type: text/html\n* \n* {html}\nOK"
+  })
+}
+
 test "an activated version is what later ones are compared with, and can be rolled back" {
   with_server(() => {
     set_up("a")

@@ -104,11 +104,11 @@ test "the body leaves out uuencoded files, and keeps the text around them" {
     == ["before", "after"]
 }
 
-test "the body is the plain text if there is one, and otherwise the HTML with its markup" {
+test "the body is the plain text if there is one, and otherwise the HTML's text" {
   html = "Content-Type: text/html\n\n<b>rich</b>\n"
   both = "Content-Type: multipart/alternative; boundary=b\n\n--b\n\nplain\n--b\n{html}--b--\n"
   expect passes(both, `body is "plain"`) and not passes(both, `body contains "rich"`)
-  expect passes(html, `body is "<b>rich</b>"`)
+  expect passes(html, `body is "rich"`)
 }
 
 test "blank plain text doesn't hide the HTML" {
@@ -147,7 +147,7 @@ test "a file that follows blank text is still an attachment" {
     --c--
     --b--
     """
-  expect passes(mail, `body is "<p>Your invoice</p>"`)
+  expect passes(mail, `body is "Your invoice"`)
 }
 
 table Leaf     | written: Str                                  | has_text: Bool {
