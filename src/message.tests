@@ -150,14 +150,15 @@ test "a file that follows blank text is still an attachment" {
   expect passes(mail, `body is "Your invoice"`)
 }
 
-table Leaf     | written: Str                                  | has_text: Bool {
-  plain        | "Content-Type: text/plain\n\nwords"           | true
-  html         | "Content-Type: text/html\n\n<p>words"         | true
-  blank_plain  | "Content-Type: text/plain\n\n \n"             | false
-  blank_html   | "Content-Type: text/html\n\n"                 | false
-  blank_base64 | "Content-Transfer-Encoding: base64\n\nDQo="   | false
-  only_a_file  | "\n{uuencoded_file}"                          | false
-  attachment   | "Content-Disposition: attachment\n\nattached" | false
+table Leaf     | written: Str                                    | has_text: Bool {
+  plain        | "Content-Type: text/plain\n\nwords"             | true
+  html         | "Content-Type: text/html\n\n<p>words"           | true
+  blank_plain  | "Content-Type: text/plain\n\n \n"               | false
+  blank_html   | "Content-Type: text/html\n\n"                   | false
+  only_markup  | "Content-Type: text/html\n\n<p id=words>&nbsp;" | false
+  blank_base64 | "Content-Transfer-Encoding: base64\n\nDQo="     | false
+  only_a_file  | "\n{uuencoded_file}"                            | false
+  attachment   | "Content-Disposition: attachment\n\nattached"   | false
 }
 
 type Multipart = mixed | alternative
@@ -299,6 +300,12 @@ test "whatever a message has many of, it's cheap to read" {
     "{multipart}\n--b\n",
   )
   expect_cheap_to_read("{outside}{header}\n{repeated(body)}")
+}
+
+test "however HTML is nested or broken, it's cheap to read" {
+  start = each("", "<a ", "<!--", "<script>", "<svg><title>")
+  piece = each("<div>a", "<b><p>", "</b>", "<", "&", "a=b ", "<svg>", "<style>", "<iframe>")
+  expect_cheap_to_read("Content-Type: text/html\n\n{start}{repeated(piece)}")
 }
 
 type Letter = a | b | space | line_feed

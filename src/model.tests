@@ -26,6 +26,9 @@ type Values = List<Value> where it.size <= 5
 // Every size is close to 1K, so that a message is often just at a script's limit.
 type ByteCount = Int where 1023 <= it <= 1025
 
+// How a body is written, which makes no difference to what a test sees.
+type Format = plain | html
+
 pub type Mail {
   from: Value?,
   to: Values,
@@ -33,6 +36,7 @@ pub type Mail {
   subject: Value?,
   tags: Values,
   body: Value?,
+  format: Format,
   size: ByteCount,
 }
 
@@ -106,10 +110,20 @@ pub fn Mail.written(self) -> Text {
 
   for subject in @texts(:subject) { text.add("Subject: {subject}\r\n") }
   for tag in @texts(:tag_header) { text.add("X-Tag: {tag}\r\n") }
-  text.add("\r\n")
-  for body in @texts(:body) { text.add("{body}\r\n") }
+  text.add(@format.written(@texts(:body).join("")))
 
-  padding(500) + padding(@size - 500 - text.size) + text
+  padding(250) + padding(@size - 250 - text.size) + text
+}
+
+// Returns the end of the header, and the body.
+fn Format.written(self, body: Str) -> Text {
+  match self {
+    :plain => if body.is_empty() { "\r\n" } else { "\r\n{body}\r\n" }
+    :html => {
+      html = body.replace(" ", "<br>").replace("E", "<b>&#69;</b>")
+      "Content-Type: text/html\r\n\r\n<title>red</title><p class=blue>{html}</p>\r\n"
+    }
+  }
 }
 
 // Returns a header that has this many bytes.
