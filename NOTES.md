@@ -1,7 +1,6 @@
 # Notes
 
 ## Open questions
-- **Should `body` be the text that a reader sees?** Here HTML keeps its markup and entities, and format=flowed lines aren't joined. So `body contains "you have won"` misses `you <b>have</b> won`. Rendering them would change what active scripts do.
 - **Should more scripts count as having errors?** These are accepted, though they're probably mistakes:
   - A test that can't pass, such as `subject is "hello "`, since a value's outer spaces are dropped and a string's aren't.
   - Lines that end in just CR. A comment runs to the next LF, so it hides the rules after it.
@@ -16,6 +15,8 @@
 6. Nobody else can see or change my scripts and samples.
 7. What the server has confirmed survives a crash.
 8. A script that I saved can always be run. It's parsed again at each use, so a stricter rule may apply only to new uploads.
+9. A word that's only in a message's HTML markup never makes a `body` test pass.
+10. Reading a sample takes time and memory in proportion to its size, however its HTML is nested or broken.
 
 ## Other rules
 - Commands may be in any case. The rule language's words are in lower case.
@@ -25,7 +26,10 @@
 - A sample's name is 1 to 64 ASCII letters, digits, dots, dashes and underscores, and its case matters.
 - `GETSAMPLE` returns a sample's exact bytes, even ones that control a terminal. `TRIAL` escapes those.
 - Any bytes can be a sample, and a malformed message is read as far as it can be. Its trial begins with a warning if its header or its parts are broken, if an address has a `<` with no `>`, or if its body can't be decoded exactly.
-- If a message has both a plain and an HTML version, `body` is the plain one, unless that's blank. Other HTML counts as it's written, with its markup and entities. No other type of text counts, such as text/enriched.
+- If a message has both a plain and an HTML version, `body` is the plain one, unless that's blank. No other type of text counts, such as text/enriched.
+- Broken HTML is split into tags and text as a browser would split it. So a tag, a comment, a `title`, a `style` or a `script` that's never closed hides all that follows, and what looks like a tag in a `textarea` or an `xmp` is text.
+- What's inside `iframe`, `noframes` or `noembed` is read as HTML, except for one of those that's inside another.
+- A soft hyphen or a zero-width character in a body is kept, so it can split a word.
 - A header may be written in the body's charset. That's allowed for in Subject, From, To, Cc and up to 28 other names in one message.
 - A comparison on a field that the message lacks fails, even `is ""`.
 - An empty string is an error after `contains`, `starts with` and `ends with`, since it would match any text.

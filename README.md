@@ -91,6 +91,15 @@ A message that no action files, keeps or discards stays in the inbox.
 - **Comparisons** ignore case, and treat any run of spaces and line breaks as one space. A string's only escapes are `\"` and `\\`.
 - **Conditions** join tests with `not`, `and` and `or`. Mixing `and` with `or` takes parentheses.
 
+### What `body` sees
+An HTML part counts as its text, and one with no text is blank.
+- Tags, attributes, comments and the contents of `title`, `style` and `script` don't count. So **a link's address in HTML can't be tested,** and nor can a picture's `alt`.
+- Character references are decoded once, so `AT&amp;T` is `AT&T`.
+- Inline tags such as `b`, `span` and `a` don't split a word. Paragraphs, headings, `div`, `br`, `hr`, list items and table cells separate words.
+- Styling is ignored, so **text that only styling hides still counts.**
+
+Plain text counts as it's written. It wins over an HTML version, unless it's blank.
+
 ## What's proved, and what's tested
 The proofs are about calls that return, so they don't rule out a panic. They take the store and Stet's other libraries at their word.
 

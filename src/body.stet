@@ -3,6 +3,7 @@
 // mime's `body_parts` cuts plain text at each uuencoded file, and copies the part's whole header
 // for every piece, which can take gigabytes. So it never gets a sender's header and text at once.
 import extra/mime { Part }
+import ./html_text
 
 pub data Body { texts: List<Text>, is_damaged: Bool }
 
@@ -51,7 +52,12 @@ fn is_blank(part: Part) -> Bool {
 // A part has several texts if there are uuencoded files between them, and none if it's blank.
 fn texts_in(part: Part) -> List<Text> {
   text = part.text_lossy()
-  pieces = if part.headers.content_type() == "text/plain" { without_files(text) } else { [text] }
+  pieces: List<Text> = match part.headers.content_type() {
+    "text/plain" => without_files(text)
+    "text/html" => [html_text.of(text)]
+    else => [text]
+  }
+
   pieces.filter(piece => not piece.is_blank())
 }
 
