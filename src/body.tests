@@ -150,3 +150,15 @@ test "HTML that's cut off anywhere keeps its text so far, and shows no markup" (
     expect message.body_passes(:starts_with, text) and not message.body_passes(:contains, "sale")
   }
 }
+
+// ## Flowed text
+
+test "flowed lines are joined" {
+  for (parameters, text) in [
+    ("format=flowed; delsp=yes", "your invoice"),
+    ("format=flowed", "your invo ice"),
+    ("delsp=yes", "your invo ice"),
+  ] {
+    expect mail_of("text/plain; {parameters}", "Your invo \nice\n").body_passes(:equals, text)
+  }
+}
