@@ -289,12 +289,14 @@ test "whatever a message has many of, it's cheap to read" {
     repeated("X:\n"),
     "To: {repeated("a,")}\n",
     "Content-Type: text/plain{repeated("; a=b")}\n",
+    "Content-Type: text/plain; format=flowed; delsp=yes{repeated("; a=b")}\n",
     "Content-Disposition: inline; filename={repeated("x")}\n",
     multipart + repeated("X:\n"),
   )
   body = each(
     "text\n{uuencoded_file}",
     "begin 644 a\n",
+    "> flowed \n",
     "--b\n\ntext\n",
     "--b\n\ntext\n{uuencoded_file}",
     "{multipart}\n--b\n",

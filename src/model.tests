@@ -27,7 +27,7 @@ type Values = List<Value> where it.size <= 5
 type ByteCount = Int where 1023 <= it <= 1025
 
 // How a body is written, which makes no difference to what a test sees.
-type Format = plain | html
+type Format = plain | html | flowed
 
 pub type Mail {
   from: Value?,
@@ -122,6 +122,10 @@ fn Format.written(self, body: Str) -> Text {
     :html => {
       html = body.replace(" ", "<br>").replace("E", "<b>&#69;</b>")
       "Content-Type: text/html\r\n\r\n<title>red</title><p class=blue>{html}</p>\r\n"
+    }
+    :flowed => {
+      lines = body.replace("E", "E \r\n")
+      "Content-Type: text/plain; format=flowed; delsp=yes\r\n\r\n{lines}\r\n"
     }
   }
 }
