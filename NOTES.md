@@ -29,6 +29,7 @@
 - If a message has both a plain and an HTML version, `body` is the plain one, unless that's blank. No other type of text counts, such as text/enriched.
 - Broken HTML is split into tags and text as a browser would split it. So a tag, a comment, a `title`, a `style` or a `script` that's never closed hides all that follows, and what looks like a tag in a `textarea` or an `xmp` is text.
 - What's inside `iframe`, `noframes` or `noembed` is read as HTML, except for one of those that's inside another.
+- A quoted paragraph of flowed text keeps the `>` marks of its first line, and loses the others.
 - A soft hyphen or a zero-width character in a body is kept, so it can split a word.
 - A header may be written in the body's charset. That's allowed for in Subject, From, To, Cc and up to 28 other names in one message.
 - A comparison on a field that the message lacks fails, even `is ""`.

@@ -98,7 +98,7 @@ An HTML part counts as its text, and one with no text is blank.
 - Inline tags such as `b`, `span` and `a` don't split a word. Paragraphs, headings, `div`, `br`, `hr`, list items and table cells separate words.
 - Styling is ignored, so **text that only styling hides still counts.**
 
-Plain text counts as it's written. It wins over an HTML version, unless it's blank.
+Plain text counts as it's written, except that `format=flowed` lines are joined as RFC 3676 says, with or without `delsp=yes`. It wins over an HTML version, unless it's blank.
 
 ## What's proved, and what's tested
 The proofs are about calls that return, so they don't rule out a panic. They take the store and Stet's other libraries at their word.

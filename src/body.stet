@@ -3,6 +3,7 @@
 // mime's `body_parts` cuts plain text at each uuencoded file, and copies the part's whole header
 // for every piece, which can take gigabytes. So it never gets a sender's header and text at once.
 import extra/mime { Part }
+import ./flowed
 import ./html_text
 
 pub data Body { texts: List<Text>, is_damaged: Bool }
@@ -53,7 +54,7 @@ fn is_blank(part: Part) -> Bool {
 fn texts_in(part: Part) -> List<Text> {
   text = part.text_lossy()
   pieces: List<Text> = match part.headers.content_type() {
-    "text/plain" => without_files(text)
+    "text/plain" => unwrapped(without_files(text), part.headers)
     "text/html" => [html_text.of(text)]
     else => [text]
   }
@@ -65,4 +66,15 @@ fn without_files(text: Str) -> List<Text> {
   alone = "Content-Type: text/plain; charset=utf-8\n\n{text}"
   (root, _) = mime.parse(alone, mime.Limits {})
   root.body_parts("text/plain").map(piece => piece.text_lossy())
+}
+
+fn unwrapped(take texts: List<Text>, headers: mime.Headers) -> List<Text> {
+  if not has_parameter(headers, "format", "flowed") { return texts }
+
+  deletes_spaces = has_parameter(headers, "delsp", "yes")
+  texts.map(text => flowed.joined(text, deletes_spaces))
+}
+
+fn has_parameter(headers: mime.Headers, name: Str, value: Str) -> Bool {
+  headers.param_lossy("content-type", name) is some(given) and given.equals_no_case_ascii(value)
 }
