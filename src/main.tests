@@ -10,7 +10,9 @@ import ./sessions { Account, Step }
 
 with scenarios
 
-fn with_server(scenario: fn()) {
+fn with_server(scenario: fn()) { with_server_on([], scenario) }
+
+fn with_server_on(files: [(Str, [u8])], scenario: fn()) {
   scenarios.run(
     main,
     settings: [
@@ -18,6 +20,7 @@ fn with_server(scenario: fn()) {
       "127.0.0.1:8090",
       "TOKENS=ann:secret-token-of-ann,bob:secret-token-of-bob",
     ],
+    files: files,
     scenario,
   )
 }
@@ -450,6 +453,48 @@ test "a list stays good through uploads of scripts, and through other users' edi
     expect send("ann", "PUTSCRIPT\ndiscard\n.") == "OK 2"
     expect send("ann", "ACTIVATE 1 {code}") == "OK"
     expect active_version("ann") == "1" and active_version("bob") == "0"
+  })
+}
+
+// ## Data from an earlier build
+
+// These were written by a build that matched markup and refused fewer scripts, and only the zeros
+// that pad them are left out. Ann has an HTML sample and two versions, of which the second is
+// active.
+const old_data = embed "old_data/"
+
+fn with_old_data(scenario: fn()) {
+  paths = old_data.map(((name, _)) => "data/{name}")
+  with_server_on(List.filled_by(paths.size, i => (paths[i][..], old_data[i].1)), scenario)
+}
+
+const old_script = "if subject is \"hello \" \{ discard }\nfile \"..\""
+
+test "a version that was saved earlier can still be fetched, tried and activated" {
+  with_old_data(() => {
+    sign_in("a")
+    expect send("a", "GETSCRIPT 1") == "* {old_script.replace("\n", "\n* ")}\nOK"
+    expect send("a", "PUTSAMPLE hello\nSubject: hello\n\n.") == "OK"
+    expect send("a", "TRIAL 1 hello").lines()[0] == `* hello: ".."`
+    expect send("a", "ACTIVATE 1 {code_for("a", 1)}") == "OK"
+
+    power_loss()
+    start([])
+    sign_in("after")
+    expect active_version("after") == "1"
+  })
+}
+
+test "a version that was already active is parsed as it was, and no longer matches markup" {
+  with_old_data(() => {
+    sign_in("a")
+    expect active_version("a") == "2"
+    expect send("a", "GETSCRIPT 2") == "* if body contains \"sale\" \{ discard }\r# c\rkeep\nOK"
+    expect preview("a", 0).0 == "OK changed=0 samples=1"
+
+    // The comment still hides the `keep`.
+    expect send("a", "PUTSAMPLE shop\n\nBig sale\n.") == "OK"
+    expect preview("a", 0).0 == "* shop: discarded -> \"INBOX\"\nOK changed=1 samples=2"
   })
 }
 
