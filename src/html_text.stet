@@ -13,6 +13,7 @@ fn text_in(source: Str, is_in_fallback: Bool) -> Text {
         fallback = raw_contents(edit tokens)
 
         // Going deeper would take a pass over the rest of the source for each level.
+        // allow(may-not-terminate): so this recurses only once.
         if not is_in_fallback { text.add(" {text_in(fallback, is_in_fallback: true)} ") }
       }
       :start(Tag { name, .. }) | :end(name) => if appearance.separates_words(name) {
