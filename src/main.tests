@@ -236,6 +236,18 @@ test "a script with errors isn't saved" {
   })
 }
 
+test "a comparison that can never pass isn't saved" {
+  with_server(() => {
+    sign_in("a")
+    expect send("a", "PUTSCRIPT\nif subject is \"hello \" \{ keep }\n.")
+      == "ERR bad_script line 1, column 15: remove the space at the end of this string, or it can never match"
+    expect send("a", "SCRIPTS") == "* 0 active\nOK"
+
+    script = `if subject starts with "re: " or subject contains " a " or subject is "" { keep }`
+    expect send("a", "PUTSCRIPT\n{script}\n.") == "OK 1"
+  })
+}
+
 test "a script may have 64 KiB, and no more" {
   with_server(() => {
     sign_in("a")
@@ -477,6 +489,7 @@ test "a version that was saved earlier can still be fetched, tried and activated
     expect send("a", "PUTSAMPLE hello\nSubject: hello\n\n.") == "OK"
     expect send("a", "TRIAL 1 hello").lines()[0] == `* hello: ".."`
     expect send("a", "ACTIVATE 1 {code_for("a", 1)}") == "OK"
+    expect send("a", "PUTSCRIPT\n{old_script}\n.").starts_with("ERR bad_script line 1, column 15: ")
 
     power_loss()
     start([])
