@@ -1,3 +1,5 @@
+import ./message { Message }
+
 // Returns the script's first mistake as "line:column message".
 fn mistake(source: Str) -> Text {
   _ = parse(source) catch e { return "{e.line}:{e.column} {e.message}" }
@@ -76,4 +78,48 @@ test "a script may nest 32 deep, and have 1,000 tests and actions" {
 
 test "any text is parsed or refused, without a panic" (before: Text, after: Text) {
   _ = mistake(before + each("", "file \"", "if size over ", "if not (header \"") + after)
+}
+
+// ## Mistakes that only an upload is refused for
+
+// Expects the script to be refused at this column of its first line, and to still be read if it was
+// saved earlier.
+fn expect_only_upload_refused(source: Str, column: Int) {
+  expect mistake(source).starts_with("1:{column} ")
+  expect parse(source) succeeds
+}
+
+fn expect_saved_if_it_can_pass(comparison: Comparison, text: Str) {
+  can_pass = ["{text}", "x{text}", "{text}x", "x{text}x"].any(subject => {
+    Message.read("Subject: {subject}\n\n").passes(:compare(:subject, comparison, text))
+  })
+
+  start = "if {each("subject", "body", "from", `header "X"`)} {comparison.words} "
+  source = "{start}\"{text}\" \{}"
+  if can_pass {
+    expect is_valid(source)
+  } else {
+    expect_only_upload_refused(source, start.size + 1)
+  }
+}
+
+type Letter = Int where 0 <= it < 6
+
+test "a comparison is saved exactly when some message can pass it" (
+  first: Letter,
+  rest: List<Letter>,
+) {
+  letters = ["a", " ", "\u{a0}", "\u{3000}", "\u{200b}", "\u{301}"]
+  text = ([first] + rest.first_items(5)).map(letter => letters[letter]).join("")
+  expect_saved_if_it_can_pass(each(Comparison.all), text)
+}
+
+test "a space is whatever comparisons treat as one" {
+  spaced = Message.read("Subject: a b\n\n")
+  for code in 0x80..=0xffff {
+    c = Char.of(u32(code)) else continue
+    is_space = spaced.passes(:compare(:subject, :equals, "a{c}b"))
+    expect is_valid("if subject is \"{c}a\" \{}") == not is_space
+    expect is_valid("if subject is \"a{c}\" \{}") == not is_space
+  }
 }
