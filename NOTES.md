@@ -2,7 +2,6 @@
 
 ## Open questions
 - **Should more scripts count as having errors?** These are accepted, though they're probably mistakes:
-  - A test that can't pass, such as `subject is "hello "`, since a value's outer spaces are dropped and a string's aren't.
   - Lines that end in just CR. A comment runs to the next LF, so it hides the rules after it.
   - A folder that's named `..`, or whose name has invisible characters or controls beyond ASCII.
 
@@ -14,7 +13,7 @@
 5. A version becomes active only after I was sent its change list, and only while that list is still true.
 6. Nobody else can see or change my scripts and samples.
 7. What the server has confirmed survives a crash.
-8. A script that I saved can always be run. It's parsed again at each use, so a stricter rule may apply only to new uploads.
+8. A version that I saved can always be fetched, tried and activated, even if it would be refused today. It's parsed again at each use, so a stricter rule may apply only to new uploads.
 9. A word that's only in a message's HTML markup never makes a `body` test pass.
 10. Reading a sample takes time and memory in proportion to its size, however its HTML is nested or broken.
 

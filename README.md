@@ -91,6 +91,9 @@ A message that no action files, keeps or discards stays in the inbox.
 - **Comparisons** ignore case, and treat any run of spaces and line breaks as one space. A string's only escapes are `\"` and `\\`.
 - **Conditions** join tests with `not`, `and` and `or`. Mixing `and` with `or` takes parentheses.
 
+An upload is also refused for these, though a version that was saved with one still works as it did:
+- A string that begins with a space after `is` or `starts with`, or ends with one after `is` or `ends with`. A field's outer spaces are dropped, so it could never match. Any Unicode space counts.
+
 ### What `body` sees
 An HTML part counts as its text, and one with no text is blank.
 - Tags, attributes, comments and the contents of `title`, `style` and `script` don't count. So **a link's address in HTML can't be tested,** and nor can a picture's `alt`.

@@ -12,27 +12,60 @@ const max_tests_and_actions = 1_000
 const word_bytes = ascii_set_where(c => c is 'a'..='z' | 'A'..='Z' | '0'..='9' | '_')
 const digits = ascii_set("0123456789")
 
-type Parser { input: Scanner, lines: scan.LineIndex, tests_and_actions: Int = 0 }
+type Parser {
+  input: Scanner,
+  lines: scan.LineIndex,
+  tests_and_actions: Int = 0,
 
-// Fails at the script's first mistake.
-pub fn parse(source: Str) -> Script fails ParseError {
-  var parser = Parser {
-    input: scan.new(source, scan.Comments { line: "#" }),
-    lines: scan.LineIndex.new(source),
-  }
-
-  var statements = List<Statement>()
-  while parser.input.skip_to_token() is not none { statements.push(parser.statement(0)) }
-
-  statements
+  // The first mistake so far that only an upload is refused for.
+  objection: ParseError? = none,
 }
 
-pub fn is_valid(source: Str) -> Bool {
+fn Parser.new(source: Str) -> Parser {
+  Parser { input: scan.new(source, scan.Comments { line: "#" }), lines: scan.LineIndex.new(source) }
+}
+
+// A saved script is parsed again at each use, so this must go on accepting all that it ever has.
+// A stricter rule belongs in an objection.
+pub fn parse(source: Str) -> Script fails ParseError {
+  var parser = Parser(source)
+  parser.script()
+}
+
+spec fn can_be_run(source: Str) -> Bool {
   _ = parse(source) catch _ { return false }
   true
 }
 
+// Fails at a new script's first mistake.
+pub fn check_upload(source: Str) fails ParseError {
+  claim if succeeds { can_be_run(source) }
+
+  var parser = Parser(source)
+  _ = parser.script() catch mistake { fail parser.objection else mistake }
+  if parser.objection is some(mistake) { fail mistake }
+}
+
+// Whether a script may be saved today.
+pub fn is_valid(source: Str) -> Bool {
+  claim if result { can_be_run(source) }
+
+  check_upload(source) catch _ { return false }
+  true
+}
+
+fn Parser.object(edit self, at: Size, message: Str) {
+  if @objection is none { @objection = @input.error_at(at, message) }
+}
+
 // ## Statements
+
+fn Parser.script(edit self) -> Script {
+  var statements = List<Statement>()
+  while @input.skip_to_token() is not none { statements.push(@statement(0)) }
+
+  statements
+}
 
 fn Parser.statement(edit self, depth: Int) -> Statement {
   start = @next_offset()
@@ -146,7 +179,20 @@ fn Parser.simple_test(edit self) -> Test {
     fail @input.error_at(start, "an empty string would match any text")
   }
 
+  if unmatchable_end(comparison, text) is some(end) {
+    @object(start, "remove the space at the {end} of this string, or it can never match")
+  }
+
   :compare(field, comparison, text)
+}
+
+// A field's text is compared without its outer spaces.
+fn unmatchable_end(comparison: Comparison, text: Str) -> Str? {
+  chars = text.char_list()
+  (first, last) = (try chars.first(), try chars.last())
+  if first.is_space() and comparison is :equals | :starts_with { return "start" }
+  if last.is_space() and comparison is :equals | :ends_with { return "end" }
+  none
 }
 
 fn Parser.field(edit self) -> Field {

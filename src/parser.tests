@@ -2,7 +2,7 @@ import ./message { Message }
 
 // Returns the script's first mistake as "line:column message".
 fn mistake(source: Str) -> Text {
-  _ = parse(source) catch e { return "{e.line}:{e.column} {e.message}" }
+  check_upload(source) catch e { return "{e.line}:{e.column} {e.message}" }
   "none"
 }
 

@@ -283,7 +283,7 @@ pub fn State.add_script(edit self, user: User, source: Str) -> Version {
       and identical(self, State { ..old self, scripts: @scripts, workbenches: @workbenches })
   }
 
-  _ = parser.parse(source)
+  parser.check_upload(source)
   if @saved_versions(user).size >= max_scripts { fail Refusal.scripts_full }
 
   workbench = @workbench(user)
