@@ -248,6 +248,19 @@ test "a comparison that can never pass isn't saved" {
   })
 }
 
+test "a script's lines may end in CR LF, but not in just CR" {
+  with_server(() => {
+    sign_in("a")
+    expect send("a", "PUTSCRIPT\n# c\rdiscard\n.")
+      == "ERR bad_script line 1, column 4: a CR needs an LF after it, so end each line with LF or CR LF"
+    expect send("a", "SCRIPTS") == "* 0 active\nOK"
+
+    put_sample("a", "mum", "mum@home.example")
+    expect send("a", "PUTSCRIPT\n# c\r\ndiscard\r\n.") == "OK 1"
+    expect preview("a", 1).0 == "* mum: \"INBOX\" -> discarded\nOK changed=1 samples=1"
+  })
+}
+
 test "a script may have 64 KiB, and no more" {
   with_server(() => {
     sign_in("a")
