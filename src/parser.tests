@@ -123,3 +123,53 @@ test "a space is whatever comparisons treat as one" {
     expect is_valid("if subject is \"a{c}\" \{}") == not is_space
   }
 }
+
+test "a CR with no LF is a mistake wherever it is, and in a string it's the same one as ever" {
+  for (source, expected) in [
+    ("keep\r", "1:5 a CR needs"),
+    ("keep\r\n# é\r\r\nstop", "2:4 a CR needs"),
+    ("if cc exists \{ # c\r}\n", "1:19 a CR needs"),
+    ("if cc starts # c\rwith \"a\" \{}\n", "1:17 a CR needs"),
+    ("# \"a\rb\"", "1:5 a CR needs"),
+    ("if cc starts\r\"a\" \{}", "1:7 expected is, contains"),
+    ("file \"a\rb\"", "1:6 this string is never closed"),
+    ("file \"a\\\rb\"", "1:8 the only escapes"),
+  ] {
+    expect mistake(source).first_bytes(expected.size) == expected
+  }
+}
+
+// Where a line has a mistake, `column` says where.
+table Line    | text: Str                     | column: Int? | statements: Int {
+  blank       | ""                            | none         | 0
+  comment     | `# "é`                        | none         | 0
+  action      | `file "#" # c`                | none         | 1
+  branch      | `if cc is "a" { stop }`       | none         | 1
+  misspelled  | "dsicard"                     | 1            | 0
+  open_string | `file "a`                     | 6            | 0
+  outer_space | `if cc is "a " {}`            | 10           | 0
+  two_at_once | `if cc is " a" or cc is "" {` | 10           | 0
+}
+
+table LineEnding | text: Str {
+  lf             | "\n"
+  cr_lf          | "\r\n"
+  cr             | "\r"
+}
+
+// This many stay within the limit on tests and actions.
+type Lines = List<(Line, LineEnding)> where it.size <= 100
+
+test "an upload is refused at its first mistake, or else has every rule that an editor shows" (
+  lines: Lines,
+) {
+  // The space keeps one line's CR apart from the next one's LF.
+  source = lines.map(((line, ending)) => " {line.text}{ending.text}").join("")
+  if lines.find_where(((line, ending)) => line.column is not none or ending is :cr) is some(at) {
+    line = lines[at].0
+    column = 1 + (line.column else line.text.char_count() + 1)
+    expect mistake(source).starts_with("{at + 1}:{column} ")
+  } else {
+    expect is_valid(source) and parse(source).size == lines.sum(((line, _)) => line.statements)
+  }
+}
