@@ -2,7 +2,6 @@
 
 ## Open questions
 - **Should more scripts count as having errors?** These are accepted, though they're probably mistakes:
-  - Lines that end in just CR. A comment runs to the next LF, so it hides the rules after it.
   - A folder that's named `..`, or whose name has invisible characters or controls beyond ASCII.
 
 ## What must always hold

@@ -41,6 +41,21 @@ spec fn can_be_run(source: Str) -> Bool {
 pub fn check_upload(source: Str) fails ParseError {
   claim if succeeds { can_be_run(source) }
 
+  at = find_lone_cr(source) else return check_statements(source)
+
+  // Reading on as the writer meant shows whether there's an earlier mistake. Otherwise a comment
+  // could hide a `}`, and its `{` would get the blame.
+  as_meant = source[..at] + source[at..].replace("\r", "\n")
+  check_statements(as_meant) catch mistake {
+    if mistake.offset < at { fail mistake }
+  }
+
+  fail scan.new(source).error_at(at, "a CR needs an LF after it, so end each line with LF or CR LF")
+}
+
+fn find_lone_cr(source: Str) -> Size? { source.replace("\r\n", " \n").find('\r') }
+
+fn check_statements(source: Str) fails ParseError {
   var parser = Parser(source)
   _ = parser.script() catch mistake { fail parser.objection else mistake }
   if parser.objection is some(mistake) { fail mistake }
