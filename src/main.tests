@@ -261,6 +261,20 @@ test "a script's lines may end in CR LF, but not in just CR" {
   })
 }
 
+test "a folder's name that would mislead isn't saved" {
+  with_server(() => {
+    sign_in("a")
+    expect send("a", "PUTSCRIPT\nfile \"a/../b\"\n.")
+      == `ERR bad_script line 1, column 6: remove or rename the level ".." in this folder's name`
+    expect send("a", "PUTSCRIPT\nfile \"a\u{202e}b\"\n.")
+      == "ERR bad_script line 1, column 6: remove the invisible character U+202E from this folder's name"
+    expect send("a", "SCRIPTS") == "* 0 active\nOK"
+
+    expect send("a", "PUTSCRIPT\nfile \"v1..2/.old\"\n.") == "OK 1"
+    expect send("a", "PUTSCRIPT\nfile \"\u{1f469}\u{200d}\u{1f4bb}\"\n.") == "OK 2"
+  })
+}
+
 test "a script may have 64 KiB, and no more" {
   with_server(() => {
     sign_in("a")
