@@ -139,6 +139,41 @@ test "a CR with no LF is a mistake wherever it is, and in a string it's the same
   }
 }
 
+type Level = Int where 0 <= it < 7
+
+test "a folder is saved exactly when its name, read as a path, goes down at every level" (
+  first: Level,
+  rest: List<Level>,
+) {
+  levels =
+    ([first] + rest.first_items(5)).map(at => ["a", ".", "..", "...", ".a", "a..", "inbox"][at])
+  var depth = 0
+  for level in levels {
+    depth += match level {
+      "." => 0
+      ".." => -1
+      else => 1
+    }
+  }
+
+  source = "file \"{levels.join("/")}\""
+  if depth == levels.size { expect is_valid(source) } else { expect_only_upload_refused(source, 6) }
+}
+
+test "a folder's name may have any character but these" {
+  refused =
+    range_of(0x80, 0x9f) + [0x200b] + range_of(0x2028, 0x202e) + range_of(0x2066, 0x2069) + [0xfeff]
+  for code in 0x80..=0xffff {
+    c = Char.of(u32(code)) else continue
+    source = "file \"a/b{c}c\""
+    if refused.has(code) { expect_only_upload_refused(source, 6) } else { expect is_valid(source) }
+  }
+
+  expect not is_valid("file \"{each("\u{feff}a", "a\u{200b}", "\u{202e}")}\"")
+}
+
+fn range_of(first: Int, last: Int) -> List<Int> { List.filled_by(last - first + 1, i => first + i) }
+
 // Where a line has a mistake, `column` says where.
 table Line    | text: Str                     | column: Int? | statements: Int {
   blank       | ""                            | none         | 0
@@ -148,6 +183,7 @@ table Line    | text: Str                     | column: Int? | statements: Int {
   misspelled  | "dsicard"                     | 1            | 0
   open_string | `file "a`                     | 6            | 0
   outer_space | `if cc is "a " {}`            | 10           | 0
+  dots        | `file "." file "/"`           | 6            | 0
   two_at_once | `if cc is " a" or cc is "" {` | 10           | 0
 }
 
