@@ -94,6 +94,7 @@ A message that no action files, keeps or discards stays in the inbox.
 An upload is also refused for these, though a version that was saved with one still works as it did:
 - A string that begins with a space after `is` or `starts with`, or ends with one after `is` or `ends with`. A field's outer spaces are dropped, so it could never match. Any Unicode space counts.
 - A CR that no LF follows. Lines end in LF or CR LF.
+- A folder's name with a level that's `.` or `..`, or with any of U+0080 to U+009F, U+200B, U+2028 to U+202E, U+2066 to U+2069 and U+FEFF. Joiners are allowed.
 
 ### What `body` sees
 An HTML part counts as its text, and one with no text is blank.

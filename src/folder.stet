@@ -27,6 +27,24 @@ fn is_well_formed(name: Str) -> Bool {
     and name.split('/').all(level => not level.is_empty() and unicode.trim(level) == level)
 }
 
+// Returns what to change if a new script mustn't use this name. It's still a Folder, since a saved
+// script may have it.
+pub fn objection_to(name: Folder) -> Text? {
+  if name.split('/').first_where(level => level is "." | "..") is some(level) {
+    return "remove or rename the level \"{level}\" in this folder's name"
+  }
+
+  c = try name.char_list().first_where(c => is_misleading(c))
+  "remove the invisible character U+{Int(c).hex(4).upper_ascii()} from this folder's name"
+}
+
+// These make a name look like another, or reorder the line that it's on. Joiners aren't among them,
+// since Persian and emoji need those.
+fn is_misleading(c: Char) -> Bool {
+  c is '\u{80}'..='\u{9f}' | '\u{200b}' | '\u{2028}'..='\u{202e}' | '\u{2066}'..='\u{2069}'
+    | '\u{feff}'
+}
+
 // Whether two names are for one folder: they differ at most in how accents are encoded, and in the
 // case of an INBOX that's their top level.
 pub spec fn are_same(a: Str, b: Str) -> Bool {

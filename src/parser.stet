@@ -140,10 +140,13 @@ fn Parser.action(edit self) -> Action {
 
 fn Parser.folder(edit self) -> Folder {
   start = @next_offset()
-  folder.named(@string()) else fail @input.error_at(
+  name = folder.named(@string()) else fail @input.error_at(
     start,
     "a folder's name has 1 to 255 bytes, and no part of it is empty or has a space at either end",
   )
+  if folder.objection_to(name) is some(message) { @object(start, message) }
+
+  name
 }
 
 // ## Conditions
