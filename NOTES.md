@@ -31,7 +31,7 @@ None.
 - A header may be written in the body's charset. That's allowed for in Subject, From, To, Cc and up to 28 other names in one message.
 - A comparison on a field that the message lacks fails, even `is ""`.
 - An empty string is an error after `contains`, `starts with` and `ends with`, since it would match any text.
-- Of several mistakes, the first is reported. But a `{` or a string has to be read to its end before it can be judged, so a wrong word, string or escape inside it is reported ahead of it.
+- Of several mistakes, the first is reported. But the parser stops at one that even a saved script can't have, such as a misspelled word or a tab in a string, so that's reported ahead of a fault in the block or the string around it.
 - A folder's name has up to 255 bytes, with `/` between levels. No level may be empty, or have a space at either end. Names that differ only in how an accent is encoded are one folder. Only INBOX ignores case, so "Work" and "work" are two.
 - Two outcomes are the same if they have the same folders, whatever actions led there.
 - Blocks, parentheses and `not` each count toward the nesting limit. An `else if` doesn't.

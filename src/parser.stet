@@ -57,7 +57,12 @@ fn find_lone_cr(source: Str) -> Size? { source.replace("\r\n", " \n").find('\r')
 
 fn check_statements(source: Str) fails ParseError {
   var parser = Parser(source)
-  _ = parser.script() catch mistake { fail parser.objection else mistake }
+  _ = parser.script() catch mistake {
+    // A `{` that's never closed is found last, but may come first.
+    if parser.objection is some(earlier) and earlier.offset < mistake.offset { fail earlier }
+    fail mistake
+  }
+
   if parser.objection is some(mistake) { fail mistake }
 }
 

@@ -174,6 +174,11 @@ test "a folder's name may have any character but these" {
 
 fn range_of(first: Int, last: Int) -> List<Int> { List.filled_by(last - first + 1, i => first + i) }
 
+test "a \{ that's never closed comes before the silent mistakes in its block" {
+  inside = each(`file ".."`, `if cc is " a" {}`, "\rkeep")
+  expect mistake("if cc exists \{ {inside}\n") == "1:14 this \{ is never closed"
+}
+
 // Where a line has a mistake, `column` says where.
 table Line    | text: Str                     | column: Int? | statements: Int {
   blank       | ""                            | none         | 0
