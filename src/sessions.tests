@@ -5,13 +5,21 @@ import ./model { Mail, Rule, Word }
 // A step names a version by counting back from the next one, so that it often exists.
 type Age = Int where 0 <= it <= 3
 
+pub table Mistake | written: Str {
+  stray_brace     | "}"
+  outer_space     | `if subject ends with "red " {}`
+  lone_cr         | "# red\rdiscard"
+  dots            | `file "red/.."`
+  invisible       | "file \"red\u{200b}\""
+}
+
 pub type Step =
   | put_sample(Word, Mail)
   | get_sample(Word)
   | delete_sample(Word)
   | list_samples
   | put_script(List<Rule>)
-  | put_broken_script(List<Rule>)
+  | put_broken_script(List<Rule>, Mistake)
   | get_script(Age)
   | delete_script(Age)
   | list_scripts
@@ -45,7 +53,7 @@ pub fn Account.request(self, step: Step) -> Text {
     :delete_sample(word) => "DELSAMPLE {word.name}"
     :list_samples => "SAMPLES"
     :put_script(rules) => "PUTSCRIPT\n{model.written(rules)}."
-    :put_broken_script(rules) => "PUTSCRIPT\n{model.written(rules)}}\n."
+    :put_broken_script(rules, mistake) => "PUTSCRIPT\n{model.written(rules)}{mistake.written}\n."
     :get_script(age) => "GETSCRIPT {@version(age)}"
     :delete_script(age) => "DELSCRIPT {@version(age)}"
     :list_scripts => "SCRIPTS"
@@ -83,7 +91,7 @@ pub fn Account.reply(edit self, step: Step, code: Str) -> Text {
       @next_version += 1
       "OK {@next_version - 1}"
     }
-    :put_broken_script(_) => "ERR bad_script"
+    :put_broken_script(_, _) => "ERR bad_script"
     :get_script(age) => {
       rules = @scripts.get(@version(age)) else return "ERR no_version"
       fetched(model.written(rules))
