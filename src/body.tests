@@ -237,6 +237,12 @@ test "no other text has its lines joined" (paragraphs: List<Paragraph>) {
   expect_body(mail_of(content_type, text), text)
 }
 
+test "a flowed line's first space is stuffing" {
+  flowed = "text/plain; format=flowed; delsp=yes"
+  expect_body(mail_of(flowed, "blue \n blue"), "blueblue")
+  expect_body(mail_of(flowed, "blue \n  blue"), "blue blue")
+}
+
 test "lines are joined after they're decoded, and a uuencoded file is still left out" {
   flowed = "text/plain; format=flowed; delsp=yes"
   expect_body(

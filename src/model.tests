@@ -124,7 +124,7 @@ fn Format.written(self, body: Str) -> Text {
       "Content-Type: text/html\r\n\r\n<title>red</title><p class=blue>{html}</p>\r\n"
     }
     :flowed => {
-      lines = body.replace("E", "E \r\n")
+      lines = body.replace("E", "E \r\n ")  // Each new line is stuffed, since a space may be next.
       "Content-Type: text/plain; format=flowed; delsp=yes\r\n\r\n{lines}\r\n"
     }
   }
