@@ -74,6 +74,29 @@ fn try_most_files(edit server: Connection) {
   _ = check(edit server, "TRIAL 0 s0", 2, "OK")
 }
 
+// Each of these would take minutes or more if its cost grew with the square of its size.
+fn try_hardest_bodies(edit server: Connection) {
+  attributes = List.filled_by(150_000, number => "a{number.hex(1)} ").join("")
+  (html, flowed) = ("text/html", "text/plain; format=flowed; delsp=yes")
+  for (content_type, start, piece) in [
+    (html, "", "<div>a"),
+    (html, "<b>".repeat(150_000), "</i>"),
+    (html, "", "<"),
+    (html, "", "<!--"),
+    (html, "&", "a"),
+    (html, "<a {attributes}>", "a"),
+    (html, "", "<iframe>"),
+    (html, "", "<svg><title>"),
+    (flowed, "", "a \n"),
+    (flowed, "", ">"),
+  ] {
+    head = "Content-Type: {content_type}\n\n{start}"
+    message = head + piece.repeat((mebibyte - 1 - head.size) / piece.size)
+    _ = check(edit server, "PUTSAMPLE s0\n{message}\n.", 0, "OK")
+    _ = check(edit server, "TRIAL 0 s0", 2, "OK")
+  }
+}
+
 // This gets the largest replies: every sample is filed in 1,000 folders.
 fn try_most_folders(edit server: Connection) {
   message = "\n{"a".repeat(80_000)}\n"
@@ -107,6 +130,7 @@ fn main() {
   with_server(server => {
     try_longest_headers(edit server)
     try_most_files(edit server)
+    try_hardest_bodies(edit server)
     try_most_folders(edit server)
   })
 
