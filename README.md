@@ -109,12 +109,12 @@ Plain text counts as it's written, except that `format=flowed` lines are joined 
 The proofs are about calls that return, so they don't rule out a panic. They take the store and Stet's other libraries at their word.
 
 **Scripts with errors**
-- Proved: only a script that the parser accepts is ever saved, a saved version never changes, and the active version is always a saved one or version 0.
-- Only tested: that the parser finds every mistake, and reads a script as described above.
+- Proved: only a script that passes the check of uploads is ever saved, and such a script parses. A saved version never changes, and the active version is always a saved one or version 0.
+- Only tested: that the check finds every mistake, that the parser reads a script as described above, and that it still reads the versions that an earlier build saved.
 
 **Where a message goes**
 - Proved: a run takes just the actions that the parsed script calls for, given its tests' answers. The message goes to just the folders that those actions name, or to the inbox if none claims it. It's lost only if a `discard` ran. No outcome has a folder twice, even as "inbox" and "INBOX" or with an accent encoded in two ways.
-- Only tested: reading the message, answering the tests, and turning a name in a script into its folder's one spelling.
+- Only tested: reading the message, answering the tests, and turning a name in a script into its folder's one spelling. That includes that HTML markup never matches, and that reading takes time and memory in proportion to a sample's size.
 
 **The change list**
 - Proved: it has exactly those of your samples whose outcomes differ between the active version and the proposed one, each once. The proposed one is the version in the parsed request. A line is sent for each of them before the code is made.
@@ -125,7 +125,7 @@ The proofs are about calls that return, so they don't rule out a panic. They tak
 - Only tested: that the connection holds its last list, and that each list has a new code. Nothing can show that you read the list.
 
 **Saving and deleting**
-- Proved: a sample, or a script that parses, is accepted exactly when it fits your quota. Any sample of yours can be deleted, and so can any saved version but the active one. Each of those touches no other sample or script, and changes nothing if it's refused.
+- Proved: a sample, or a script with no mistakes, is accepted exactly when it fits your quota. Any sample of yours can be deleted, and so can any saved version but the active one. Each of those touches no other sample or script, and changes nothing if it's refused.
 - Only tested: that a request's text is turned into the right one of those edits, the limit on each upload's size, races between connections, and that what's confirmed survives a crash or a failing disk.
 
 **Other users**
