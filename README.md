@@ -125,7 +125,7 @@ The proofs are about calls that return, so they don't rule out a panic. They tak
 - Only tested: that the connection holds its last list, and that each list has a new code. Nothing can show that you read the list.
 
 **Saving and deleting**
-- Proved: a sample, or a script with no mistakes, is accepted exactly when it fits your quota. Any sample of yours can be deleted, and so can any saved version but the active one. Each of those touches no other sample or script, and changes nothing if it's refused.
+- Proved: a sample, or a script that passes the check of uploads, is accepted exactly when it fits your quota. Any sample of yours can be deleted, and so can any saved version but the active one. Each of those touches no other sample or script, and changes nothing if it's refused.
 - Only tested: that a request's text is turned into the right one of those edits, the limit on each upload's size, races between connections, and that what's confirmed survives a crash or a failing disk.
 
 **Other users**
