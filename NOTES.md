@@ -9,11 +9,15 @@ None.
 3. No message is filed twice in one folder.
 4. The change list has exactly the samples whose outcomes differ.
 5. A version becomes active only after I was sent its change list, and only while that list is still true.
-6. Nobody else can see or change my scripts and samples.
+6. Nobody else can see or change my scripts, samples and expectations.
 7. What the server has confirmed survives a crash.
-8. A version that I saved can always be fetched, tried and activated, even if it would be refused today. It's parsed again at each use, so a stricter rule may apply only to new uploads.
+8. A version that I saved can always be fetched and tried, even if its upload would be refused today, and only an expectation can keep it from being activated. It's parsed again at each use, so a stricter rule may apply only to new uploads.
 9. A word that's only in a message's HTML markup never makes a `body` test pass.
 10. Reading a sample takes time and memory in proportion to its size, however its HTML is nested or broken.
+11. Activating any version but 0 never changes a sample's outcome to one that misses its expectation, whatever my other connections are doing. Version 0 is never refused for an expectation.
+12. `CHECK` lists exactly the samples whose expectations are missed.
+13. An expectation changes only by my `EXPECT`, `UNEXPECT` or `DELSAMPLE` of that sample, or by my `PIN` if it had none.
+14. However slow my script is, none of my requests holds up other users.
 
 ## Other rules
 - Commands may be in any case. The rule language's words are in lower case.
@@ -37,4 +41,7 @@ None.
 - Blocks, parentheses and `not` each count toward the nesting limit. An `else if` doesn't.
 - A user with no samples may activate a version. Its change list is empty, and says that it compared no samples.
 - Saving a sample makes codes stale even if its bytes are the same as before.
-- A user's `TRIAL` and `CHANGES` requests run one at a time. One that has waited a minute for its turn gets `ERR busy`. No script is refused or stopped for being slow.
+- `EXPECT` has the same 1,024 bytes as any line, and a longer one gets `ERR too_long` and is closed. Its folders are separated as a request's words are, so a tab will do, but `"a""b"` and a `#` comment are faults.
+- `PIN` works from when it gets its turn until it has saved. Whatever makes codes stale in that time makes it stale too, even an `EXPECT` that changed nothing.
+- A stale code's message says that samples or the active version have changed, and an expectation counts as part of its sample. A stale `PIN` has a message of its own.
+- A user's `TRIAL`, `CHANGES`, `CHECK` and `PIN` requests run one at a time. One that has waited a minute for its turn gets `ERR busy`. No script is refused or stopped for being slow.
