@@ -1,6 +1,7 @@
 // Puts trials and changes into words.
 import json
 import ./changes { Change }
+import ./expectation { Expectation }
 import ./filter { Event, Step, Trial }
 import ./message { Message }
 import ./outcome { Outcome }
@@ -14,6 +15,13 @@ const max_excerpt_size = 80
 pub fn outcome_text(outcome: Outcome) -> Text {
   if outcome.is_empty() { return "discarded" }
   outcome.keys().sorted().map(folder => json.quote(folder)).join(" ")
+}
+
+pub fn expectation_text(expected: Expectation) -> Text {
+  match expected {
+    :delivered => "delivered"
+    :exactly(outcome) => outcome_text(outcome)
+  }
 }
 
 pub fn change_text(change: Change) -> Text {

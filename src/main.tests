@@ -4,7 +4,7 @@ import server/scenarios {
   checkpoint, close, power_loss, send_sigterm, set_disk_fault, start, wait, write_bytes,
   write_bytes_until,
 }
-import ./model { Mail, Rule }
+import ./model { Mail, Rule, Wish }
 import ./refusal { Refusal }
 import ./sessions { Account, Step }
 
@@ -469,6 +469,10 @@ test "a list that's out of date activates nothing" {
       "PUTSAMPLE dad\n.",
       "PUTSAMPLE dad\nFrom: dad@home.example\n.",
       "DELSAMPLE dad",
+      "EXPECT mum delivered",
+      "EXPECT mum delivered",
+      "UNEXPECT mum",
+      "UNEXPECT mum",
     ] {
       code = code_for("a", 1)
       expect send("other", edit_request) == "OK"
@@ -492,6 +496,114 @@ test "a list stays good through uploads of scripts, and through other users' edi
     expect send("ann", "PUTSCRIPT\ndiscard\n.") == "OK 2"
     expect send("ann", "ACTIVATE 1 {code}") == "OK"
     expect active_version("ann") == "1" and active_version("bob") == "0"
+  })
+}
+
+// ## Expectations
+
+fn activate(connection: Str, version: Int) -> Text {
+  send(connection, "ACTIVATE {version} {code_for(connection, version)}")
+}
+
+fn send_all(connection: Str, requests: [Str]) {
+  for request in requests { expect send(connection, request) == "OK" }
+}
+
+// Gives Ann three samples and three versions, of which the first is active, on connection "a".
+fn with_payslip(scenario: fn()) {
+  with_server(() => {
+    sign_in("a")
+    put_sample("a", "pay", "no-reply@work.example")
+    put_sample("a", "home", "me@home.example")
+    put_sample("a", "news", "no-reply@shop.example")
+    filing = `if from ends with "@work.example" { file "Work" }`
+    discarding = `if from starts with "no-reply@" { discard }`
+    expect send("a", "PUTSCRIPT\n{filing}\n.") == "OK 1"
+    expect send("a", "PUTSCRIPT\n{discarding}\n.") == "OK 2"
+    expect send("a", "PUTSCRIPT\n{filing}\n{discarding}\n.") == "OK 3"
+    expect activate("a", 1) == "OK"
+    scenario()
+  })
+}
+
+test "expectations are set, listed, replaced and removed" {
+  with_payslip(() => {
+    send_all("a", ["EXPECT pay Delivered", " expect\tnews  DISCARDED \r", "UNEXPECT home"])
+    expect send("a", "EXPECTS") == "* news: discarded\n* pay: delivered\nOK"
+    send_all("a", ["EXPECT pay \"# a\" \t\"delivered\"", "UNEXPECT news"])
+    expect send("a", "EXPECTS") == "* pay: \"# a\" \"delivered\"\nOK"
+  })
+}
+
+test "the order, repeats and spellings of expected folders don't matter, but their spaces do" {
+  with_payslip(() => {
+    send_all("a", [`EXPECT home "Work" "inbox" "Two  spaces" "INBOX" "a \"b\""`])
+    expect send("a", "EXPECTS").lines() == [`* home: "INBOX" "Two  spaces" "Work" "a \"b\""`, "OK"]
+    send_all("a", ["EXPECT home \"e\u{301}\" \"\u{e9}\""])
+    expect send("a", "EXPECTS") == "* home: \"\u{e9}\"\nOK"
+  })
+}
+
+test "a refused request about expectations changes nothing, and spoils no code" {
+  with_payslip(() => {
+    code = code_for("a", 3)
+    for request in [
+      "EXPECT", "EXPECT pay", "EXPECT a/b ", "UNEXPECT", "UNEXPECT pay x", "EXPECTS x",
+    ] {
+      expect is_refused(send("a", request), :usage)
+    }
+
+    for fault in [
+      "Work",
+      `"Work`,
+      `""`,
+      `"a/../b"`,
+      `discarded "Work"`,
+      `"Work" delivered`,
+      "delivered delivered",
+      `"a""b"`,
+      `"a", "b"`,
+      `"a" # b`,
+      "#",
+      `"a\n"`,
+      `" a"`,
+      "\"a\tb\"",
+      "\"a\u{202e}\"",
+      "\u{b}",
+      "\u{feff}\"a\"",
+    ] {
+      expect is_refused(send("a", "EXPECT pay {fault}"), :bad_outcome)
+      expect is_refused(send("a", "EXPECT nosuch {fault}"), :bad_outcome)
+      expect is_refused(send("a", "EXPECT a/b {fault}"), :bad_name)
+    }
+
+    expect is_refused(send("a", "EXPECT nosuch delivered"), :no_sample)
+    expect is_refused(send("a", "UNEXPECT nosuch"), :no_sample)
+    expect send("a", "EXPECTS") == "OK"
+    expect send("a", "ACTIVATE 3 {code}") == "OK"
+  })
+}
+
+test "an expected folder has to be UTF-8, though it may have U+FFFD" {
+  with_payslip(() => {
+    latin_1: [u8; 1] = [0xe9]
+    expect write_bytes("a", concat(["EXPECT pay \"", latin_1, "\"\n"]), 5s).bytes()
+      == Refusal.bad_outcome.line()
+    expect write_bytes("a", concat(["EXPECT ", latin_1, " ", latin_1, "\n"]), 5s).bytes()
+      == Refusal.bad_name.line()
+    expect send("a", "EXPECT pay \"\u{fffd}\"") == "OK"
+  })
+}
+
+test "replacing a sample keeps its expectation, and deleting it removes it" {
+  with_payslip(() => {
+    send_all("a", [`EXPECT pay "Work"`])
+    put_sample("a", "pay", "no-reply@payroll.example")
+    expect send("a", "EXPECTS") == "* pay: \"Work\"\nOK"
+
+    send_all("a", ["DELSAMPLE pay"])
+    put_sample("a", "pay", "no-reply@payroll.example")
+    expect send("a", "EXPECTS") == "OK"
   })
 }
 
@@ -550,12 +662,17 @@ type Person = ann | bob
 type Event = by_ann(Step) | by_bob(Step) | switch_version(Person, List<Rule>) | power_failure
 type Events = List<Event> where it.size <= 24
 
-test "every reply in two users' sessions is the model's" (mails: [Mail; 3], events: Events) {
+test "every reply in two users' sessions is the model's" (
+  mails: [Mail; 3],
+  wish: Wish?,
+  events: Events,
+) {
   with_server(() => {
     var accounts = [Account.new(), Account.new()]
     for person in Person.all { sign_in(person.name, person.name) }
     play(edit accounts, :ann, [:put_sample(:red, mails[0]), :put_sample(:green, mails[1])])
     play(edit accounts, :bob, [:put_sample(:red, mails[2])])
+    if wish is some(given) { play(edit accounts, :ann, [:set_expectation(:red, given)]) }
 
     for event in events {
       match event {
@@ -580,6 +697,7 @@ test "every reply in two users' sessions is the model's" (mails: [Mail; 3], even
         :activate,
         :list_samples,
         :list_scripts,
+        :list_expectations,
         :trial(1, none),
         :list_changes(2),
       ])

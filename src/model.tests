@@ -345,6 +345,33 @@ pub fn Mail.trial_lines(self, name: Str, rules: [Rule]) -> Text {
   "* {name}: {@outcome_text(rules)}\n{reasons.join("")}"
 }
 
+// ## Where a sample belongs
+
+table Place   | written: Str | folder: Str {
+  inbox       | `"INBOX"`    | "INBOX"
+  lower_inbox | `"inbox"`    | "INBOX"
+  red         | `"red"`      | "red"
+  green       | `"green"`    | "green"
+}
+
+type Places = List<Place> where 1 <= it.size <= 3
+
+pub type Wish = discarded | delivered | places(Places)
+
+pub fn Wish.written(self) -> Text {
+  match self {
+    :discarded => "Discarded"
+    :delivered => "DELIVERED"
+    :places(places) => places.map(place => place.written).join(" ")
+  }
+}
+
+// The model keeps an expectation as the text that replies show.
+pub fn Wish.shown(self) -> Text {
+  :places(places) = self else return @written().lower_ascii()
+  Set.of(places.map(place => "\"{place.folder}\"")).keys().sorted().join(" ")
+}
+
 // ## The comparison
 
 const ann = User("ann")

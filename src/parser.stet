@@ -74,6 +74,20 @@ pub fn is_valid(source: Str) -> Bool {
   true
 }
 
+// Reads quoted folders with spaces between them. Returns none if the text has anything else, or a
+// folder that an upload would be refused for.
+pub fn parse_folders(text: Str) -> Set<Folder>? {
+  // This scanner skips no comments.
+  var parser = Parser { input: scan.new(text), lines: scan.LineIndex.new(text) }
+  var folders = Set<Folder>()
+  while parser.input.skip_to_token() is not none {
+    folders.add(parser.folder() catch _ { return none })
+    if parser.input.peek_byte() is some(next) and not next.is_space() { return none }
+  }
+
+  if parser.objection is none { folders } else { none }
+}
+
 fn Parser.object(edit self, at: Size, message: Str) {
   if @objection is none { @objection = @input.error_at(at, message) }
 }

@@ -32,6 +32,14 @@ pub fn lookup_is_private(a: State, b: State, user: User, lookup: Lookup) -> Proo
   proof_only(identical(first, second))
 }
 
+pub fn expectations_are_private(a: State, b: State, user: User) -> ProofOnly<Bool> fails nothing {
+  proved require a.agrees_with(b, user)
+  claim result
+
+  proof state.listings_agree(a, b, user)
+  proof_only(identical(a.examples_of(user), b.examples_of(user)))
+}
+
 pub fn trial_is_private(
   a: State,
   b: State,

@@ -1,4 +1,7 @@
 // Parses a client's lines. README.md lists the commands.
+import ./expectation { Expectation }
+import ./outcome { Outcome }
+import ./parser
 import ./refusal { Refusal }
 import ./sample { SampleName }
 import ./script { Version }
@@ -14,6 +17,9 @@ pub table Verb | max_upload: Size? {
   getscript    | none
   delscript    | none
   scripts      | none
+  expect       | none
+  unexpect     | none
+  expects      | none
   trial        | none
   changes      | none
   activate     | none
@@ -23,6 +29,7 @@ pub table Verb | max_upload: Size? {
 pub type Request =
   | update(Update)
   | lookup(Lookup)
+  | list_expectations
   | trial(version: Version, only: SampleName?)
   | list_changes(version: Version)
   | quit
@@ -31,6 +38,7 @@ pub type Request =
 pub type Update =
   | put_sample(name: SampleName)
   | delete_sample(name: SampleName)
+  | set_expectation(name: SampleName, expected: Expectation?)
   | put_script
   | delete_script(version: Version)
   | activate(version: Version, code: Text)
@@ -50,8 +58,17 @@ pub fn parse_auth(line: Str) -> Str? {
 
 pub fn parse_verb(word: Str) -> Verb? { Verb.from_name(word.lower_ascii()) }
 
-pub fn parse_request(verb: Verb, arguments: [Str]) -> Request {
-  match (verb, arguments) {
+// Returns the first word, and all that follows it, without outer spaces.
+pub fn cut_word(line: [u8]) -> ([u8], [u8]) {
+  trimmed = line.trim()
+  word = trimmed.words().first() else trimmed
+  (word, trimmed[word.size..].trim_start())
+}
+
+pub fn parse_request(verb: Verb, arguments: [u8]) -> Request {
+  text = arguments.utf8_lossy()
+  words = text.words().list()
+  match (verb, words[..]) {
     (:putsample, [name]) => :update(:put_sample(parse_name(name)))
     (:getsample, [name]) => :lookup(:get_sample(parse_name(name)))
     (:delsample, [name]) => :update(:delete_sample(parse_name(name)))
@@ -60,6 +77,10 @@ pub fn parse_request(verb: Verb, arguments: [Str]) -> Request {
     (:getscript, [version]) => :lookup(:get_script(parse_version(version)))
     (:delscript, [version]) => :update(:delete_script(parse_version(version)))
     (:scripts, []) => :lookup(:list_scripts)
+    (:expect, [name, _, ..]) =>
+      :update(:set_expectation(parse_name(name), parse_expectation(cut_word(arguments).1)))
+    (:unexpect, [name]) => :update(:set_expectation(parse_name(name), none))
+    (:expects, []) => :list_expectations
     (:trial, [version]) => :trial(parse_version(version), none)
     (:trial, [version, name]) => :trial(parse_version(version), parse_name(name))
     (:changes, [version]) => :list_changes(parse_version(version))
@@ -73,4 +94,15 @@ fn parse_name(word: Str) -> SampleName { SampleName.of(word) else fail Refusal.b
 
 fn parse_version(word: Str) -> Version {
   Version(word.parse_digits(10) else fail Refusal.no_version)
+}
+
+// This takes the bytes as they were sent, since a folder's spaces and its encoding both matter.
+fn parse_expectation(written: [u8]) -> Expectation {
+  text = written.utf8() else fail Refusal.bad_outcome
+  if text.equals_no_case_ascii("delivered") { return :delivered }
+  if text.equals_no_case_ascii("discarded") { return :exactly(Frozen.of(Outcome())) }
+
+  folders = parser.parse_folders(text) else fail Refusal.bad_outcome
+  if folders.is_empty() { fail Refusal.bad_outcome }
+  :exactly(Frozen.of(folders))
 }

@@ -10,6 +10,7 @@ pub table Refusal | message: Str {
   // A connection stays open after these, and nothing has changed.
   usage           | "the command has the wrong number of arguments"
   bad_name        | "a sample's name is 1 to 64 letters, digits, dots, dashes and underscores"
+  bad_outcome     | "expect discarded, delivered, or valid folders in double quotes with spaces between"
   no_sample       | "you have no sample with that name"
   samples_full    | "there's no room for that sample, so delete another first"
   not_utf8        | "a script has to be UTF-8"

@@ -1,6 +1,7 @@
 // What each request does and is told, as a function of the stored data and of who is asking.
 // privacy.stet has a proof for each function here that takes the State, so add one for any new one.
 import ./changes { Change }
+import ./expectation { Expectation }
 import ./explain
 import ./filter
 import ./message { Message }
@@ -39,8 +40,18 @@ pub fn to_update(
       (old state).active_version(user)
     }
 
-  // A change list stays good until a sample is edited, a version is activated or its own is
-  // deleted.
+  // An expectation changes only by an EXPECT, UNEXPECT or DELSAMPLE of its sample.
+  claim every name: SampleName {
+    (now, was) = (state.expectation(user, name), (old state).expectation(user, name))
+    match update {
+      :set_expectation(named, expected) if succeeds and named == name => identical(now, expected)
+      :delete_sample(named) if succeeds and named == name => now is none
+      else => identical(now, was)
+    }
+  }
+
+  // A change list stays good until a sample or an expectation is edited, a version is activated or
+  // its own is deleted.
   claim every ticket: Ticket {
     if (old state).is_usable(ticket, user) {
       state.is_usable(ticket, user)
@@ -53,6 +64,7 @@ pub fn to_update(
   match update {
     :put_sample(name) => state.put_sample(user, name, Sample { message: upload })
     :delete_sample(name) => state.delete_sample(user, name)
+    :set_expectation(name, expected) => state.set_expectation(user, name, expected)
     :put_script => {
       source = upload.utf8() else fail Refusal.not_utf8
       return "OK {state.add_script(user, source)}\n"
@@ -100,6 +112,10 @@ fn data_lines(text: [u8]) -> List<u8> {
   }
 
   lines
+}
+
+pub fn expectation_line(name: SampleName, expected: Expectation) -> Text {
+  "* {name}: {explain.expectation_text(expected)}\n"
 }
 
 // Returns all that a trial's reply is made from.

@@ -1,6 +1,6 @@
 // A plain model of the protocol, which main.tests compares with the server. Each user has an
 // Account that knows nothing of the others, so a reply that depends on another user can't match.
-import ./model { Mail, Rule, Word }
+import ./model { Mail, Rule, Wish, Word }
 
 // A step names a version by counting back from the next one, so that it often exists.
 type Age = Int where 0 <= it <= 3
@@ -23,6 +23,9 @@ pub type Step =
   | get_script(Age)
   | delete_script(Age)
   | list_scripts
+  | set_expectation(Word, Wish)
+  | remove_expectation(Word)
+  | list_expectations
   | trial(Age, Word?)
   | list_changes(Age)
   | activate
@@ -33,6 +36,7 @@ type LastList { version: Int, code: Text, is_stale: Bool = false }
 
 pub type Account {
   samples: Map<Text, Mail> = Map(),
+  expectations: Map<Text, Text> = Map(),
   scripts: Map<Int, List<Rule>>,
   next_version: Int = 1,
   active: Int = 0,
@@ -57,6 +61,9 @@ pub fn Account.request(self, step: Step) -> Text {
     :get_script(age) => "GETSCRIPT {@version(age)}"
     :delete_script(age) => "DELSCRIPT {@version(age)}"
     :list_scripts => "SCRIPTS"
+    :set_expectation(word, wish) => "EXPECT {word.name} {wish.written()}"
+    :remove_expectation(word) => "UNEXPECT {word.name}"
+    :list_expectations => "EXPECTS"
     :trial(age, only) => "TRIAL {@version(age)} {only?.name else ""}"
     :list_changes(age) => "CHANGES {@version(age)}"
     :activate => "ACTIVATE {last.version} {last.code}"
@@ -80,6 +87,7 @@ pub fn Account.reply(edit self, step: Step, code: Str) -> Text {
     }
     :delete_sample(word) => {
       if @samples.swap_remove(word.name) is none { return "ERR no_sample" }
+      _ = @expectations.swap_remove(word.name)
       @outdate_list()
       "OK"
     }
@@ -103,6 +111,22 @@ pub fn Account.reply(edit self, step: Step, code: Str) -> Text {
     :list_scripts => {
       versions = @scripts.keys().sorted()
       versions.map(it => if it == @active { "* {it} active\n" } else { "* {it}\n" }).join("") + "OK"
+    }
+    :set_expectation(word, wish) => {
+      if not @samples.has(word.name) { return "ERR no_sample" }
+      @expectations[word.name] = wish.shown()
+      @outdate_list()
+      "OK"
+    }
+    :remove_expectation(word) => {
+      if not @samples.has(word.name) { return "ERR no_sample" }
+      _ = @expectations.swap_remove(word.name)
+      @outdate_list()
+      "OK"
+    }
+    :list_expectations => {
+      names = @expectations.keys().sorted()
+      names.map(name => "* {name}: {@expectations[name]}\n").join("") + "OK"
     }
     :trial(age, only) => @trial(@version(age), only)
     :list_changes(age) => @list_changes(@version(age), code)

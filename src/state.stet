@@ -2,6 +2,7 @@
 import server/saved_state
 import server/store
 import ./changes { Change }
+import ./expectation { Example, Expectation }
 import ./offer { Consent }
 import ./parser
 import ./refusal { Refusal }
@@ -27,6 +28,7 @@ pub type State {
   workbenches: store.Table<User, Workbench> = store.Table(),
   samples: store.Table<(User, SampleName), Sample> = store.Table(),
   scripts: store.Table<(User, Version), SavedScript> = store.Table(),
+  expectations: store.Table<(User, SampleName), Expectation> = store.Table(),
 
   // What allowed each user's last activation. It's here only for the rules to see.
   consents: store.Table<User, Consent, store.Unsaved> = store.Table(),
@@ -48,7 +50,7 @@ pub State is saved_state.Stored {
     proved require versions_are_fixed
 
     previews_expire = tx.keeps_rule(
-      "a change of samples or of the active version expires previews",
+      "a change of samples, of expectations or of the active version expires previews",
       expires_previews(before, after),
     )
     proved require previews_expire
@@ -58,6 +60,11 @@ pub State is saved_state.Stored {
       activates_only_by_consent(before, after),
     )
     proved require has_consent
+
+    tx.guard_rule(
+      "only a saved sample has an expectation",
+      leaves_no_stray_expectation(before, after),
+    )
 
     active_is_saved = keeps_active_scripts(before, after)
     tx.guard_rule("the active version is a saved script", active_is_saved)
@@ -93,10 +100,22 @@ fn keeps_active_scripts(before: State, after: State) -> Bool {
     })
 }
 
+fn leaves_no_stray_expectation(before: State, after: State) -> Bool {
+  after.expectations.all_changes(before.expectations, (key, _, later) => {
+    later is none or after.samples.has(key)
+  })
+    and after.samples.all_changes(before.samples, (key, _, later) => {
+      later is not none or not after.expectations.has(key)
+    })
+}
+
 fn expires_previews(before: State, after: State) -> Bool {
   after.samples.all_changes(before.samples, ((user, _), _, _) => {
     after.workbench(user).revision > before.workbench(user).revision
   })
+    and after.expectations.all_changes(before.expectations, ((user, _), _, _) => {
+      after.workbench(user).revision > before.workbench(user).revision
+    })
     and after.workbenches.all_changes(before.workbenches, (user, _, _) => {
       (earlier, later) = (before.workbench(user), after.workbench(user))
       later.revision > earlier.revision
@@ -110,8 +129,11 @@ fn activates_only_by_consent(before: State, after: State) -> Bool {
     needed = Ticket { user, version: later.active, revision: earlier.revision }
     later.active == earlier.active or after.consents.get(user)?.ticket == needed
   })
-    // An edit to the samples in the same change would make the list untrue.
+    // An edit to the samples or their expectations in the same change would make the list untrue.
     and after.samples.all_changes(before.samples, ((user, _), _, _) => {
+      after.workbench(user).active == before.workbench(user).active
+    })
+    and after.expectations.all_changes(before.expectations, ((user, _), _, _) => {
       after.workbench(user).active == before.workbench(user).active
     })
 }
@@ -126,11 +148,14 @@ fn State.expire_previews(edit self, user: User) {
 // Whether two States have the same data for this user, whatever they have for anyone else.
 pub spec fn State.agrees_with(self, other: State, user: User) -> Bool {
   // This names every table, so that a new one can't be left out.
-  State { workbenches, samples, scripts, consents } = self
+  State { workbenches, samples, scripts, expectations, consents } = self
   identical(workbenches.row(user), other.workbenches.row(user))
     and identical(consents.row(user), other.consents.row(user))
     and (every name: SampleName {
       identical(samples.row((user, name)), other.samples.row((user, name)))
+    })
+    and (every name: SampleName {
+      identical(expectations.row((user, name)), other.expectations.row((user, name)))
     })
     and (every version: Version {
       identical(scripts.row((user, version)), other.scripts.row((user, version)))
@@ -143,6 +168,8 @@ pub proof fn listings_agree(a: State, b: State, user: User) {
   claim identical(a.samples_of(user), b.samples_of(user)) by {
     same_members_sorted(a.samples_of(user), b.samples_of(user), (x, y) => x.0 < y.0)
   }
+
+  claim identical(a.examples_of(user), b.examples_of(user))
 
   claim identical(a.saved_versions(user), b.saved_versions(user)) by {
     same_members_sorted(a.saved_versions(user), b.saved_versions(user), (x, y) => x < y)
@@ -170,11 +197,18 @@ pub fn State.sample(self, user: User, name: SampleName) -> Sample {
   @samples.get((user, name)) else fail Refusal.no_sample
 }
 
-// Nothing differs from `earlier`, except for this sample and that the user's previews have expired.
+// Nothing differs from `earlier`, except for this sample and its expectation, and that the user's
+// previews have expired.
 spec fn State.differs_only_in_sample(self, earlier: State, user: User, name: SampleName) -> Bool {
   (now, was) = (@workbench(user), earlier.workbench(user))
   @samples.differs_only_at(earlier.samples, (user, name))
-    and identical(self, State { ..earlier, samples: @samples, workbenches: @workbenches })
+    and @expectations.differs_only_at(earlier.expectations, (user, name))
+    and identical(self, State {
+      ..earlier,
+      samples: @samples,
+      expectations: @expectations,
+      workbenches: @workbenches,
+    })
     and @workbenches.differs_only_at(earlier.workbenches, user)
     and now == Workbench { ..was, revision: now.revision }
     and now.revision > was.revision
@@ -195,6 +229,7 @@ pub fn State.put_sample(edit self, user: User, name: SampleName, sample: Sample)
     @samples.row((user, name)) == sample and @differs_only_in_sample(old self, user, name)
   }
 
+  claim identical(@expectations, old @expectations)
   claim if fails { identical(self, old self) }
 
   others = @samples_of(user).filter(((other, _)) => other != name)
@@ -209,13 +244,56 @@ pub fn State.delete_sample(edit self, user: User, name: SampleName) {
   // Any sample that the user has can be deleted, and only that one goes.
   claim if old @samples.row((user, name)) is none { fails Refusal.no_sample } else { succeeds }
   claim if succeeds {
-    @samples.row((user, name)) is none and @differs_only_in_sample(old self, user, name)
+    @samples.row((user, name)) is none
+      and @expectations.row((user, name)) is none
+      and @differs_only_in_sample(old self, user, name)
   }
 
   claim if fails { identical(self, old self) }
 
   if not @samples.has((user, name)) { fail Refusal.no_sample }
   @samples.remove((user, name))
+  @expectations.remove((user, name))
+  @expire_previews(user)
+}
+
+// ## Expectations
+
+pub fn State.expectation(self, user: User, name: SampleName) -> Expectation? {
+  claim identical(result, @expectations.row((user, name)))
+
+  @expectations.get((user, name))
+}
+
+// Returns the user's samples in the order of their names, each with its expectation.
+pub fn State.examples_of(self, user: User) -> List<Example> {
+  claim result.size == @samples_of(user).size
+  claim every at, example in result {
+    identical((example.name, example.sample), @samples_of(user)[at])
+      and identical(example.expected, @expectations.row((user, example.name)))
+  }
+
+  @samples_of(user)
+    .map(((name, sample)) => Example { name, sample, expected: @expectation(user, name) })
+}
+
+// Sets or replaces a sample's expectation, or with none, removes it.
+pub fn State.set_expectation(edit self, user: User, name: SampleName, expected: Expectation?) {
+  claim if old @samples.row((user, name)) is none { fails Refusal.no_sample } else { succeeds }
+  claim if succeeds {
+    identical(@expectations.row((user, name)), expected)
+      and @differs_only_in_sample(old self, user, name)
+  }
+
+  claim identical(@samples, old @samples)
+  claim if fails { identical(self, old self) }
+
+  if not @samples.has((user, name)) { fail Refusal.no_sample }
+  match expected {
+    some(given) => @expectations.put((user, name), given)
+    none => @expectations.remove((user, name))
+  }
+
   @expire_previews(user)
 }
 

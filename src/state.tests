@@ -55,11 +55,13 @@ test "one user's ticket activates nothing for another" {
 // ## The rules, broken on purpose
 
 // Returns whether the rules allow this edit, starting from a State in which Ann has two scripts,
-// and the first is active.
-fn is_allowed(make_edit: fn(edit State)) -> Bool {
+// and the first is active. She also has a sample with an expectation.
+fn is_allowed(make_edit: fn(edit State) fails Refusal) -> Bool {
   var before = State {}
   for source in ["keep", "discard"] { _ = before.add_script(ann, source) }
   before.activate(ann, before.consent_to(1))
+  before.samples.put((ann, "kept"), sample_of_size(1))
+  before.expectations.put((ann, "kept"), :delivered)
 
   var after = copy before, tx = saved_state.fake_tx("", Moment.epoch())
   make_edit(edit after)
@@ -135,5 +137,25 @@ test "one change can't both activate a version and edit the samples that its lis
     state.samples.put((ann, "a"), sample_of_size(1))
     state.set_active(2)
     state.expire_previews(ann)
+  })
+}
+
+test "an expectation needs a sample, expires previews, and can't change during an activation" {
+  expect is_allowed(state => state.set_expectation(ann, "kept", none))
+  expect is_allowed(state => state.delete_sample(ann, "kept"))
+  expect not is_allowed(state => state.expectations.remove((ann, "kept")))
+  expect not is_allowed(state => {
+    state.expectations.put((ann, "missing"), :delivered)
+    state.expire_previews(ann)
+  })
+
+  expect not is_allowed(state => {
+    state.samples.remove((ann, "kept"))
+    state.expire_previews(ann)
+  })
+
+  expect not is_allowed(state => {
+    state.set_active(2)
+    state.set_expectation(ann, "kept", none)
   })
 }

@@ -48,6 +48,7 @@ fn serve(edit connection: Connection, tokens: config.Tokens) {
   claim before replies.to_update(user: asker) { sign_in returned asker }
   claim before replies.to_lookup(user: asker) { sign_in returned asker }
   claim before replies.trial_inputs(user: asker) { sign_in returned asker }
+  claim before State.examples_of(user: asker) { sign_in returned asker }
   claim before State.preview(user: asker) { sign_in returned asker }
 
   // An update is the one that the client just asked for, and its offer is from this connection.
@@ -73,17 +74,17 @@ fn answer_requests(edit connection: Connection, user: User) {
   var offer: Offer? = none
   loop {
     connection.mark_idle()
-    line = connection.read_line(max_line_size).utf8_lossy()
-    words = line.words().list()
-    [first, ..] = words else continue
+    line = connection.read_line(max_line_size)
+    (first, arguments) = protocol.cut_word(line)
+    if first.is_empty() { continue }
 
     // A misspelled upload ends the connection, so that its text isn't run as commands. For the same
     // reason, an upload is read before its arguments are checked.
-    verb = protocol.parse_verb(first) else fail Refusal.unknown
+    verb = protocol.parse_verb(first.utf8_lossy()) else fail Refusal.unknown
     upload = if verb.max_upload is some(limit) { read_upload(edit connection, limit) } else { [] }
 
     {
-      request = protocol.parse_request(verb, words[1..])
+      request = protocol.parse_request(verb, arguments)
       respond(edit connection, user, edit offer, request, upload)
       if request is :quit { return }
     } catch Refusal(reason) {
@@ -138,6 +139,7 @@ fn respond(
       connection.send(reply)
     }
     :lookup(lookup) => connection.send(replies.to_lookup(database.state(), user, lookup))
+    :list_expectations => send_expectations(edit connection, user)
     :trial(version, only) => {
       connection.flush()
       in_turn(user, () => send_trials(edit connection, user, version, only))
@@ -148,6 +150,17 @@ fn respond(
     }
     :quit => connection.send("OK\n")
   }
+}
+
+// These are sent a line at a time, since all of them together can be very large.
+fn send_expectations(edit connection: Connection, user: User) {
+  examples = database.state().examples_of(user)
+  for example in examples {
+    expected = example.expected else continue
+    connection.send(replies.expectation_line(example.name, expected))
+  }
+
+  connection.send("OK\n")
 }
 
 // Each sample's lines are sent as they're ready, since all of them together can be very large.
