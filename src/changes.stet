@@ -30,6 +30,6 @@ pub fn between(current: Script, proposed: Script, samples: [(SampleName, Sample)
 }
 
 // The outcome that a trial shows for this sample.
-spec fn outcome_of(script: Script, sample: Sample) -> Outcome {
+pub spec fn outcome_of(script: Script, sample: Sample) -> Outcome {
   filter.run(script, Message.read(sample.message)).outcome
 }

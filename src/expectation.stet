@@ -1,6 +1,11 @@
-// Where a user says that a sample belongs.
+// Where a user says that a sample belongs, and whether a script puts it there.
+import ./changes
+import ./filter
+import ./meaning
+import ./message { Message }
 import ./outcome { Outcome }
 import ./sample { Sample, SampleName }
+import ./script { Script }
 
 // `discarded` is exactly the outcome that has no folders. An outcome can have 1,000, so it's
 // shared.
@@ -8,3 +13,40 @@ pub type Expectation = delivered | exactly(Frozen<Outcome>)
 
 // A sample, with all that its user has said about it.
 pub data Example { name: SampleName, sample: Sample, expected: Expectation? }
+
+pub fn Expectation.is_met_by(self, outcome: Outcome) -> Bool {
+  claim result == meaning.meets(outcome, self)
+
+  match self {
+    :delivered => not outcome.is_empty()
+    :exactly(folders) => outcome == folders.value
+  }
+}
+
+pub data Miss { name: SampleName, outcome: Outcome, expected: Expectation }
+
+pub fn misses(script: Script, examples: [Example]) -> List<Miss> {
+  // The list has exactly the samples whose expectations are missed, in order.
+  claim identical(result, examples.filter_map(example => miss_of(script, example)))
+
+  var found = List<Miss>()
+  for example in examples {
+    expected = example.expected else continue
+    outcome = filter.run(script, Message.read(example.sample.message)).outcome
+    if not expected.is_met_by(outcome) {
+      found.push(Miss { name: example.name, outcome, expected })
+    }
+  }
+
+  found
+}
+
+spec fn miss_of(script: Script, example: Example) -> Miss? {
+  expected = try example.expected
+  outcome = changes.outcome_of(script, example.sample)
+  if meaning.meets(outcome, expected) {
+    none
+  } else {
+    Miss { name: example.name, outcome, expected }
+  }
+}

@@ -1,7 +1,7 @@
 // Puts trials and changes into words.
 import json
 import ./changes { Change }
-import ./expectation { Expectation }
+import ./expectation { Expectation, Miss }
 import ./filter { Event, Step, Trial }
 import ./message { Message }
 import ./outcome { Outcome }
@@ -23,6 +23,12 @@ pub fn expectation_text(expected: Expectation) -> Text {
     :exactly(outcome) => outcome_text(outcome)
   }
 }
+
+pub fn miss_text(miss: Miss) -> Text {
+  "{miss.name}: {outcome_text(miss.outcome)}{but_expected(miss.expected)}"
+}
+
+fn but_expected(expected: Expectation) -> Text { ", but expected {expectation_text(expected)}" }
 
 pub fn change_text(change: Change) -> Text {
   "{change.name}: {outcome_text(change.before)} -> {outcome_text(change.after)}"

@@ -579,6 +579,8 @@ test "a refused request about expectations changes nothing, and spoils no code" 
 
     expect is_refused(send("a", "EXPECT nosuch delivered"), :no_sample)
     expect is_refused(send("a", "UNEXPECT nosuch"), :no_sample)
+    expect is_refused(send("a", "CHECK 9"), :no_version)
+    expect send("a", "CHECK 2") == "OK unmet=0 expected=0 samples=3"
     expect send("a", "EXPECTS") == "OK"
     expect send("a", "ACTIVATE 3 {code}") == "OK"
   })
@@ -600,10 +602,37 @@ test "replacing a sample keeps its expectation, and deleting it removes it" {
     send_all("a", [`EXPECT pay "Work"`])
     put_sample("a", "pay", "no-reply@payroll.example")
     expect send("a", "EXPECTS") == "* pay: \"Work\"\nOK"
+    expect send("a", "CHECK 1").lines()
+      == [`* pay: "INBOX", but expected "Work"`, "OK unmet=1 expected=1 samples=3"]
 
     send_all("a", ["DELSAMPLE pay"])
     put_sample("a", "pay", "no-reply@payroll.example")
     expect send("a", "EXPECTS") == "OK"
+  })
+}
+
+test "a check lists just the samples whose expectations a version misses" {
+  with_payslip(() => {
+    send_all("a", ["EXPECT pay Delivered", "EXPECT news discarded"])
+    expect send("a", "CHECK 1").lines()
+      == [`* news: "INBOX", but expected discarded`, "OK unmet=1 expected=2 samples=3"]
+    expect send("a", "CHECK 3") == "OK unmet=0 expected=2 samples=3"
+
+    send_all("a", [`EXPECT news "discarded"`, `EXPECT pay "Work" "INBOX"`])
+    expect send("a", "CHECK 3") == """
+      * news: discarded, but expected "discarded"
+      * pay: "Work", but expected "INBOX" "Work"
+      OK unmet=2 expected=2 samples=3
+      """
+  })
+}
+
+test "expected folders are met in any order, but not with one more" {
+  with_payslip(() => {
+    expect send("a", "PUTSCRIPT\nkeep file \"Work\"\n.") == "OK 4"
+    send_all("a", [`EXPECT home "INBOX" "Work"`, `EXPECT news "Work" "inbox"`, `EXPECT pay "Work"`])
+    expect send("a", "CHECK 4").lines()
+      == [`* pay: "INBOX" "Work", but expected "Work"`, "OK unmet=1 expected=3 samples=3"]
   })
 }
 
@@ -699,6 +728,7 @@ test "every reply in two users' sessions is the model's" (
         :list_scripts,
         :list_expectations,
         :trial(1, none),
+        :check(1),
         :list_changes(2),
       ])
     }

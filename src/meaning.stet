@@ -1,5 +1,8 @@
-// What a script means, for claims to refer to. None of this is built into the program.
+// What scripts and expectations mean, for claims to refer to. None of this is built into the
+// program.
+import ./expectation { Expectation }
 import ./message { Message }
+import ./outcome { Outcome }
 import ./script { Action, Branch, Condition, Statement }
 
 pub spec fn holds(condition: Condition, message: Message) -> Bool {
@@ -30,4 +33,10 @@ pub spec fn branch_actions(branches: [Branch], message: Message) -> [Action] {
   }
 
   block_actions(branches[0].block, message)
+}
+
+// A message is delivered if some folder gets it. Expected folders must all get it, and no others.
+pub spec fn meets(outcome: Outcome, expected: Expectation) -> Bool {
+  :exactly(folders) = expected else return outcome.size > 0
+  outcome.has_all(folders) and folders.has_all(outcome)
 }

@@ -372,6 +372,10 @@ pub fn Wish.shown(self) -> Text {
   Set.of(places.map(place => "\"{place.folder}\"")).keys().sorted().join(" ")
 }
 
+pub fn is_met(expected: Str, outcome: Str) -> Bool {
+  if expected == "delivered" { outcome != "discarded" } else { outcome == expected }
+}
+
 // ## The comparison
 
 const ann = User("ann")

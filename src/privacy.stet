@@ -56,6 +56,17 @@ pub fn trial_is_private(
   proof_only(identical(first, second))
 }
 
+pub fn check_is_private(a: State, b: State, user: User, version: Version) -> ProofOnly<Bool>
+    fails nothing {
+  proved require a.agrees_with(b, user)
+  claim result
+
+  proof state.listings_agree(a, b, user)
+  first = reply_of(() => a.check(user, version))
+  second = reply_of(() => b.check(user, version))
+  proof_only(identical(first, second))
+}
+
 pub fn change_list_is_private(a: State, b: State, user: User, version: Version) -> ProofOnly<Bool>
     fails nothing {
   proved require a.agrees_with(b, user)

@@ -21,6 +21,7 @@ pub table Verb | max_upload: Size? {
   unexpect     | none
   expects      | none
   trial        | none
+  check        | none
   changes      | none
   activate     | none
   quit         | none
@@ -31,6 +32,7 @@ pub type Request =
   | lookup(Lookup)
   | list_expectations
   | trial(version: Version, only: SampleName?)
+  | check(version: Version)
   | list_changes(version: Version)
   | quit
 
@@ -83,6 +85,7 @@ pub fn parse_request(verb: Verb, arguments: [u8]) -> Request {
     (:expects, []) => :list_expectations
     (:trial, [version]) => :trial(parse_version(version), none)
     (:trial, [version, name]) => :trial(parse_version(version), parse_name(name))
+    (:check, [version]) => :check(parse_version(version))
     (:changes, [version]) => :list_changes(parse_version(version))
     (:activate, [version, code]) => :update(:activate(parse_version(version), code))
     (:quit, []) => :quit

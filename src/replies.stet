@@ -1,7 +1,7 @@
 // What each request does and is told, as a function of the stored data and of who is asking.
 // privacy.stet has a proof for each function here that takes the State, so add one for any new one.
 import ./changes { Change }
-import ./expectation { Expectation }
+import ./expectation { Expectation, Miss }
 import ./explain
 import ./filter
 import ./message { Message }
@@ -10,7 +10,7 @@ import ./protocol { Lookup, Update }
 import ./refusal { Refusal }
 import ./sample { Sample, SampleName }
 import ./script { Script, Version }
-import ./state { Preview, State, Ticket, User }
+import ./state { Preview, Report, State, Ticket, User }
 
 // Carries out an update, and returns its reply.
 pub fn to_update(
@@ -137,6 +137,12 @@ pub fn trial_lines(script: Script, name: SampleName, sample: Sample) -> Text {
   for reason in explain.reasons(trial, message) { lines.add("*   {reason}\n") }
 
   lines
+}
+
+pub fn miss_line(miss: Miss) -> Text { "* {explain.miss_text(miss)}\n" }
+
+pub fn end_of_check(report: Report) -> Text {
+  "OK unmet={report.misses.size} expected={report.expected_count} samples={report.sample_count}\n"
 }
 
 pub fn change_line(change: Change) -> Text { "* {explain.change_text(change)}\n" }

@@ -27,6 +27,7 @@ pub type Step =
   | remove_expectation(Word)
   | list_expectations
   | trial(Age, Word?)
+  | check(Age)
   | list_changes(Age)
   | activate
   | activate_with_wrong_code
@@ -65,6 +66,7 @@ pub fn Account.request(self, step: Step) -> Text {
     :remove_expectation(word) => "UNEXPECT {word.name}"
     :list_expectations => "EXPECTS"
     :trial(age, only) => "TRIAL {@version(age)} {only?.name else ""}"
+    :check(age) => "CHECK {@version(age)}"
     :list_changes(age) => "CHANGES {@version(age)}"
     :activate => "ACTIVATE {last.version} {last.code}"
     :activate_with_wrong_code => "ACTIVATE {last.version} {last.code.first_bytes(7)}"
@@ -129,6 +131,7 @@ pub fn Account.reply(edit self, step: Step, code: Str) -> Text {
       names.map(name => "* {name}: {@expectations[name]}\n").join("") + "OK"
     }
     :trial(age, only) => @trial(@version(age), only)
+    :check(age) => @check(@version(age))
     :list_changes(age) => @list_changes(@version(age), code)
     :activate => @activate()
     :activate_with_wrong_code | :activate_wrong_version => "ERR not_previewed"
@@ -149,6 +152,23 @@ fn Account.trial(self, version: Int, only: Word?) -> Text {
   if only is not none and names.is_empty() { return "ERR no_sample" }
 
   names.map(name => @samples[name].trial_lines(name, rules)).join("") + "OK"
+}
+
+fn Account.check(self, version: Int) -> Text {
+  rules = @scripts.get(version) else return "ERR no_version"
+  var lines = List<Text>()
+  for name in @names() {
+    outcome = @samples[name].outcome_text(rules)
+    if @complaint(name, outcome) is some(ending) { lines.push("* {name}: {outcome}{ending}\n") }
+  }
+
+  "{lines.join("")}OK unmet={lines.size} expected={@expectations.size} samples={@samples.size}"
+}
+
+// Returns the end of a sample's line, if this outcome misses its expectation.
+fn Account.complaint(self, name: Str, outcome: Str) -> Text? {
+  expected = try @expectations.get(name)
+  if model.is_met(expected, outcome) { none } else { ", but expected {expected}" }
 }
 
 fn Account.list_changes(edit self, version: Int, code: Str) -> Text {

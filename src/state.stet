@@ -2,7 +2,7 @@
 import server/saved_state
 import server/store
 import ./changes { Change }
-import ./expectation { Example, Expectation }
+import ./expectation { Example, Expectation, Miss }
 import ./offer { Consent }
 import ./parser
 import ./refusal { Refusal }
@@ -295,6 +295,26 @@ pub fn State.set_expectation(edit self, user: User, name: SampleName, expected: 
   }
 
   @expire_previews(user)
+}
+
+// How a version does against a user's expectations.
+pub data Report { misses: List<Miss>, expected_count: Size, sample_count: Size }
+
+pub fn State.check(self, user: User, version: Version) -> Report {
+  claim succeeds == @has_version(user, version)
+
+  // It runs that version on all the user's samples that have expectations.
+  claim if succeeds {
+    identical(result.misses, expectation.misses(@script(user, version), @examples_of(user)))
+  }
+
+  script = @script(user, version)
+  examples = @examples_of(user)
+  Report {
+    misses: expectation.misses(script, examples),
+    expected_count: examples.count(example => example.expected is not none),
+    sample_count: examples.size,
+  }
 }
 
 // ## Scripts

@@ -15,7 +15,7 @@ import ./refusal { Refusal }
 import ./replies
 import ./sample { SampleName }
 import ./script { Version }
-import ./state { database, Preview, State, User }
+import ./state { database, Preview, Report, State, User }
 
 const max_line_size = 1_024
 const max_wait_for_turn = 1m
@@ -49,6 +49,7 @@ fn serve(edit connection: Connection, tokens: config.Tokens) {
   claim before replies.to_lookup(user: asker) { sign_in returned asker }
   claim before replies.trial_inputs(user: asker) { sign_in returned asker }
   claim before State.examples_of(user: asker) { sign_in returned asker }
+  claim before State.check(user: asker) { sign_in returned asker }
   claim before State.preview(user: asker) { sign_in returned asker }
 
   // An update is the one that the client just asked for, and its offer is from this connection.
@@ -58,7 +59,11 @@ fn serve(edit connection: Connection, tokens: config.Tokens) {
       and (if held is some(seen) { send_list returned seen })
   }
 
-  // A change list is for the version that the client just asked about.
+  // A check or a change list is for the version that the client just asked about.
+  claim before State.check(version: asked) {
+    last protocol.parse_request returned :check(parsed) and parsed == asked
+  }
+
   claim before State.preview(version: asked) {
     last protocol.parse_request returned :list_changes(parsed) and parsed == asked
   }
@@ -144,6 +149,10 @@ fn respond(
       connection.flush()
       in_turn(user, () => send_trials(edit connection, user, version, only))
     }
+    :check(version) => {
+      connection.flush()
+      in_turn(user, () => send_check(edit connection, user, version))
+    }
     :list_changes(version) => {
       connection.flush()
       offer = in_turn(user, () => send_changes(edit connection, user, version))
@@ -172,6 +181,26 @@ fn send_trials(edit connection: Connection, user: User, version: Version, only: 
   }
 
   connection.send("OK\n")
+}
+
+fn send_check(edit connection: Connection, user: User, version: Version) {
+  claim before send_report(report: sent) {
+    any State.check(version: asked) returned made { asked == version and identical(made, sent) }
+  }
+
+  state = database.state()
+  report = cores.compute(() => state.check(user, version)) else fail Refusal.busy
+  send_report(edit connection, report)
+}
+
+fn send_report(edit connection: Connection, report: Report) {
+  claim if succeeds {
+    every miss in report.misses { was_sent(replies.miss_line(miss)) }
+  }
+
+  for miss in report.misses { connection.send(replies.miss_line(miss)) }
+
+  connection.send(replies.end_of_check(report))
 }
 
 fn send_changes(edit connection: Connection, user: User, version: Version) -> Offer {
