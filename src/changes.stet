@@ -1,29 +1,41 @@
 // Finds the samples that two scripts treat differently.
+import ./expectation { Example, Expectation }
 import ./filter
+import ./meaning
 import ./message { Message }
 import ./outcome { Outcome }
 import ./sample { Sample, SampleName }
 import ./script { Script }
 
-pub data Change { name: SampleName, before: Outcome, after: Outcome }
+pub data Change { name: SampleName, before: Outcome, after: Outcome, expected: Expectation? }
 
-pub fn between(current: Script, proposed: Script, samples: [(SampleName, Sample)]) -> List<Change> {
+// Returns the sample's expectation, if its new outcome misses it.
+pub fn Change.missed(self) -> Expectation? {
+  claim (result is none) == (@expected is not some(wanted) or meaning.meets(@after, wanted))
+
+  expected = try @expected
+  if expected.is_met_by(@after) { none } else { expected }
+}
+
+pub fn between(current: Script, proposed: Script, examples: [Example]) -> List<Change> {
   // The list has exactly the samples whose outcomes differ, in order, with both outcomes of each.
   claim result
-    == samples
-      .map(((name, sample)) => Change {
-        name,
-        before: outcome_of(current, sample),
-        after: outcome_of(proposed, sample),
+    == examples
+      .map(example => Change {
+        name: example.name,
+        before: outcome_of(current, example.sample),
+        after: outcome_of(proposed, example.sample),
+        expected: example.expected,
       })
       .filter(change => change.before != change.after)
 
   var changes = List<Change>()
-  for (name, sample) in samples {
+  for example in examples {
+    Example { name, sample, expected } = example
     message = Message.read(sample.message)
     before = filter.run(current, message).outcome
     after = filter.run(proposed, message).outcome
-    if before != after { changes.push(Change { name, before, after }) }
+    if before != after { changes.push(Change { name, before, after, expected }) }
   }
 
   changes

@@ -3,7 +3,8 @@ import ./parser
 fn changed_names(current: Str, proposed: Str) -> List<Text> {
   samples = ["a", "b", "c"].map(subject => {
     name: SampleName = subject
-    (name, Sample { message: Frozen.of(copy "Subject: {subject}\n\n".bytes) })
+    sample = Sample { message: Frozen.of(copy "Subject: {subject}\n\n".bytes) }
+    Example { name, sample, expected: none }
   })
 
   between(parser.parse(current), parser.parse(proposed), samples).map(change => "{change.name}")

@@ -31,7 +31,12 @@ pub fn miss_text(miss: Miss) -> Text {
 fn but_expected(expected: Expectation) -> Text { ", but expected {expectation_text(expected)}" }
 
 pub fn change_text(change: Change) -> Text {
-  "{change.name}: {outcome_text(change.before)} -> {outcome_text(change.after)}"
+  text = "{change.name}: {outcome_text(change.before)} -> {outcome_text(change.after)}"
+  if change.missed() is some(expected) { text + but_expected(expected) } else { text }
+}
+
+pub fn verdict(expected: Expectation, outcome: Outcome) -> Text {
+  "expected {expectation_text(expected)}: {if expected.is_met_by(outcome) { "met" } else { "not met" }}"
 }
 
 // Returns the lines that say how the message got its outcome.

@@ -636,6 +636,27 @@ test "expected folders are met in any order, but not with one more" {
   })
 }
 
+test "a sample's trial ends by saying whether its expectation is met" {
+  with_payslip(() => {
+    plain = send("a", "TRIAL 1 pay").trim_suffix("OK")
+    send_all("a", [`EXPECT pay "Work" "INBOX"`])
+    expect send("a", "TRIAL 1 pay") == "{plain}*   expected \"INBOX\" \"Work\": not met\nOK"
+    send_all("a", [`EXPECT pay "Work"`])
+    expect send("a", "TRIAL 1 pay") == "{plain}*   expected \"Work\": met\nOK"
+  })
+}
+
+test "a change list marks each new outcome that misses its expectation" {
+  with_payslip(() => {
+    send_all("a", ["EXPECT pay Delivered", "EXPECT news discarded", `EXPECT home "Family"`])
+    expect preview("a", 2).0 == """
+      * news: "INBOX" -> discarded
+      * pay: "Work" -> discarded, but expected delivered
+      OK changed=2 samples=3
+      """
+  })
+}
+
 // ## Data from an earlier build
 
 // These were written by a build that matched markup and refused fewer scripts, and only the zeros

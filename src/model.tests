@@ -2,6 +2,7 @@
 // generated from a few words and written out as text, so the parser and the mail reader are
 // covered.
 import scan { ParseError }
+import ./expectation { Example }
 import ./filter
 import ./message { Message }
 import ./offer { Offer }
@@ -408,8 +409,8 @@ test "a script puts a message where the model does" (rules: List<Rule>, mail: Ma
 fn expect_same_trial(rules: [Rule], mail: Mail) {
   var state = State.new()
   version = upload(edit state, rules, 0) else return
-  expect replies.trial_lines(state.script(ann, version), "a", mail.as_sample())
-    == mail.trial_lines("a", rules)
+  example = Example { name: "a", sample: mail.as_sample(), expected: none }
+  expect replies.trial_lines(state.script(ann, version), example) == mail.trial_lines("a", rules)
 }
 
 test "a trial is explained as the model explains it" (rules: List<Rule>, mail: Mail) {

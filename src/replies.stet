@@ -1,7 +1,7 @@
 // What each request does and is told, as a function of the stored data and of who is asking.
 // privacy.stet has a proof for each function here that takes the State, so add one for any new one.
 import ./changes { Change }
-import ./expectation { Expectation, Miss }
+import ./expectation { Example, Expectation, Miss }
 import ./explain
 import ./filter
 import ./message { Message }
@@ -124,17 +124,20 @@ pub fn trial_inputs(
   user: User,
   version: Version,
   only: SampleName?,
-) -> (Script, List<(SampleName, Sample)>) {
+) -> (Script, List<Example>) {
   script = state.script(user, version)
-  name = only else return (script, state.samples_of(user))
-  (script, [(name, state.sample(user, name))])
+  name = only else return (script, state.examples_of(user))
+  sample = state.sample(user, name)
+  (script, [Example { name, sample, expected: state.expectation(user, name) }])
 }
 
-pub fn trial_lines(script: Script, name: SampleName, sample: Sample) -> Text {
+pub fn trial_lines(script: Script, example: Example) -> Text {
+  Example { name, sample, expected } = example
   message = Message.read(sample.message)
   trial = filter.run(script, message)
   var lines = "* {name}: {explain.outcome_text(trial.outcome)}\n"
   for reason in explain.reasons(trial, message) { lines.add("*   {reason}\n") }
+  if expected is some(wanted) { lines.add("*   {explain.verdict(wanted, trial.outcome)}\n") }
 
   lines
 }

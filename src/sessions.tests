@@ -151,7 +151,13 @@ fn Account.trial(self, version: Int, only: Word?) -> Text {
   names = @names().filter(name => only is none or only?.name == name)
   if only is not none and names.is_empty() { return "ERR no_sample" }
 
-  names.map(name => @samples[name].trial_lines(name, rules)).join("") + "OK"
+  names.map(name => @samples[name].trial_lines(name, rules) + @verdict(name, rules)).join("") + "OK"
+}
+
+fn Account.verdict(self, name: Str, rules: [Rule]) -> Text {
+  expected = @expectations.get(name) else return ""
+  is_met = model.is_met(expected, @samples[name].outcome_text(rules))
+  "*   expected {expected}: {if is_met { "met" } else { "not met" }}\n"
 }
 
 fn Account.check(self, version: Int) -> Text {
@@ -177,7 +183,8 @@ fn Account.list_changes(edit self, version: Int, code: Str) -> Text {
   for name in @names() {
     before = @samples[name].outcome_text(@scripts[@active])
     after = @samples[name].outcome_text(proposed)
-    if before != after { lines.push("* {name}: {before} -> {after}\n") }
+    ending = @complaint(name, after) else ""
+    if before != after { lines.push("* {name}: {before} -> {after}{ending}\n") }
   }
 
   @last_list = LastList { version, code }

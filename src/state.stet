@@ -433,7 +433,7 @@ pub fn State.preview(self, user: User, version: Version) -> Preview {
     result.changes == changes.between(
       @script(user, @active_version(user)),
       @script(user, version),
-      @samples_of(user),
+      @examples_of(user),
     )
   }
 
@@ -445,10 +445,10 @@ pub fn State.preview(self, user: User, version: Version) -> Preview {
 
   current = @script(user, @active_version(user))
   proposed = @script(user, version)
-  samples = @samples_of(user)
+  examples = @examples_of(user)
   Preview {
-    changes: changes.between(current, proposed, samples),
-    sample_count: samples.size,
+    changes: changes.between(current, proposed, examples),
+    sample_count: examples.size,
     ticket: Ticket { user, version, revision: @workbench(user).revision },
   }
 }

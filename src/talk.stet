@@ -174,9 +174,9 @@ fn send_expectations(edit connection: Connection, user: User) {
 
 // Each sample's lines are sent as they're ready, since all of them together can be very large.
 fn send_trials(edit connection: Connection, user: User, version: Version, only: SampleName?) {
-  (script, samples) = replies.trial_inputs(database.state(), user, version, only)
-  for (name, sample) in samples {
-    lines = cores.compute(() => replies.trial_lines(script, name, sample)) else fail Refusal.busy
+  (script, examples) = replies.trial_inputs(database.state(), user, version, only)
+  for example in examples {
+    lines = cores.compute(() => replies.trial_lines(script, example)) else fail Refusal.busy
     connection.send(lines)
   }
 
