@@ -657,6 +657,54 @@ test "a change list marks each new outcome that misses its expectation" {
   })
 }
 
+test "a version that would discard the payslip isn't activated" {
+  with_payslip(() => {
+    send_all("a", ["EXPECT pay Delivered", "EXPECT news discarded"])
+    code = code_for("a", 2)
+    for _ in 0..2 { expect is_refused(send("a", "ACTIVATE 2 {code}"), :unmet) }
+    expect is_refused(send("a", "ACTIVATE 2 wrong"), :not_previewed)
+    send_all("a", ["DELSCRIPT 2"])
+    expect is_refused(send("a", "ACTIVATE 2 {code}"), :no_version)
+    expect active_version("a") == "1"
+
+    expect activate("a", 3) == "OK"
+    expect is_refused(activate("a", 1), :unmet)  // Having been active before is no excuse.
+  })
+}
+
+test "a missed expectation is an obstacle only if its sample moves" {
+  with_payslip(() => {
+    send_all("a", [`EXPECT home "Family"`, `EXPECT news "Shops"`])
+    code = code_for("a", 3)
+    expect is_refused(send("a", "ACTIVATE 3 {code}"), :unmet)
+    send_all("a", ["UNEXPECT news"])
+    expect is_refused(send("a", "ACTIVATE 3 {code}"), :stale)
+    expect activate("a", 3) == "OK"
+    expect send("a", "CHECK 3").lines()
+      == [`* home: "INBOX", but expected "Family"`, "OK unmet=1 expected=1 samples=3"]
+  })
+}
+
+test "version 0 may miss an expectation, but needs its code, and another empty script may not" {
+  with_payslip(() => {
+    send_all("a", [`EXPECT pay "Work"`])
+    expect send("a", "PUTSCRIPT\n.") == "OK 4"
+    expect is_refused(activate("a", 4), :unmet)
+    expect is_refused(send("a", "ACTIVATE 0 {code_for("a", 4)}"), :not_previewed)
+    expect activate("a", 0) == "OK"
+  })
+}
+
+test "an expectation from another connection holds too" {
+  with_payslip(() => {
+    sign_in("b")
+    code = code_for("a", 2)
+    send_all("b", ["EXPECT pay delivered"])
+    expect is_refused(send("a", "ACTIVATE 2 {code}"), :stale)
+    expect is_refused(activate("a", 2), :unmet)
+  })
+}
+
 // ## Data from an earlier build
 
 // These were written by a build that matched markup and refused fewer scripts, and only the zeros
@@ -806,6 +854,18 @@ test "a list that's made while a sample arrives either has that sample or is sta
 
     reply = send("a", "ACTIVATE 1 {code}")
     expect if list.contains("* dad:") { reply == "OK" } else { is_refused(reply, :stale) }
+  })
+}
+
+test "a list that's made while an expectation arrives either shows its miss or is stale" {
+  with_payslip(() => {
+    sign_in("b")
+    ((list, code), _) = simulate(only: [], () => {
+      tasks.all(() => preview("a", 2), () => send_all("b", ["EXPECT pay delivered"]))
+    })
+
+    reason: Refusal = if list.contains("but expected") { :unmet } else { :stale }
+    expect is_refused(send("a", "ACTIVATE 2 {code}"), reason)
   })
 }
 

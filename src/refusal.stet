@@ -19,6 +19,7 @@ pub table Refusal | message: Str {
   scripts_full    | "there's no room for another script, so delete one first"
   not_previewed   | "send CHANGES for that version on this connection, and use the code it ends with"
   stale           | "your samples or active version have changed since that list, so send CHANGES again"
+  unmet           | "that would move a sample to where it isn't expected, so mend the script or change the expectation"
   busy            | "nothing was done, so try again later"
 }
 

@@ -23,14 +23,15 @@ pub fn to_update(
   // Everyone else's data stays as it was.
   claim every other: User { other == user or state.agrees_with(old state, other) }
 
-  // ACTIVATE works exactly when it repeats the version and the code of an offer that's still good.
-  // No other update changes the active version.
+  // ACTIVATE works exactly when it repeats the version and the code of an offer that's still good,
+  // and that misses no expectation or is for version 0. No other update changes the active version.
   claim if update is :activate(version, code) {
     succeeds
       == (offer is some(seen)
         and seen.ticket.version == version
         and seen.code == code
-        and (old state).is_usable(seen.ticket, user))
+        and (old state).is_usable(seen.ticket, user)
+        and (version == Version(0) or not seen.ticket.has_miss))
   }
 
   claim state.active_version(user)

@@ -194,7 +194,12 @@ fn Account.list_changes(edit self, version: Int, code: Str) -> Text {
 fn Account.activate(edit self) -> Text {
   list = @last_list else return "ERR not_previewed"
   if list.is_stale { return "ERR stale" }
-  if not @scripts.has(list.version) { return "ERR no_version" }
+  proposed = @scripts.get(list.version) else return "ERR no_version"
+  for name, mail in @samples {
+    after = mail.outcome_text(proposed)
+    moves = after != mail.outcome_text(@scripts[@active])
+    if list.version != 0 and moves and @complaint(name, after) is not none { return "ERR unmet" }
+  }
 
   @active = list.version
   @outdate_list()

@@ -3,6 +3,7 @@ import server/saved_state
 import server/store
 import ./changes { Change }
 import ./expectation { Example, Expectation, Miss }
+import ./meaning
 import ./offer { Consent }
 import ./parser
 import ./refusal { Refusal }
@@ -56,7 +57,7 @@ pub State is saved_state.Stored {
     proved require previews_expire
 
     has_consent = tx.keeps_rule(
-      "the active version changes only with its user's consent to a change list that's still true",
+      "the active version changes only with its user's consent to a change list that's still true, and that misses no expectation unless it's for version 0",
       activates_only_by_consent(before, after),
     )
     proved require has_consent
@@ -126,8 +127,11 @@ fn expires_previews(before: State, after: State) -> Bool {
 fn activates_only_by_consent(before: State, after: State) -> Bool {
   after.workbenches.all_changes(before.workbenches, (user, _, _) => {
     (earlier, later) = (before.workbench(user), after.workbench(user))
-    needed = Ticket { user, version: later.active, revision: earlier.revision }
-    later.active == earlier.active or after.consents.get(user)?.ticket == needed
+    if later.active == earlier.active { return true }
+
+    ticket = after.consents.get(user)?.ticket else return false
+    (ticket.user, ticket.version, ticket.revision) == (user, later.active, earlier.revision)
+      and (later.active == no_rules or not ticket.has_miss)
   })
     // An edit to the samples or their expectations in the same change would make the list untrue.
     and after.samples.all_changes(before.samples, ((user, _), _, _) => {
@@ -416,7 +420,15 @@ pub fn State.delete_script(edit self, user: User, version: Version) {
 // ## Activation
 
 // Says whose change list this was, for which version, and when it was made.
-pub type Ticket { user: User, pub readonly version: Version, revision: Int }
+pub type Ticket {
+  user: User,
+  pub readonly version: Version,
+  revision: Int,
+
+  // Whether a new outcome in the list misses its expectation. It's kept here so that activating
+  // runs no script, since every user's writes would have to wait for that.
+  pub readonly has_miss: Bool,
+}
 
 // What activating a version would change. No other module can make one or edit its list.
 pub type Preview {
@@ -438,7 +450,24 @@ pub fn State.preview(self, user: User, version: Version) -> Preview {
   }
 
   claim if succeeds {
-    result.ticket == Ticket { user, version, revision: @workbench(user).revision }
+    result.ticket == Ticket { ..result.ticket, user, version, revision: @workbench(user).revision }
+  }
+
+  // The ticket has a miss exactly when the list does.
+  claim if succeeds {
+    result.ticket.has_miss == any change in result.changes { change.missed() is not none }
+  }
+
+  // If it has none, every stored sample stays where it is or goes where it's expected.
+  claim if succeeds and not result.ticket.has_miss {
+    every name: SampleName {
+      if @samples.row((user, name)) is some(sample)
+          and @expectations.row((user, name)) is some(expected) {
+        now = changes.outcome_of(@script(user, @active_version(user)), sample)
+        next = changes.outcome_of(@script(user, version), sample)
+        next == now or meaning.meets(next, expected)
+      }
+    }
   }
 
   claim if succeeds { result.sample_count == @samples_of(user).size }
@@ -446,17 +475,24 @@ pub fn State.preview(self, user: User, version: Version) -> Preview {
   current = @script(user, @active_version(user))
   proposed = @script(user, version)
   examples = @examples_of(user)
+  list = changes.between(current, proposed, examples)
+  has_miss = list.any(change => change.missed() is not none)
   Preview {
-    changes: changes.between(current, proposed, examples),
+    changes: list,
     sample_count: examples.size,
-    ticket: Ticket { user, version, revision: @workbench(user).revision },
+    ticket: Ticket { user, version, revision: @workbench(user).revision, has_miss },
   }
 }
 
 pub fn State.activate(edit self, user: User, consent: Consent) {
   // A ticket works exactly when it's the user's own, its preview hasn't expired and its version
-  // hasn't been deleted.
-  claim succeeds == (old self).is_usable(consent.ticket, user)
+  // hasn't been deleted, and its list has no miss or is for version 0.
+  claim succeeds
+    == ((old self).is_usable(consent.ticket, user)
+      and (consent.ticket.version == Version(0) or not consent.ticket.has_miss))
+
+  // Every other refusal comes first.
+  claim if fails Refusal.unmet { (old self).is_usable(consent.ticket, user) }
   claim if succeeds { @active_version(user) == consent.ticket.version }
 
   // No script or sample changes, and nothing of anyone else's.
@@ -468,11 +504,12 @@ pub fn State.activate(edit self, user: User, consent: Consent) {
 
   claim if fails { identical(self, old self) }
 
-  Ticket { user: owner, version, revision } = consent.ticket
+  Ticket { user: owner, version, revision, has_miss } = consent.ticket
   workbench = @workbench(user)
   if owner != user { fail Refusal.not_previewed }
   if revision != workbench.revision { fail Refusal.stale }
   if not @has_version(user, version) { fail Refusal.no_version }
+  if has_miss and version != no_rules { fail Refusal.unmet }
 
   @consents.put(user, consent)
   @workbenches.put(user, Workbench { ..workbench, active: version })

@@ -42,7 +42,12 @@ fn consent_for(ticket: Ticket) -> Consent {
 }
 
 fn State.consent_to(self, version: Int) -> Consent {
-  consent_for(Ticket { user: ann, version: Version(version), revision: @workbench(ann).revision })
+  consent_for(Ticket {
+    user: ann,
+    version: Version(version),
+    revision: @workbench(ann).revision,
+    has_miss: false,
+  })
 }
 
 test "one user's ticket activates nothing for another" {
@@ -124,12 +129,13 @@ fn may_activate_with(ticket: Ticket?) -> Bool {
 }
 
 test "the active version changes only with consent to that user's current list for that version" {
-  ticket = Ticket { user: ann, version: Version(2), revision: 1 }
+  ticket = Ticket { user: ann, version: Version(2), revision: 1, has_miss: false }
   expect may_activate_with(ticket)
   expect not may_activate_with(none)
   expect not may_activate_with(Ticket { ..ticket, user: bob })
   expect not may_activate_with(Ticket { ..ticket, version: Version(1) })
   expect not may_activate_with(Ticket { ..ticket, revision: each(0, 2) })
+  expect not may_activate_with(Ticket { ..ticket, has_miss: true })
 }
 
 test "one change can't both activate a version and edit the samples that its list was made from" {
