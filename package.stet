@@ -7,7 +7,7 @@ limits src/main.stet
   may edit $--data, data
   nobody may use saved_state.Tx.skip_proof
   // A connection reads the stored data only in the ways that src/privacy.stet covers.
-  only src/replies, src/privacy may use src/state.stet except src/state.State.rules, src/state.State.preview, src/state.State.examples_of, src/state.State.check
+  only src/replies, src/privacy may use src/state.stet except src/state.State.rules, src/state.State.preview, src/state.State.examples_of, src/state.State.check, src/state.State.pins
   // Code that could make its own offer could accept it too, and activate a version unseen.
   only src/talk may use src/offer.Offer.new
   // Before you list a new function here, give it a proof in src/privacy.stet if it takes the State.

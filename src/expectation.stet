@@ -50,3 +50,11 @@ spec fn miss_of(script: Script, example: Example) -> Miss? {
     Miss { name: example.name, outcome, expected }
   }
 }
+
+// Returns the outcome of each sample that has no expectation, as one that it could be given.
+pub fn pins(script: Script, examples: [Example]) -> List<(SampleName, Expectation)> {
+  examples.filter(example => example.expected is none).map(example => {
+    outcome = filter.run(script, Message.read(example.sample.message)).outcome
+    (example.name, Expectation.exactly(Frozen.of(outcome)))
+  })
+}

@@ -42,7 +42,7 @@ fn sign_in(connection: Str, user: Str = "ann") {
   expect send(connection, "AUTH secret-token-of-{user}") == "OK {user}"
 }
 
-fn is_refused(reply: Str, reason: Refusal) -> Bool { reply.starts_with("ERR {reason.name} ") }
+fn is_refused(reply: Str, reason: Refusal) -> Bool { reply.starts_with("ERR {reason.reason()} ") }
 
 // Expects the server to give just this refusal, and to close the connection.
 fn expect_closed(connection: Str, text: Str, reason: Refusal) {
@@ -548,7 +548,7 @@ test "a refused request about expectations changes nothing, and spoils no code" 
   with_payslip(() => {
     code = code_for("a", 3)
     for request in [
-      "EXPECT", "EXPECT pay", "EXPECT a/b ", "UNEXPECT", "UNEXPECT pay x", "EXPECTS x",
+      "EXPECT", "EXPECT pay", "EXPECT a/b ", "UNEXPECT", "UNEXPECT pay x", "EXPECTS x", "PIN pay",
     ] {
       expect is_refused(send("a", request), :usage)
     }
@@ -702,6 +702,49 @@ test "an expectation from another connection holds too" {
     send_all("b", ["EXPECT pay delivered"])
     expect is_refused(send("a", "ACTIVATE 2 {code}"), :stale)
     expect is_refused(activate("a", 2), :unmet)
+  })
+}
+
+test "PIN fills in the missing expectations, which are private and survive a crash" {
+  with_payslip(() => {
+    send_all("a", ["EXPECT news discarded"])
+    for count in [2, 0] {
+      code = code_for("a", 3)
+      expect send("a", "PIN") == "OK pinned={count}"
+      expect is_refused(send("a", "ACTIVATE 3 {code}"), :stale)
+    }
+
+    power_loss()
+    start([])
+    for user in ["ann", "bob"] { sign_in(user, user) }
+    listing = "* home: \"INBOX\"\n* news: discarded\n* pay: \"Work\"\nOK"
+    expect send("ann", "EXPECTS") == listing
+    (list, code) = preview("ann", 0)
+    expect list.lines()
+      == [`* pay: "Work" -> "INBOX", but expected "Work"`, "OK changed=1 samples=3"]
+    expect send("ann", "ACTIVATE 0 {code}") == "OK"
+    expect send("ann", "EXPECTS") == listing
+
+    put_sample("bob", "pay", "no-reply@work.example")
+    expect send("bob", "EXPECTS") == "OK"
+  })
+}
+
+test "CHECK and PIN wait for their user's trial, and for nobody else's" {
+  (request, reply) = each(("CHECK 1", "OK unmet=0 expected=1 samples=40"), ("PIN", "OK pinned=39"))
+  with_server(() => {
+    for connection in ["stuck", "waiting", "other"] { sign_in(connection) }
+    sign_in("bob", "bob")
+    for number in 0..40 { put_sample("stuck", "s{number}", "mum@home.example") }
+    expect send("stuck", "PUTSCRIPT\n{"if from is \"a\" \{}\n".repeat(1_000)}.") == "OK 1"
+
+    _ = write_bytes("stuck", "TRIAL 1\n", 0s)
+    expect write_bytes("waiting", "{request}\n", 5s).bytes().is_empty()
+    expect send("bob", "PIN") == "OK pinned=0"
+    send_all("other", ["EXPECT s0 delivered"])
+
+    close("stuck")
+    expect send("waiting", "") == reply
   })
 }
 
@@ -869,6 +912,31 @@ test "a list that's made while an expectation arrives either shows its miss or i
   })
 }
 
+test "of two PINs at once, the second finds nothing left to do" {
+  with_payslip(() => {
+    sign_in("b")
+    replies = simulate(only: [], () => tasks.map(["a", "b"], name => send(name, "PIN")))
+    expect replies.sorted() == ["OK pinned=0", "OK pinned=3"]
+  })
+}
+
+test "a PIN that races with an EXPECT never replaces it, and saves all or nothing" {
+  with_payslip(() => {
+    sign_in("b")
+    (reply, _) = simulate(only: [], () => {
+      tasks.all(() => send("a", "PIN"), () => send_all("b", ["EXPECT pay delivered"]))
+    })
+
+    listing = send("a", "EXPECTS")
+    if is_refused(reply, :stale) {
+      expect listing == "* pay: delivered\nOK"
+    } else {
+      expect reply is "OK pinned=2" | "OK pinned=3"
+      expect listing == "* home: \"INBOX\"\n* news: \"INBOX\"\n* pay: delivered\nOK"
+    }
+  })
+}
+
 test "what was confirmed survives a power failure" {
   with_server(() => {
     set_up("before")
@@ -948,6 +1016,33 @@ test "whatever fails, the reply to an upload or a deletion is true" {
     } else {
       expect reply.is_empty() or is_refused(reply, :down)
       expect after == before or after == write.listings_after
+    }
+  })
+}
+
+table Recording | request: Str           | success: Str  | listing_after: Str {
+  set           | "EXPECT pay discarded" | "OK"          | "* pay: discarded\nOK"
+  remove        | "UNEXPECT pay"         | "OK"          | "OK"
+  delete_sample | "DELSAMPLE pay"        | "OK"          | "OK"
+  pin           | "PIN"                  | "OK pinned=2" | "* home: \"INBOX\"\n* news: \"INBOX\"\n* pay: delivered\nOK"
+}
+
+test "whatever fails, expectations change all together or not at all, as the reply says" {
+  recording = each(Recording.all)
+  with_payslip(() => {
+    send_all("a", ["EXPECT pay delivered"])
+    before = send("a", "EXPECTS")
+    reply = simulate(() => send("a", recording.request))
+
+    sign_in("reader")
+    after = send("reader", "EXPECTS")
+    if reply == recording.success {
+      expect after == recording.listing_after
+    } else if is_refused(reply, :busy) {
+      expect after == before
+    } else {
+      expect reply.is_empty() or is_refused(reply, :down)
+      expect after == before or after == recording.listing_after
     }
   })
 }

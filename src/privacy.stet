@@ -67,6 +67,16 @@ pub fn check_is_private(a: State, b: State, user: User, version: Version) -> Pro
   proof_only(identical(first, second))
 }
 
+pub fn pins_are_private(a: State, b: State, user: User) -> ProofOnly<Bool> fails nothing {
+  proved require a.agrees_with(b, user)
+  claim result
+
+  proof state.listings_agree(a, b, user)
+  first = reply_of(() => a.pins(user))
+  second = reply_of(() => b.pins(user))
+  proof_only(identical(first, second))
+}
+
 pub fn change_list_is_private(a: State, b: State, user: User, version: Version) -> ProofOnly<Bool>
     fails nothing {
   proved require a.agrees_with(b, user)

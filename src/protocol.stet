@@ -5,6 +5,7 @@ import ./parser
 import ./refusal { Refusal }
 import ./sample { SampleName }
 import ./script { Version }
+import ./state { Pins }
 
 // If a verb has a `max_upload`, its line is followed by at most that many bytes, and then by a line
 // with just a dot.
@@ -20,6 +21,7 @@ pub table Verb | max_upload: Size? {
   expect       | none
   unexpect     | none
   expects      | none
+  pin          | none
   trial        | none
   check        | none
   changes      | none
@@ -31,6 +33,7 @@ pub type Request =
   | update(Update)
   | lookup(Lookup)
   | list_expectations
+  | pin
   | trial(version: Version, only: SampleName?)
   | check(version: Version)
   | list_changes(version: Version)
@@ -41,6 +44,7 @@ pub type Update =
   | put_sample(name: SampleName)
   | delete_sample(name: SampleName)
   | set_expectation(name: SampleName, expected: Expectation?)
+  | save_pins(Pins)  // This is the second half of a PIN, once the script has been run.
   | put_script
   | delete_script(version: Version)
   | activate(version: Version, code: Text)
@@ -83,6 +87,7 @@ pub fn parse_request(verb: Verb, arguments: [u8]) -> Request {
       :update(:set_expectation(parse_name(name), parse_expectation(cut_word(arguments).1)))
     (:unexpect, [name]) => :update(:set_expectation(parse_name(name), none))
     (:expects, []) => :list_expectations
+    (:pin, []) => :pin
     (:trial, [version]) => :trial(parse_version(version), none)
     (:trial, [version, name]) => :trial(parse_version(version), parse_name(name))
     (:check, [version]) => :check(parse_version(version))

@@ -1,4 +1,4 @@
-// Why a request was refused. The client gets "ERR", the case's name and its message.
+// Why a request was refused. The client gets "ERR", the reason and its message.
 pub table Refusal | message: Str {
   // The server closes the connection after these.
   unknown         | "there's no such command"
@@ -19,8 +19,13 @@ pub table Refusal | message: Str {
   scripts_full    | "there's no room for another script, so delete one first"
   not_previewed   | "send CHANGES for that version on this connection, and use the code it ends with"
   stale           | "your samples or active version have changed since that list, so send CHANGES again"
+  stale_pin       | "your samples, expectations or active version changed meanwhile, so send PIN again"
   unmet           | "that would move a sample to where it isn't expected, so mend the script or change the expectation"
   busy            | "nothing was done, so try again later"
 }
 
-pub fn Refusal.line(self) -> Text { "ERR {@name} {@message}\n" }
+pub fn Refusal.reason(self) -> Str {
+  if self is :stale_pin { "stale" } else { @name }
+}
+
+pub fn Refusal.line(self) -> Text { "ERR {@reason()} {@message}\n" }

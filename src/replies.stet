@@ -41,12 +41,14 @@ pub fn to_update(
       (old state).active_version(user)
     }
 
-  // An expectation changes only by an EXPECT, UNEXPECT or DELSAMPLE of its sample.
+  // An expectation changes only by an EXPECT, UNEXPECT or DELSAMPLE of its sample, or by a PIN if
+  // there was none.
   claim every name: SampleName {
     (now, was) = (state.expectation(user, name), (old state).expectation(user, name))
     match update {
       :set_expectation(named, expected) if succeeds and named == name => identical(now, expected)
       :delete_sample(named) if succeeds and named == name => now is none
+      :save_pins(_) if succeeds => was is none or identical(now, was)
       else => identical(now, was)
     }
   }
@@ -66,6 +68,10 @@ pub fn to_update(
     :put_sample(name) => state.put_sample(user, name, Sample { message: upload })
     :delete_sample(name) => state.delete_sample(user, name)
     :set_expectation(name, expected) => state.set_expectation(user, name, expected)
+    :save_pins(pins) => {
+      state.save_pins(user, pins)
+      return "OK pinned={pins.expectations.size}\n"
+    }
     :put_script => {
       source = upload.utf8() else fail Refusal.not_utf8
       return "OK {state.add_script(user, source)}\n"

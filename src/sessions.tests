@@ -26,6 +26,7 @@ pub type Step =
   | set_expectation(Word, Wish)
   | remove_expectation(Word)
   | list_expectations
+  | pin
   | trial(Age, Word?)
   | check(Age)
   | list_changes(Age)
@@ -65,6 +66,7 @@ pub fn Account.request(self, step: Step) -> Text {
     :set_expectation(word, wish) => "EXPECT {word.name} {wish.written()}"
     :remove_expectation(word) => "UNEXPECT {word.name}"
     :list_expectations => "EXPECTS"
+    :pin => "PIN"
     :trial(age, only) => "TRIAL {@version(age)} {only?.name else ""}"
     :check(age) => "CHECK {@version(age)}"
     :list_changes(age) => "CHANGES {@version(age)}"
@@ -129,6 +131,15 @@ pub fn Account.reply(edit self, step: Step, code: Str) -> Text {
     :list_expectations => {
       names = @expectations.keys().sorted()
       names.map(name => "* {name}: {@expectations[name]}\n").join("") + "OK"
+    }
+    :pin => {
+      names = @names().filter(name => not @expectations.has(name))
+      for name in names {
+        @expectations[name] = @samples[name].outcome_text(@scripts[@active])
+      }
+
+      @outdate_list()
+      "OK pinned={names.size}"
     }
     :trial(age, only) => @trial(@version(age), only)
     :check(age) => @check(@version(age))

@@ -301,6 +301,81 @@ pub fn State.set_expectation(edit self, user: User, name: SampleName, expected: 
   @expire_previews(user)
 }
 
+// The expectations that a PIN has worked out, whose they are, and when it began.
+pub type Pins {
+  user: User,
+  revision: Int,
+  pub readonly expectations: List<(SampleName, Expectation)>,
+}
+
+// This runs the active script, so call it outside a change, which would hold up everyone's writes.
+pub fn State.pins(self, user: User) -> Pins {
+  script = @script(user, @active_version(user))
+  Pins {
+    user,
+    revision: @workbench(user).revision,
+    expectations: expectation.pins(script, @examples_of(user)),
+  }
+}
+
+pub fn State.save_pins(edit self, user: User, pins: Pins) {
+  claim if pins.user == user and pins.revision == old @workbench(user).revision {
+    succeeds
+  } else {
+    fails Refusal.stale_pin
+  }
+
+  // It saves them all or none, and no other expectation changes.
+  claim if succeeds {
+    every key: (User, SampleName) {
+      identical(@expectations.row(key), (old self).after_pinning(user, pins.expectations, key))
+    }
+  }
+
+  claim if succeeds {
+    @workbenches.differs_only_at(old @workbenches, user)
+      and @workbenches.row(user)
+        == Workbench { ..old @workbench(user), revision: pins.revision + 1 }
+      and identical(self, State {
+        ..old self,
+        expectations: @expectations,
+        workbenches: @workbenches,
+      })
+  }
+
+  claim if fails { identical(self, old self) }
+
+  if pins.user != user or pins.revision != @workbench(user).revision { fail Refusal.stale_pin }
+  for at, (name, expected) in pins.expectations {
+    invariant every key: (User, SampleName) {
+      identical(
+        @expectations.row(key),
+        (old self).after_pinning(user, pins.expectations[..at], key),
+      )
+    }
+
+    @expectations.insert((user, name), expected)
+  }
+
+  @expire_previews(user)
+}
+
+// A sample keeps the expectation that it has, and otherwise gets any that was pinned for it.
+spec fn State.after_pinning(
+  self,
+  user: User,
+  pinned: [(SampleName, Expectation)],
+  key: (User, SampleName),
+) -> Expectation? {
+  existing = @expectations.row(key)
+  if existing is none and key.0 == user { pin_for(key.1, pinned) } else { existing }
+}
+
+spec fn pin_for(name: SampleName, pinned: [(SampleName, Expectation)]) -> Expectation? {
+  last = try pinned.last()
+  if last.0 == name { last.1 } else { pin_for(name, pinned[..pinned.size - 1]) }
+}
+
 // How a version does against a user's expectations.
 pub data Report { misses: List<Miss>, expected_count: Size, sample_count: Size }
 

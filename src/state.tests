@@ -57,6 +57,37 @@ test "one user's ticket activates nothing for another" {
   expect state.activate(bob, state.consent_to(1)) fails Refusal.not_previewed
 }
 
+type Interruption = put_sample | delete_sample | set_expectation | activate
+
+test "pins aren't saved if their user's samples, expectations or active version have changed" {
+  var state = State {}
+  for number in 0..2 { state.put_sample(ann, "s{number}", sample_of_size(1)) }
+  _ = state.add_script(ann, "discard")
+  pins = state.pins(ann)
+  match each(Interruption.all) {
+    :put_sample => state.put_sample(ann, "s1", sample_of_size(2))
+    :delete_sample => state.delete_sample(ann, "s1")
+    :set_expectation => state.set_expectation(ann, "s1", :delivered)
+    :activate => state.activate(ann, state.consent_to(1))
+  }
+
+  expect state.save_pins(ann, pins) fails Refusal.stale_pin
+  expect state.expectation(ann, "s0") is none
+  expect Refusal.stale_pin.line().starts_with("ERR stale ")
+}
+
+test "pins stay good through an upload of a script and another user's edit, but only for their user" {
+  var state = State {}
+  state.put_sample(ann, "a", sample_of_size(1))
+  pins = state.pins(ann)
+  _ = state.add_script(ann, "discard")
+  state.put_sample(bob, "a", sample_of_size(1))
+
+  expect state.save_pins(bob, pins) fails Refusal.stale_pin
+  state.save_pins(ann, pins)
+  expect state.expectation(ann, "a") is not none and state.expectation(bob, "a") is none
+}
+
 // ## The rules, broken on purpose
 
 // Returns whether the rules allow this edit, starting from a State in which Ann has two scripts,

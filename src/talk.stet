@@ -50,12 +50,13 @@ fn serve(edit connection: Connection, tokens: config.Tokens) {
   claim before replies.trial_inputs(user: asker) { sign_in returned asker }
   claim before State.examples_of(user: asker) { sign_in returned asker }
   claim before State.check(user: asker) { sign_in returned asker }
+  claim before State.pins(user: asker) { sign_in returned asker }
   claim before State.preview(user: asker) { sign_in returned asker }
 
   // An update is the one that the client just asked for, and its offer is from this connection.
   claim before save(offer: held, update: asked) {
-    last protocol.parse_request returned :update(parsed)
-      and parsed == asked
+    last protocol.parse_request returned parsed
+      and (parsed == :update(asked) or (parsed is :pin and asked is :save_pins(_)))
       and (if held is some(seen) { send_list returned seen })
   }
 
@@ -145,6 +146,10 @@ fn respond(
     }
     :lookup(lookup) => connection.send(replies.to_lookup(database.state(), user, lookup))
     :list_expectations => send_expectations(edit connection, user)
+    :pin => {
+      connection.flush()
+      connection.send(in_turn(user, () => pin(user)))
+    }
     :trial(version, only) => {
       connection.flush()
       in_turn(user, () => send_trials(edit connection, user, version, only))
@@ -170,6 +175,15 @@ fn send_expectations(edit connection: Connection, user: User) {
   }
 
   connection.send("OK\n")
+}
+
+// This keeps its turn until it has saved, so that the next request in line sees what it pinned.
+fn pin(user: User) -> Text {
+  state = database.state()
+  pins = cores.compute(() => state.pins(user)) else fail Refusal.busy
+  save(user, none, :save_pins(pins), Frozen.of([])) catch ParseError(_) {
+    panic("PIN uploads no script")
+  }
 }
 
 // Each sample's lines are sent as they're ready, since all of them together can be very large.
