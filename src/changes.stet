@@ -19,15 +19,24 @@ pub fn Change.missed(self) -> Expectation? {
 
 pub fn between(current: Script, proposed: Script, examples: [Example]) -> List<Change> {
   // The list has exactly the samples whose outcomes differ, in order, with both outcomes of each.
-  claim result
-    == examples
+  claim identical(
+    result,
+    examples
       .map(example => Change {
         name: example.name,
         before: outcome_of(current, example.sample),
         after: outcome_of(proposed, example.sample),
         expected: example.expected,
       })
-      .filter(change => change.before != change.after)
+      .filter(change => change.before != change.after),
+  )
+
+  // A sample that moves to where it isn't expected shows up as a miss.
+  claim if every change in result { change.missed() is none } {
+    every example in examples {
+      is_harmless(current, proposed, example.sample, example.expected)
+    }
+  }
 
   var changes = List<Change>()
   for example in examples {
@@ -44,4 +53,16 @@ pub fn between(current: Script, proposed: Script, examples: [Example]) -> List<C
 // The outcome that a trial shows for this sample.
 pub spec fn outcome_of(script: Script, sample: Sample) -> Outcome {
   filter.run(script, Message.read(sample.message)).outcome
+}
+
+// Whether the sample stays where it is, or goes where it's expected.
+pub spec fn is_harmless(
+  current: Script,
+  proposed: Script,
+  sample: Sample,
+  expected: Expectation?,
+) -> Bool {
+  wanted = expected else return true
+  next = outcome_of(proposed, sample)
+  next == outcome_of(current, sample) or meaning.meets(next, wanted)
 }

@@ -37,7 +37,9 @@ pub fn expectations_are_private(a: State, b: State, user: User) -> ProofOnly<Boo
   claim result
 
   proof state.listings_agree(a, b, user)
-  proof_only(identical(a.examples_of(user), b.examples_of(user)))
+  first = a.examples_of(user)
+  second = b.examples_of(user)
+  proof_only(identical(first, second))
 }
 
 pub fn trial_is_private(

@@ -3,7 +3,6 @@ import server/saved_state
 import server/store
 import ./changes { Change }
 import ./expectation { Example, Expectation, Miss }
-import ./meaning
 import ./offer { Consent }
 import ./parser
 import ./refusal { Refusal }
@@ -310,6 +309,16 @@ pub type Pins {
 
 // This runs the active script, so call it outside a change, which would hold up everyone's writes.
 pub fn State.pins(self, user: User) -> Pins {
+  claim succeeds == @has_active_script(user)
+  claim if succeeds {
+    result.user == user
+      and result.revision == @workbench(user).revision
+      and identical(
+        result.expectations,
+        expectation.pins(@script(user, @active_version(user)), @examples_of(user)),
+      )
+  }
+
   script = @script(user, @active_version(user))
   Pins {
     user,
@@ -536,11 +545,13 @@ pub fn State.preview(self, user: User, version: Version) -> Preview {
   // If it has none, every stored sample stays where it is or goes where it's expected.
   claim if succeeds and not result.ticket.has_miss {
     every name: SampleName {
-      if @samples.row((user, name)) is some(sample)
-          and @expectations.row((user, name)) is some(expected) {
-        now = changes.outcome_of(@script(user, @active_version(user)), sample)
-        next = changes.outcome_of(@script(user, version), sample)
-        next == now or meaning.meets(next, expected)
+      if @samples.row((user, name)) is some(sample) {
+        changes.is_harmless(
+          @script(user, @active_version(user)),
+          @script(user, version),
+          sample,
+          @expectations.row((user, name)),
+        )
       }
     }
   }
