@@ -755,15 +755,18 @@ test "CHECK and PIN wait for their user's trial, and for nobody else's" {
 // active.
 const old_data = embed "old_data/"
 
-fn with_old_data(scenario: fn()) {
-  paths = old_data.map(((name, _)) => "data/{name}")
-  with_server_on(List.filled_by(paths.size, i => (paths[i][..], old_data[i].1)), scenario)
+// The same build wrote these. Ann has a sample named "a", and her active version is `file ".."`.
+const old_dots_data = embed "old_dots_data/"
+
+fn with_data(files: [(Str, [u8])], scenario: fn()) {
+  paths = files.map(((name, _)) => "data/{name}")
+  with_server_on(List.filled_by(paths.size, i => (paths[i][..], files[i].1)), scenario)
 }
 
 const old_script = "if subject is \"hello \" \{ discard }\nfile \"..\""
 
 test "a version that was saved earlier can still be fetched, tried and activated" {
-  with_old_data(() => {
+  with_data(old_data, () => {
     sign_in("a")
     expect send("a", "GETSCRIPT 1") == "* {old_script.replace("\n", "\n* ")}\nOK"
     expect send("a", "PUTSAMPLE hello\nSubject: hello\n\n.") == "OK"
@@ -779,7 +782,7 @@ test "a version that was saved earlier can still be fetched, tried and activated
 }
 
 test "a version that was already active is parsed as it was, and no longer matches markup" {
-  with_old_data(() => {
+  with_data(old_data, () => {
     sign_in("a")
     expect active_version("a") == "2"
     expect send("a", "GETSCRIPT 2") == "* if body contains \"sale\" \{ discard }\r# c\rkeep\nOK"
@@ -788,6 +791,21 @@ test "a version that was already active is parsed as it was, and no longer match
     // The comment still hides the `keep`.
     expect send("a", "PUTSAMPLE shop\n\nBig sale\n.") == "OK"
     expect preview("a", 0).0 == "* shop: discarded -> \"INBOX\"\nOK changed=1 samples=2"
+  })
+}
+
+test "earlier data has no expectations, and PIN can record a folder that EXPECT would refuse" {
+  with_data(old_dots_data, () => {
+    sign_in("a")
+    expect send("a", "EXPECTS") == "OK"
+    expect is_refused(send("a", `EXPECT a ".."`), :bad_outcome)
+    expect send("a", "PIN") == "OK pinned=1"
+
+    power_loss()
+    start([])
+    sign_in("after")
+    expect send("after", "EXPECTS") == "* a: \"..\"\nOK"
+    expect send("after", "CHECK 1") == "OK unmet=0 expected=1 samples=1"
   })
 }
 

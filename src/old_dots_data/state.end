@@ -1,0 +1,2 @@
+
+65964520 1731 7 2 1462
