@@ -7,9 +7,27 @@ import ./outcome { Outcome }
 import ./sample { Sample, SampleName }
 import ./script { Script }
 
-// `discarded` is exactly the outcome that has no folders. An outcome can have 1,000, so it's
-// shared.
-pub type Expectation = delivered | exactly(Frozen<Outcome>)
+// `discarded` is exactly no folders. There can be 1,000, so they're shared. They're plain Texts,
+// since the store would check each Folder's spelling as it saved a PIN, while other users waited.
+pub type Expectation = delivered | exactly(Frozen<Set<Text>>)
+
+// Returns the expectation that just this outcome meets.
+pub fn of(outcome: Outcome) -> Expectation {
+  claim every other: Outcome { meaning.meets(other, result) == (other == outcome) }
+
+  :exactly(Frozen.of(names_in(outcome)))
+}
+
+fn names_in(outcome: Outcome) -> Set<Text> {
+  claim every name: Text {
+    result.has(name) == any folder in outcome { folder == name }
+  }
+
+  var names = Set<Text>()
+  for folder in outcome { names.add(folder) }
+
+  names
+}
 
 // A sample, with all that its user has said about it.
 pub data Example { name: SampleName, sample: Sample, expected: Expectation? }
@@ -19,7 +37,7 @@ pub fn Expectation.is_met_by(self, outcome: Outcome) -> Bool {
 
   match self {
     :delivered => not outcome.is_empty()
-    :exactly(folders) => outcome == folders.value
+    :exactly(folders) => names_in(outcome) == folders.value
   }
 }
 
@@ -55,6 +73,6 @@ spec fn miss_of(script: Script, example: Example) -> Miss? {
 pub fn pins(script: Script, examples: [Example]) -> List<(SampleName, Expectation)> {
   examples.filter(example => example.expected is none).map(example => {
     outcome = filter.run(script, Message.read(example.sample.message)).outcome
-    (example.name, Expectation.exactly(Frozen.of(outcome)))
+    (example.name, of(outcome))
   })
 }

@@ -11,16 +11,18 @@ import ./script { Action, Field, Test }
 const max_values_quoted = 3
 const max_excerpt_size = 80
 
+pub fn outcome_text(outcome: Outcome) -> Text { folders_text(outcome.keys()) }
+
 // Folders are quoted, so none can be mistaken for the word "discarded".
-pub fn outcome_text(outcome: Outcome) -> Text {
-  if outcome.is_empty() { return "discarded" }
-  outcome.keys().sorted().map(folder => json.quote(folder)).join(" ")
+fn folders_text(folders: [Text]) -> Text {
+  if folders.is_empty() { return "discarded" }
+  folders.sorted().map(folder => json.quote(folder)).join(" ")
 }
 
 pub fn expectation_text(expected: Expectation) -> Text {
   match expected {
     :delivered => "delivered"
-    :exactly(outcome) => outcome_text(outcome)
+    :exactly(folders) => folders_text(folders.keys())
   }
 }
 

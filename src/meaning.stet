@@ -37,6 +37,9 @@ pub spec fn branch_actions(branches: [Branch], message: Message) -> [Action] {
 
 // A message is delivered if some folder gets it. Expected folders must all get it, and no others.
 pub spec fn meets(outcome: Outcome, expected: Expectation) -> Bool {
-  :exactly(folders) = expected else return outcome.size > 0
-  outcome.has_all(folders) and folders.has_all(outcome)
+  :exactly(names) = expected else return outcome.size > 0
+  (every folder in outcome { names.has(folder) })
+    and (every name in names {
+      any folder in outcome { folder == name }
+    })
 }

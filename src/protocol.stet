@@ -108,9 +108,9 @@ fn parse_version(word: Str) -> Version {
 fn parse_expectation(written: [u8]) -> Expectation {
   text = written.utf8() else fail Refusal.bad_outcome
   if text.equals_no_case_ascii("delivered") { return :delivered }
-  if text.equals_no_case_ascii("discarded") { return :exactly(Frozen.of(Outcome())) }
+  if text.equals_no_case_ascii("discarded") { return expectation.of(Outcome()) }
 
   folders = parser.parse_folders(text) else fail Refusal.bad_outcome
   if folders.is_empty() { fail Refusal.bad_outcome }
-  :exactly(Frozen.of(folders))
+  expectation.of(folders)
 }
