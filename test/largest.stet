@@ -53,8 +53,8 @@ fn with_server<E>(session: fn(edit Connection) fails E) {
   if exec.stop(child, :term, 10s) is not :exited(0) { panic("the server didn't stop cleanly") }
 }
 
-// Every test has to search half a million addresses.
-fn try_longest_headers(edit server: Connection) {
+// Every test has to search half a million addresses. Returns the code for that version.
+fn try_longest_headers(edit server: Connection) -> Text {
   message = "To: {"a,".repeat(mebibyte / 2 - 4)}bb\n\n"
   for number in 0..16 {
     _ = check(edit server, "PUTSAMPLE s{number}\n{message}.", 0, "OK")
@@ -64,7 +64,25 @@ fn try_longest_headers(edit server: Connection) {
   _ = check(edit server, "GETSAMPLE s0", 2, "OK")
   _ = check(edit server, "PUTSCRIPT\n{"if to is \"bb\" \{}\n".repeat(999)}discard\n.", 0, "OK 1")
   _ = check(edit server, "TRIAL 1", 16 * 2_000, "OK")
-  _ = check(edit server, "CHANGES 1", 16, "OK changed=16 samples=16 ")
+  check(edit server, "CHANGES 1", 16, "OK changed=16 samples=16 code=")
+}
+
+// Version 1 is slow on these samples. Its PIN is stale only if Bob's upload, and then Ann's
+// EXPECT, were both saved in that time.
+fn try_slowest_pin(edit server: Connection, code: Str) {
+  _ = check(edit server, "ACTIVATE 1 {code}", 0, "OK")
+  server.send("PIN\n")
+  server.flush()
+  for (secret, request) in [(other_token, "PUTSAMPLE a\n."), (token, "EXPECT s0 delivered")] {
+    socket = net.connect("127.0.0.1", server_port())
+    var other = listener.wrap_outgoing(socket.id(), 60s)
+    _ = check(edit other, "AUTH {secret}", 0, "OK ")
+    _ = check(edit other, request, 0, "OK")
+  }
+
+  _ = check(edit server, "", 0, "ERR stale ")
+  _ = check(edit server, "CHECK 1", 1, "OK unmet=1 expected=1 samples=16")
+  _ = check(edit server, "UNEXPECT s0", 0, "OK")
 }
 
 // This would take some 70 GB if the header were copied for each file.
@@ -109,6 +127,20 @@ fn try_most_folders(edit server: Connection) {
   _ = check(edit server, "TRIAL 2", 200 * 1_001, "OK")
   code = check(edit server, "CHANGES 2", 200, "OK changed=200 samples=200 code=")
   _ = check(edit server, "ACTIVATE 2 {code}", 0, "OK")
+  _ = check(edit server, "PIN", 0, "OK pinned=200")
+}
+
+// Every sample is now expected in those 1,000 folders.
+fn try_largest_expectations(edit server: Connection) {
+  _ = check(edit server, "EXPECTS", 200, "OK")
+  _ = check(edit server, "CHECK 2", 0, "OK unmet=0 expected=200 samples=200")
+  _ = check(edit server, "CHECK 0", 200, "OK unmet=200 expected=200 samples=200")
+  _ = check(edit server, "TRIAL 2", 200 * 1_002, "OK")
+  code = check(edit server, "CHANGES 1", 200, "OK changed=200 samples=200 code=")
+  _ = check(edit server, "ACTIVATE 1 {code}", 0, "ERR unmet ")
+
+  folders = List.filled_by(145, number => " \"{number.zero_pad(4)}\"").join("")
+  _ = check(edit server, "EXPECT s0{folders}", 0, "OK")  // This line has 1,024 bytes.
 }
 
 // With 1 GiB, the server has room for 128 connections.
@@ -128,7 +160,8 @@ fn try_most_connections() {
 
 fn main() {
   with_server(server => {
-    try_longest_headers(edit server)
+    code = try_longest_headers(edit server)
+    try_slowest_pin(edit server, code)
     try_most_files(edit server)
     try_hardest_bodies(edit server)
     try_most_folders(edit server)
@@ -137,6 +170,7 @@ fn main() {
   with_server(server => {
     _ = check(edit server, "GETSCRIPT 2", 1_000, "OK")
     _ = check(edit server, "CHANGES 2", 0, "OK changed=0 samples=200 ")
+    try_largest_expectations(edit server)
     try_most_connections()
   })
 }
