@@ -1,6 +1,6 @@
 # Mail Filter Workbench
 
-A TCP server where you upload mail sorting rules, try them against sample messages, and activate a version only after seeing what it would change.
+A TCP server where you upload mail sorting rules, try them against sample messages, and activate a version only after seeing what it would change. Say once where a sample belongs, and every later version is held to it.
 
     stet build
     TOKENS=ann:choose-a-long-random-token tmp/main --listen 127.0.0.1:4190 --data data
@@ -17,19 +17,25 @@ Connect with `nc 127.0.0.1 4190`, and type the lines marked `>`. Your code will 
     > Subject: Your payslip
     > .
     OK
+    > EXPECT payslip delivered
+    OK
     > PUTSCRIPT
     > if from starts with "no-reply@" { discard }
     > .
     OK 1
     > CHANGES 1
-    * payslip: "INBOX" -> discarded
+    * payslip: "INBOX" -> discarded, but expected delivered
     OK changed=1 samples=1 code=5be0c1d7
+    > ACTIVATE 1 5be0c1d7
+    ERR unmet that would move a sample to where it isn't expected, so mend the script or change the expectation
     > PUTSCRIPT
     > if from starts with "no-reply@" {
     >   if from ends with "@work.example" { file "Work" } else { discard }
     > }
     > .
     OK 2
+    > CHECK 2
+    OK unmet=0 expected=1 samples=1
     > TRIAL 2
     * payslip: "Work"
     *   line 1: from starts with "no-reply@"? yes, it has "no-reply@work.example"
@@ -37,12 +43,23 @@ Connect with `nc 127.0.0.1 4190`, and type the lines marked `>`. Your code will 
     *   line 2: from ends with "@work.example"? yes, it has "no-reply@work.example"
     *   line 2: this branch is taken
     *   line 2: file "Work"
+    *   expected delivered: met
     OK
     > CHANGES 2
     * payslip: "INBOX" -> "Work"
     OK changed=1 samples=1 code=9a41f20c
     > ACTIVATE 2 9a41f20c
     OK
+    > UNEXPECT payslip
+    OK
+    > PIN
+    OK pinned=1
+    > EXPECTS
+    * payslip: "Work"
+    OK
+    > CHECK 1
+    * payslip: discarded, but expected "Work"
+    OK unmet=1 expected=1 samples=1
 
 ## The protocol
 A request is a line of words. Its reply is any number of lines that begin with `* `, and then `OK …` or `ERR reason message`. The reasons are `bad_script`, which gives the line and column of the first mistake, and those in src/refusal.stet. An upload ends at a line with just a dot, so double a dot that begins any other line.
@@ -54,14 +71,27 @@ A request is a line of words. Its reply is any number of lines that begin with `
 | `SAMPLES`, `GETSAMPLE name`, `DELSAMPLE name` | Lists the samples and their sizes, fetches one, or deletes one |
 | `PUTSCRIPT`, then a script | Saves it as a new version, unless it has errors |
 | `SCRIPTS`, `GETSCRIPT version`, `DELSCRIPT version` | Lists the versions, fetches one, or deletes one that isn't active |
+| `EXPECT name expectation` | Sets or replaces a sample's expectation |
+| `EXPECTS`, `UNEXPECT name` | Lists the expectations, or removes one |
+| `PIN` | Gives each sample that has no expectation its outcome under the active version |
+| `CHECK version` | Lists the samples whose expectations it misses |
 | `TRIAL version [name]` | Explains the outcome for every sample, or for one |
 | `CHANGES version` | Lists the samples that it and the active version treat differently, and ends with a code |
 | `ACTIVATE version code` | Activates it, given the code from this connection's last `CHANGES` |
 | `QUIT` | Closes the connection |
 
-A code goes stale when you save or delete a sample, or activate a version. Everyone starts on version 0, the empty script, so activate that to turn filtering off. An outcome is `discarded`, or a list of folders as JSON strings.
+A code goes stale when you save or delete a sample, activate a version, or succeed with an `EXPECT`, `UNEXPECT` or `PIN`. Everyone starts on version 0, the empty script, so activate that to turn filtering off. An outcome is `discarded`, or a list of folders as JSON strings.
 
-Each user may have 16 connections, 100 scripts of 64 KiB each, and 200 samples of up to 1 MiB each and 16 MiB in all. A script may have 1,000 tests and actions, and nest 32 deep. At those limits, a script and samples that were made to be slow to search took about 40 seconds for a `TRIAL` or `CHANGES`, without holding up other users.
+Each user may have 16 connections, 100 scripts of 64 KiB each, and 200 samples of up to 1 MiB each and 16 MiB in all. A script may have 1,000 tests and actions, and nest 32 deep. At those limits, a script and samples that were made to be slow to search took about 40 seconds for a `TRIAL` or `CHANGES`, without holding up other users. `CHECK` and `PIN` run scripts in the same way. Saving a `PIN` of 200 samples with 1,000 folders each made other users' writes wait for about a tenth of a second.
+
+### Expectations
+An expectation is `discarded`, `delivered` (any outcome but discarded), or exactly the folders that you list, as in `EXPECT payslip "Work" "INBOX"`. Folders are quoted as in a script, and follow the rules for an upload. Replacing a sample keeps its expectation, and deleting it removes it.
+
+`ACTIVATE` gets `ERR unmet` if it would change a sample's outcome to one that misses its expectation. A miss on a sample that doesn't move is no obstacle, and version 0 is never refused for one.
+
+`PIN` saves all or nothing, and gets `ERR stale` if your samples, expectations or active version change while it works.
+
+Data from before expectations opens with none. An earlier build refuses data that this one has written, so keep a backup if you may go back.
 
 ## The rule language
     # Statements run from top to bottom.
@@ -120,8 +150,14 @@ The proofs are about calls that return, so they don't rule out a panic. They tak
 - Proved: it has exactly those of your samples whose outcomes differ between the active version and the proposed one, each once. The proposed one is the version in the parsed request. A line is sent for each of them before the code is made.
 - Only tested: parsing the request, the wording of those lines and of the counts, and that no other lines are sent.
 
+**Expectations**
+- Proved: `CHECK` finds exactly those of your samples whose expectations the requested version misses, and a line is sent for each. An expectation changes only by your `EXPECT`, `UNEXPECT` or `DELSAMPLE` of that sample, or by your `PIN`. A `PIN` saves all that it worked out, or else changes nothing.
+- Checked on every call: that a `PIN` replaces no expectation.
+- Only tested: reading an expectation, that `PIN` works out the right ones, the wording of the lines and counts, that no other lines are sent, and that a slow script holds up nobody else.
+
 **Activation**
-- Proved: only `ACTIVATE` changes your active version. It needs the version and the code of a change list that the same connection was sent, and your samples and active version mustn't have changed since. The list that the connection holds does work then, unless its version was deleted.
+- Proved: only `ACTIVATE` changes your active version. It needs the version and the code of a change list that the same connection was sent, and your samples, expectations and active version mustn't have changed since. The list that the connection holds does work then, unless its version was deleted, or it has a miss and isn't for version 0.
+- Proved: any version but 0 needs a list with no miss. When such a list is made, each of your samples either keeps its outcome, has no expectation or meets it.
 - Only tested: that the connection holds its last list, and that each list has a new code. Nothing can show that you read the list.
 
 **Saving and deleting**
@@ -132,6 +168,6 @@ The proofs are about calls that return, so they don't rule out a panic. They tak
 - Proved: every request is carried out for the user whose token was verified, and leaves everyone else's data as it was. Nothing that another user has stored makes any difference to what it does or what you're told, including a count, a version number or a refusal.
 - Where that stops: it says nothing of timing, or of `ERR busy` and `ERR down`, since users share one machine and one disk. The proofs in src/privacy.stet end at the values that a reply is written from. Checking a token, the limit on each user's connections, and writing to the right connection are only tested.
 
-The store also checks four rules at each write, and saves nothing if one is broken: a saved script is valid and never edited, the active version is a saved one, an edit makes earlier codes stale, and switching versions takes a code that's still good.
+The store also checks five rules at each write, and saves nothing if one is broken: a saved script is valid and never edited, the active version is a saved one, only a saved sample has an expectation, an edit makes earlier codes stale, and switching versions takes a code that's still good, for version 0 or for a list with no miss.
 
 The explanations of `TRIAL` are only tested. They and the other replies are compared with a plain model, on generated scripts that use every field, test and action, and in generated sessions of two users with power failures.
