@@ -1,7 +1,7 @@
 # Notes
 
 ## Open questions
-None.
+- **May an upload drop a recent sample that has an expectation?** The ticket on recent samples makes no exception for one. But dropping it would remove its expectation, which rule 13 forbids, and a version that the expectation had blocked could then be activated. So for now it's passed over, and the next recent sample goes instead. `PIN` gives recent samples expectations too, so after a `PIN` at the quota, new samples get `ERR samples_full` until you `UNEXPECT` or delete some.
 
 ## What must always hold
 1. A script with errors never replaces my active one.
@@ -18,6 +18,8 @@ None.
 12. `CHECK` lists exactly the samples whose expectations are missed.
 13. An expectation changes only by my `EXPECT`, `UNEXPECT` or `DELSAMPLE` of that sample, or by my `PIN` if it had none.
 14. However slow my script is, none of my requests holds up other users.
+15. A sample is dropped only if it's mine, it's recent, it has no expectation, and my upload didn't yet fit. The reply names every one.
+16. The drops and the upload are saved together or not at all, even in a crash.
 
 ## Other rules
 - Commands may be in any case. The rule language's words are in lower case.
@@ -25,6 +27,7 @@ None.
 - A connection counts toward its user's limit from when it signs in until the server sees it close. One too many gets `ERR crowded`, and a client of a full server gets `ERR busy`. Both are then closed.
 - An unknown command, a failed sign-in or an upload that's over its limit closes the connection, so that a message's text is never run as commands.
 - A sample's name is 1 to 64 ASCII letters, digits, dots, dashes and underscores, and its case matters.
+- Recent samples are dropped strictly in order, so an empty one goes in its turn even if only bytes are short. A sample named just `recent-` is recent.
 - `GETSAMPLE` returns a sample's exact bytes, even ones that control a terminal. `TRIAL` escapes those.
 - Any bytes can be a sample, and a malformed message is read as far as it can be. Its trial begins with a warning if its header or its parts are broken, if an address has a `<` with no `>`, or if its body can't be decoded exactly.
 - Only plain text and HTML count toward `body`, and no other type of text, such as text/enriched.
