@@ -1,7 +1,7 @@
 // These tests run the real main on a simulated network, disk and clock.
 import tasks
 import server/scenarios {
-  checkpoint, close, power_loss, send_sigterm, set_disk_fault, start, wait, write_bytes,
+  checkpoint, close, kill, power_loss, send_sigterm, set_disk_fault, start, wait, write_bytes,
   write_bytes_until,
 }
 import ./model { Mail, Rule, Wish }
@@ -745,6 +745,168 @@ test "CHECK and PIN wait for their user's trial, and for nobody else's" {
 
     close("stuck")
     expect send("waiting", "") == reply
+  })
+}
+
+// ## Recent samples
+
+const mebibyte = 1 << 20
+
+// Uploads a sample of exactly this size, and returns the reply.
+fn upload(connection: Str, name: Str, size: Size = 3) -> Text {
+  message: Text = if size == 0 { "" } else { "x".repeat(size - 1) + "\n" }
+  send(connection, "PUTSAMPLE {name}\n{message}.")
+}
+
+fn upload_all(connection: Str, names: [Text], size: Size = 3) {
+  for name in names { expect upload(connection, name, size) == "OK" }
+}
+
+// Returns s001, s002 and so on.
+fn plain_names(count: Size) -> List<Text> { List.filled_by(count, i => "s{(i + 1).zero_pad(3)}") }
+
+fn sample_names(connection: Str) -> List<Text> {
+  send(connection, "SAMPLES").lines().filter_map(line => Text(try line.words().get(1)))
+}
+
+fn fill_by_count(connection: Str) {
+  upload_all(connection, plain_names(197) + ["recent-0103", "recent-0101", "recent-0102"])
+}
+
+fn upload_15_mebibytes(connection: Str) {
+  upload_all(connection, List.filled_by(15, i => "big{(i + 1).zero_pad(2)}"), mebibyte)
+}
+
+fn fill_by_size(connection: Str) {
+  upload_15_mebibytes(connection)
+  upload_all(connection, ["recent-a", "recent-b", "recent-c", "recent-d"], 262_144)
+}
+
+test "an upload of any name drops the first recent sample, which stays gone after a crash" {
+  with_server(() => {
+    sign_in("a")
+    fill_by_count("a")
+    expect upload("a", "recent-0104") == "* dropped recent-0101\nOK"
+    expect upload("a", "payslip") == "* dropped recent-0102\nOK"
+
+    kill()
+    start([])
+    sign_in("after")
+    expect sample_names("after") == ["payslip", "recent-0103", "recent-0104"] + plain_names(197)
+    expect is_refused(send("after", "GETSAMPLE recent-0101"), :no_sample)
+  })
+}
+
+test "a replacement that fits drops nothing, and an upload that sorts first is kept" {
+  with_server(() => {
+    sign_in("a")
+    fill_by_count("a")
+    upload_all("a", ["recent-0103", "s001"])
+    expect send("a", "PUTSAMPLE recent-0001\nHello\n.") == "* dropped recent-0101\nOK"
+    expect send("a", "GETSAMPLE recent-0001") == "* Hello\nOK"
+  })
+}
+
+test "dropping stops as soon as the upload fits, to the byte" {
+  with_server(() => {
+    for user in ["ann", "bob"] {
+      sign_in(user, user)
+      fill_by_size(user)
+    }
+
+    expect upload("ann", "x", 524_288) == "* dropped recent-a\n* dropped recent-b\nOK"
+    expect upload("bob", "x", 524_289)
+      == "* dropped recent-a\n* dropped recent-b\n* dropped recent-c\nOK"
+  })
+}
+
+test "the sample that's replaced isn't dropped, and its old bytes don't count" {
+  with_server(() => {
+    sign_in("a")
+    fill_by_size("a")
+    expect upload("a", "recent-a", 524_288) == "* dropped recent-b\nOK"
+    expect send("a", "SAMPLES")
+      .ends_with("* recent-a 524288\n* recent-c 262144\n* recent-d 262144\nOK")
+  })
+}
+
+test "if room can't be made, nothing is dropped and a code stays good" {
+  with_server(() => {
+    sign_in("a")
+    upload_15_mebibytes("a")
+    upload_all("a", ["half"], 524_288)
+    upload_all("a", ["recent-a"], 262_144)
+    expect send("a", "PUTSCRIPT\nkeep\n.") == "OK 1"
+    code = code_for("a", 1)
+
+    expect upload("a", "x", 524_289) + "\n" == Refusal.samples_full.line()
+    expect sample_names("a").has("recent-a")
+    expect send("a", "ACTIVATE 1 {code}") == "OK"
+  })
+}
+
+test "a name that's almost recent isn't dropped, and nor is another user's sample" {
+  with_server(() => {
+    for user in ["ann", "bob"] { sign_in(user, user) }
+    upload_all("ann", ["Recent-1", "recent", "recent_1", "my-recent-1"] + plain_names(196))
+    upload_all("bob", ["recent-1"])
+    before = send("ann", "SAMPLES")
+
+    expect upload("ann", "recent-2") + "\n" == Refusal.samples_full.line()
+    expect send("ann", "SAMPLES") == before
+    expect send("bob", "SAMPLES") == "* recent-1 3\nOK"
+  })
+}
+
+test "an upload that drops a sample makes codes stale, and the next list is without it" {
+  with_server(() => {
+    for connection in ["a", "b"] { sign_in(connection) }
+    fill_by_count("a")
+    expect send("a", "PUTSCRIPT\ndiscard\n.") == "OK 1"
+    code = code_for("a", 1)
+    expect upload("b", "recent-0104") == "* dropped recent-0101\nOK"
+    expect is_refused(send("a", "ACTIVATE 1 {code}"), :stale)
+
+    list = preview("a", 1).0
+    expect list.lines().has(`* recent-0104: "INBOX" -> discarded`)
+    expect not list.contains("recent-0101")
+    expect list.ends_with("\nOK changed=200 samples=200")
+  })
+}
+
+test "recent samples go in the order that they're listed, even empty ones" {
+  with_server(() => {
+    sign_in("a")
+    upload_15_mebibytes("a")
+    upload_all("a", ["recent-9", "recent-10"], 524_288)
+    upload_all("a", ["recent-", "recent-11"], 0)
+    expect upload("a", "x") == "* dropped recent-\n* dropped recent-10\nOK"
+  })
+}
+
+test "a recent sample that has an expectation is passed over, and still blocks a version" {
+  with_server(() => {
+    sign_in("a")
+    fill_by_count("a")
+    send_all("a", ["EXPECT recent-0101 delivered"])
+    expect upload("a", "recent-0104") == "* dropped recent-0102\nOK"
+    expect send("a", "EXPECTS") == "* recent-0101: delivered\nOK"
+    expect send("a", "PUTSCRIPT\ndiscard\n.") == "OK 1"
+    expect is_refused(activate("a", 1), :unmet)
+  })
+}
+
+test "after a PIN, room can't be made until an expectation is removed" {
+  with_server(() => {
+    sign_in("a")
+    fill_by_count("a")
+    expect send("a", "PIN") == "OK pinned=200"
+    before = (send("a", "SAMPLES"), send("a", "EXPECTS"))
+    expect is_refused(upload("a", "recent-0104"), :samples_full)
+    expect (send("a", "SAMPLES"), send("a", "EXPECTS")) == before
+
+    send_all("a", ["UNEXPECT recent-0103"])
+    expect upload("a", "recent-0104") == "* dropped recent-0103\nOK"
   })
 }
 

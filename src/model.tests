@@ -465,7 +465,7 @@ test "change lists and activations agree with the model" (steps: List<Step>) {
   for step in steps {
     match step {
       :put(word, mail) => {
-        state.put_sample(ann, word.name, mail.as_sample())
+        _ = state.put_sample(ann, word.name, mail.as_sample())
         model.samples[word.name] = mail
         model.previewed = none
       }

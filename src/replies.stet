@@ -65,7 +65,10 @@ pub fn to_update(
   }
 
   match update {
-    :put_sample(name) => state.put_sample(user, name, Sample { message: upload })
+    :put_sample(name) => {
+      dropped = state.put_sample(user, name, Sample { message: upload })
+      return upload_reply(dropped)
+    }
     :delete_sample(name) => state.delete_sample(user, name)
     :set_expectation(name, expected) => state.set_expectation(user, name, expected)
     :save_pins(pins) => {
@@ -84,6 +87,10 @@ pub fn to_update(
   }
 
   "OK\n"
+}
+
+fn upload_reply(dropped: [SampleName]) -> Text {
+  dropped.map(name => "* dropped {name}\n").join("") + "OK\n"
 }
 
 pub fn to_lookup(state: State, user: User, lookup: Lookup) -> List<u8> {

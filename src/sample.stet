@@ -9,5 +9,7 @@ fn is_sample_name(text: Str) -> Bool {
     and text.bytes.all(c => c is 'a'..='z' | 'A'..='Z' | '0'..='9' | '.' | '-' | '_')
 }
 
+pub fn is_recent(name: SampleName) -> Bool { name.starts_with("recent-") }
+
 // The message is kept exactly as it was sent, and is shared so that a Sample is cheap to copy.
 pub data Sample { message: Frozen<List<u8>> }

@@ -6,7 +6,7 @@ import ./expectation { Example, Expectation, Miss }
 import ./offer { Consent }
 import ./parser
 import ./refusal { Refusal }
-import ./sample { Sample, SampleName }
+import ./sample { is_recent, Sample, SampleName }
 import ./script { no_rules, Script, Version }
 
 // These quotas are for each user.
@@ -217,30 +217,109 @@ spec fn State.differs_only_in_sample(self, earlier: State, user: User, name: Sam
     and now.revision > was.revision
 }
 
-// Adds a sample, or replaces the one that has this name.
-pub fn State.put_sample(edit self, user: User, name: SampleName, sample: Sample) {
-  // It's refused exactly when the user would have over 200 samples, or over 16 MiB of them.
-  spec kept = (old @samples_of(user)).filter(((other, _)) => other != name)
-  spec size_after = kept.sum(((_, other)) => other.message.size) + sample.message.size
-  claim if kept.size + 1 <= 200 and size_after <= 16 << 20 {
+// Whether the user would have at most 200 samples, and 16 MiB of them, if this upload replaced any
+// of the same name and those in `gone` were dropped.
+spec fn State.fits_without(
+  self,
+  user: User,
+  name: SampleName,
+  sample: Sample,
+  gone: [SampleName],
+) -> Bool {
+  kept = @samples_of(user).filter(((other, _)) => other != name and not gone.has(other))
+  kept.size + 1 <= 200
+    and kept.sum(((_, other)) => other.message.size) + sample.message.size <= 16 << 20
+}
+
+// The samples that an upload of this name may drop, in the order that they go.
+spec fn State.spare_samples(self, user: User, name: SampleName) -> [SampleName] {
+  @samples_of(user).map(((other, _)) => other).filter(other => {
+    other != name and other.starts_with("recent-") and @expectations.row((user, other)) is none
+  })
+}
+
+// Returns the samples that have to be dropped for this upload to fit.
+fn State.plan_drops(self, user: User, name: SampleName, sample: Sample) -> List<SampleName> {
+  var kept = @samples_of(user).filter(((other, _)) => other != name)
+
+  // Dropping a sample would remove its expectation, which an upload must never do.
+  spares = kept
+    .map(((other, _)) => other)
+    .filter(other => is_recent(other) and not @expectations.has((user, other)))
+
+  for at, spare in spares {
+    if fits_beside(kept, sample) { return spares[..at] }
+    kept.retain(((other, _)) => other != spare)
+  }
+
+  if not fits_beside(kept, sample) { fail Refusal.samples_full }
+  spares
+}
+
+fn fits_beside(others: [(SampleName, Sample)], sample: Sample) -> Bool {
+  total_size = others.sum(((_, other)) => other.message.size) + sample.message.size
+  others.size < max_samples and total_size <= max_total_sample_size
+}
+
+// Adds a sample, or replaces the one that has this name. Returns the recent samples that were
+// dropped to make room for it.
+pub fn State.put_sample(
+  edit self,
+  user: User,
+  name: SampleName,
+  sample: Sample,
+) -> List<SampleName> {
+  // It's refused exactly when it wouldn't fit even without all the spare samples.
+  spec spares = (old self).spare_samples(user, name)
+  claim if (old self).fits_without(user, name, sample, spares) {
     succeeds
   } else {
     fails Refusal.samples_full
   }
 
+  // They go in order, and only until it fits.
   claim if succeeds {
-    @samples.row((user, name)) == sample and @differs_only_in_sample(old self, user, name)
+    result.size <= spares.size
+      and result == spares[..result.size]
+      and (old self).fits_without(user, name, sample, result)
+      and every at in 0..result.size {
+        not (old self).fits_without(user, name, sample, spares[..at])
+      }
+  }
+
+  // The upload is saved, the samples in the result are gone, and every other is as it was.
+  claim if succeeds {
+    every key: (User, SampleName) {
+      identical(
+        @samples.row(key),
+        if key == (user, name) {
+          sample
+        } else if key.0 == user and result.has(key.1) {
+          none
+        } else {
+          (old @samples).row(key)
+        },
+      )
+    }
+  }
+
+  // Nothing else changes, except that the user's previews expire.
+  claim if succeeds {
+    @workbenches.differs_only_at(old @workbenches, user)
+      and @workbenches.row(user)
+        == Workbench { ..old @workbench(user), revision: old @workbench(user).revision + 1 }
+      and identical(self, State { ..old self, samples: @samples, workbenches: @workbenches })
   }
 
   claim identical(@expectations, old @expectations)
   claim if fails { identical(self, old self) }
 
-  others = @samples_of(user).filter(((other, _)) => other != name)
-  total_size = others.sum(((_, other)) => other.message.size) + sample.message.size
-  if others.size >= max_samples or total_size > max_total_sample_size { fail Refusal.samples_full }
+  dropped = @plan_drops(user, name, sample)
+  for other in dropped { @samples.remove((user, other)) }
 
   @samples.put((user, name), sample)
   @expire_previews(user)
+  dropped
 }
 
 pub fn State.delete_sample(edit self, user: User, name: SampleName) {

@@ -9,21 +9,21 @@ fn sample_of_size(size: Size) -> Sample {
 
 test "a user has room for 200 samples, and can still replace one" {
   var state = State {}
-  for number in 0..200 { state.put_sample(ann, "s{number}", sample_of_size(1)) }
+  for number in 0..200 { _ = state.put_sample(ann, "s{number}", sample_of_size(1)) }
 
   expect state.put_sample(ann, "more", sample_of_size(1)) fails Refusal.samples_full
-  state.put_sample(ann, "s7", sample_of_size(2))
-  state.put_sample(bob, "more", sample_of_size(1))
+  _ = state.put_sample(ann, "s7", sample_of_size(2))
+  _ = state.put_sample(bob, "more", sample_of_size(1))
   expect state.samples_of(ann).size == 200 and state.samples_of(bob).size == 1
 }
 
 test "a user's samples may add up to 16 MiB, not counting the one that's replaced" {
   var state = State {}
   largest = sample_of_size(1 << 20)
-  for number in 0..16 { state.put_sample(ann, "s{number}", largest) }
+  for number in 0..16 { _ = state.put_sample(ann, "s{number}", largest) }
 
   expect state.put_sample(ann, "more", sample_of_size(1)) fails Refusal.samples_full
-  state.put_sample(ann, "s7", largest)
+  _ = state.put_sample(ann, "s7", largest)
 }
 
 test "a user has room for 100 scripts, and a version number is never used again" {
@@ -61,11 +61,11 @@ type Interruption = put_sample | delete_sample | set_expectation | activate
 
 test "pins aren't saved if their user's samples, expectations or active version have changed" {
   var state = State {}
-  for number in 0..2 { state.put_sample(ann, "s{number}", sample_of_size(1)) }
+  for number in 0..2 { _ = state.put_sample(ann, "s{number}", sample_of_size(1)) }
   _ = state.add_script(ann, "discard")
   pins = state.pins(ann)
   match each(Interruption.all) {
-    :put_sample => state.put_sample(ann, "s1", sample_of_size(2))
+    :put_sample => _ = state.put_sample(ann, "s1", sample_of_size(2))
     :delete_sample => state.delete_sample(ann, "s1")
     :set_expectation => state.set_expectation(ann, "s1", :delivered)
     :activate => state.activate(ann, state.consent_to(1))
@@ -78,10 +78,10 @@ test "pins aren't saved if their user's samples, expectations or active version 
 
 test "pins stay good through an upload of a script and another user's edit, but only for their user" {
   var state = State {}
-  state.put_sample(ann, "a", sample_of_size(1))
+  _ = state.put_sample(ann, "a", sample_of_size(1))
   pins = state.pins(ann)
   _ = state.add_script(ann, "discard")
-  state.put_sample(bob, "a", sample_of_size(1))
+  _ = state.put_sample(bob, "a", sample_of_size(1))
 
   expect state.save_pins(bob, pins) fails Refusal.stale_pin
   state.save_pins(ann, pins)
