@@ -794,6 +794,7 @@ test "an upload of any name drops the first recent sample, which stays gone afte
     sign_in("after")
     expect sample_names("after") == ["payslip", "recent-0103", "recent-0104"] + plain_names(197)
     expect is_refused(send("after", "GETSAMPLE recent-0101"), :no_sample)
+    expect upload("after", "recent-0105") == "* dropped recent-0103\nOK"
   })
 }
 
@@ -1117,6 +1118,44 @@ test "a PIN that races with an EXPECT never replaces it, and saves all or nothin
   })
 }
 
+test "uploads at the same time each drop a different sample, until there's none left" {
+  with_server(() => {
+    connections = ["a", "b", "c", "d"]
+    for connection in connections { sign_in(connection) }
+    fill_by_count("a")
+    replies = simulate(only: [], () => tasks.map(connections, name => upload(name, name)))
+
+    expect replies.sorted() == [
+      "* dropped recent-0101\nOK",
+      "* dropped recent-0102\nOK",
+      "* dropped recent-0103\nOK",
+      Refusal.samples_full.line().trim_end(),
+    ]
+
+    names = sample_names("a")
+    for at, name in connections { expect names.has(name) == replies[at].ends_with("OK") }
+    expect names[3..] == plain_names(197)
+  })
+}
+
+test "a sample that's given an expectation during an upload is either kept with it or gone" {
+  with_server(() => {
+    for connection in ["a", "b"] { sign_in(connection) }
+    fill_by_count("a")
+    (uploaded, expected) = simulate(only: [], () => {
+      tasks.all(() => upload("a", "x"), () => send("b", "EXPECT recent-0101 delivered"))
+    })
+
+    if expected == "OK" {
+      expect uploaded == "* dropped recent-0102\nOK"
+      expect send("a", "EXPECTS") == "* recent-0101: delivered\nOK"
+    } else {
+      expect is_refused(expected, :no_sample) and uploaded == "* dropped recent-0101\nOK"
+      expect send("a", "EXPECTS") == "OK"
+    }
+  })
+}
+
 test "what was confirmed survives a power failure" {
   with_server(() => {
     set_up("before")
@@ -1196,6 +1235,27 @@ test "whatever fails, the reply to an upload or a deletion is true" {
     } else {
       expect reply.is_empty() or is_refused(reply, :down)
       expect after == before or after == write.listings_after
+    }
+  })
+}
+
+test "whatever fails, an upload and its drop are saved together or not at all, as the reply says" {
+  with_server(() => {
+    sign_in("writer")
+    fill_by_count("writer")
+    before = sample_names("writer")
+    reply = simulate(() => upload("writer", "recent-0104"))
+
+    sign_in("reader")
+    after = sample_names("reader")
+    is_saved = after == ["recent-0102", "recent-0103", "recent-0104"] + plain_names(197)
+    if reply == "* dropped recent-0101\nOK" {
+      expect is_saved
+    } else if is_refused(reply, :busy) {
+      expect after == before
+    } else {
+      expect reply.is_empty() or is_refused(reply, :down)
+      expect after == before or is_saved
     }
   })
 }
