@@ -53,6 +53,22 @@ fn with_server<E>(session: fn(edit Connection) fails E) {
   if exec.stop(child, :term, 10s) is not :exited(0) { panic("the server didn't stop cleanly") }
 }
 
+// The quota is full in both ways, and only the last of 185 recent samples frees any bytes.
+fn try_most_drops(edit server: Connection) {
+  message = "{"a".repeat(mebibyte - 1)}\n"
+  for number in 0..15 {
+    _ = check(edit server, "PUTSAMPLE s{number}\n{message}.", 0, "OK")
+  }
+
+  for number in 0..184 {
+    _ = check(edit server, "PUTSAMPLE recent-{number.zero_pad(57)}\n.", 0, "OK")
+  }
+
+  _ = check(edit server, "PUTSAMPLE recent-last\n{message}.", 0, "OK")
+  _ = check(edit server, "PUTSAMPLE s15\n{message}.", 185, "OK")
+  _ = check(edit server, "SAMPLES", 16, "OK")
+}
+
 // Every test has to search half a million addresses. Returns the code for that version.
 fn try_longest_headers(edit server: Connection) -> Text {
   message = "To: {"a,".repeat(mebibyte / 2 - 4)}bb\n\n"
@@ -160,6 +176,7 @@ fn try_most_connections() {
 
 fn main() {
   with_server(server => {
+    try_most_drops(edit server)
     code = try_longest_headers(edit server)
     try_slowest_pin(edit server, code)
     try_most_files(edit server)
