@@ -5,7 +5,7 @@ import ./offer { Offer }
 import ./protocol { Lookup, Update }
 import ./refusal { Refusal }
 import ./replies
-import ./sample { SampleName }
+import ./sample { Sample, SampleName }
 import ./script { Version }
 import ./state { State, User }
 
@@ -103,6 +103,14 @@ pub fn update_is_private(
   claim result
 
   proof state.listings_agree(a, b, user)
+
+  // An upload makes these same calls. Making them here shows the prover that they return.
+  if update is :put_sample(name) {
+    sent = Sample { message: upload }
+    (in_a, in_b) = (a.drops_for(user, name, sent), b.drops_for(user, name, sent))
+    prove identical(in_a, in_b)
+  }
+
   first = reply_of(() => replies.to_update(edit a, user, offer, update, upload))
   second = reply_of(() => replies.to_update(edit b, user, offer, update, upload))
   proof_only(identical(first, second) and a.agrees_with(b, user))

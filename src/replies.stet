@@ -53,6 +53,15 @@ pub fn to_update(
     }
   }
 
+  // An upload's reply is made from just the samples that it dropped.
+  claim if update is :put_sample(name) {
+    if (old state).drops_for(user, name, Sample { message: upload }) is some(dropped) {
+      succeeds and result == upload_reply(dropped)
+    } else {
+      fails Refusal.samples_full
+    }
+  }
+
   // A change list stays good until a sample or an expectation is edited, a version is activated or
   // its own is deleted.
   claim every ticket: Ticket {

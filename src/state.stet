@@ -5,14 +5,12 @@ import ./changes { Change }
 import ./expectation { Example, Expectation, Miss }
 import ./offer { Consent }
 import ./parser
+import ./quota
 import ./refusal { Refusal }
-import ./sample { is_recent, Sample, SampleName }
+import ./sample { Sample, SampleName }
 import ./script { no_rules, Script, Version }
 
-// These quotas are for each user.
-const max_samples = 200
-const max_total_sample_size = 16 << 20
-const max_scripts = 100
+const max_scripts = 100  // This is for each user.
 
 pub type User = distinct Text
 
@@ -217,48 +215,12 @@ spec fn State.differs_only_in_sample(self, earlier: State, user: User, name: Sam
     and now.revision > was.revision
 }
 
-// Whether the user would have at most 200 samples, and 16 MiB of them, if this upload replaced any
-// of the same name and those in `gone` were dropped.
-spec fn State.fits_without(
-  self,
-  user: User,
-  name: SampleName,
-  sample: Sample,
-  gone: [SampleName],
-) -> Bool {
-  kept = @samples_of(user).filter(((other, _)) => other != name and not gone.has(other))
-  kept.size + 1 <= 200
-    and kept.sum(((_, other)) => other.message.size) + sample.message.size <= 16 << 20
-}
+// The sample that an upload replaces is never dropped, and doesn't count toward the quota.
+pub fn State.drops_for(self, user: User, name: SampleName, sample: Sample) -> List<SampleName>? {
+  claim identical(result, quota.drops_for(sample, @examples_of(user).filter(it => it.name != name)))
 
-// The samples that an upload of this name may drop, in the order that they go.
-spec fn State.spare_samples(self, user: User, name: SampleName) -> [SampleName] {
-  @samples_of(user).map(((other, _)) => other).filter(other => {
-    other != name and other.starts_with("recent-") and @expectations.row((user, other)) is none
-  })
-}
-
-// Returns the samples that have to be dropped for this upload to fit.
-fn State.plan_drops(self, user: User, name: SampleName, sample: Sample) -> List<SampleName> {
-  var kept = @samples_of(user).filter(((other, _)) => other != name)
-
-  // Dropping a sample would remove its expectation, which an upload must never do.
-  spares = kept
-    .map(((other, _)) => other)
-    .filter(other => is_recent(other) and not @expectations.has((user, other)))
-
-  for at, spare in spares {
-    if fits_beside(kept, sample) { return spares[..at] }
-    kept.retain(((other, _)) => other != spare)
-  }
-
-  if not fits_beside(kept, sample) { fail Refusal.samples_full }
-  spares
-}
-
-fn fits_beside(others: [(SampleName, Sample)], sample: Sample) -> Bool {
-  total_size = others.sum(((_, other)) => other.message.size) + sample.message.size
-  others.size < max_samples and total_size <= max_total_sample_size
+  others = @examples_of(user).filter(other => other.name != name)
+  quota.drops_for(sample, others)
 }
 
 // Adds a sample, or replaces the one that has this name. Returns the recent samples that were
@@ -269,22 +231,18 @@ pub fn State.put_sample(
   name: SampleName,
   sample: Sample,
 ) -> List<SampleName> {
-  // It's refused exactly when it wouldn't fit even without all the spare samples.
-  spec spares = (old self).spare_samples(user, name)
-  claim if (old self).fits_without(user, name, sample, spares) {
-    succeeds
+  // It's refused exactly when room can't be made.
+  claim if (old self).drops_for(user, name, sample) is some(needed) {
+    succeeds and identical(result, needed)
   } else {
     fails Refusal.samples_full
   }
 
-  // They go in order, and only until it fits.
-  claim if succeeds {
-    result.size <= spares.size
-      and result == spares[..result.size]
-      and (old self).fits_without(user, name, sample, result)
-      and every at in 0..result.size {
-        not (old self).fits_without(user, name, sample, spares[..at])
-      }
+  // Nobody loses a sample that they meant to keep.
+  claim every key: (User, SampleName) {
+    if (old @samples).row(key) is not none and @samples.row(key) is none {
+      key.0 == user and key.1.starts_with("recent-") and (old @expectations).row(key) is none
+    }
   }
 
   // The upload is saved, the samples in the result are gone, and every other is as it was.
@@ -314,8 +272,15 @@ pub fn State.put_sample(
   claim identical(@expectations, old @expectations)
   claim if fails { identical(self, old self) }
 
-  dropped = @plan_drops(user, name, sample)
-  for other in dropped { @samples.remove((user, other)) }
+  dropped = @drops_for(user, name, sample) else fail Refusal.samples_full
+  for at, other in dropped {
+    invariant every key: (User, SampleName) {
+      is_gone = key.0 == user and dropped[..at].has(key.1)
+      identical(@samples.row(key), if is_gone { none } else { (old @samples).row(key) })
+    }
+
+    @samples.remove((user, other))
+  }
 
   @samples.put((user, name), sample)
   @expire_previews(user)
