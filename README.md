@@ -67,7 +67,7 @@ A request is a line of words. Its reply is any number of lines that begin with `
 | Request | What it does |
 |-|-|
 | `AUTH token` | Signs in. It has to come first |
-| `PUTSAMPLE name`, then a message | Saves or replaces a sample |
+| `PUTSAMPLE name`, then a message | Saves or replaces a sample, and drops recent samples if it needs their room |
 | `SAMPLES`, `GETSAMPLE name`, `DELSAMPLE name` | Lists the samples and their sizes, fetches one, or deletes one |
 | `PUTSCRIPT`, then a script | Saves it as a new version, unless it has errors |
 | `SCRIPTS`, `GETSCRIPT version`, `DELSCRIPT version` | Lists the versions, fetches one, or deletes one that isn't active |
@@ -83,6 +83,21 @@ A request is a line of words. Its reply is any number of lines that begin with `
 A code goes stale when you save or delete a sample, activate a version, or succeed with an `EXPECT`, `UNEXPECT` or `PIN`. Everyone starts on version 0, the empty script, so activate that to turn filtering off. An outcome is `discarded`, or a list of folders as JSON strings.
 
 Each user may have 16 connections, 100 scripts of 64 KiB each, and 200 samples of up to 1 MiB each and 16 MiB in all. A script may have 1,000 tests and actions, and nest 32 deep. At those limits, a script and samples that were made to be slow to search took about 40 seconds for a `TRIAL` or `CHANGES`, without holding up other users. `CHECK` and `PIN` run scripts in the same way. Saving a `PIN` of 200 samples with 1,000 folders each made other users' writes wait for about a tenth of a second.
+
+### Recent samples
+A sample is recent if its name begins with `recent-`, in lower case. When an upload of any name wouldn't fit your quota, by count or by total size, the server drops your recent samples until it does, and names each one:
+
+    > PUTSAMPLE recent-20270106-0915
+    > Subject: Lunch?
+    > .
+    * dropped recent-20261201-0800
+    OK
+
+They go in the order that `SAMPLES` lists them, so `recent-10` goes before `recent-9`. Name them by a date of fixed width, and the oldest go first. The sample that an upload replaces is never dropped, and its old bytes don't count.
+
+**A recent sample that has an expectation is never dropped,** and the next one goes instead. `PIN` gives every sample an expectation, so `UNEXPECT` the recent ones that may go.
+
+The drops and the upload are saved together or not at all. If room can't be made, the upload gets `ERR samples_full`, nothing is dropped, and your code stays good.
 
 ### Expectations
 An expectation is `discarded`, `delivered` (any outcome but discarded), or exactly the folders that you list, as in `EXPECT payslip "Work" "INBOX"`. Folders are quoted as in a script, and follow the rules for an upload. Replacing a sample keeps its expectation, and deleting it removes it.
@@ -161,8 +176,9 @@ The proofs are about calls that return, so they don't rule out a panic. They tak
 - Only tested: that the connection holds its last list, and that each list has a new code. Nothing can show that you read the list.
 
 **Saving and deleting**
-- Proved: a sample, or a script that passes the check of uploads, is accepted exactly when it fits your quota. Any sample of yours can be deleted, and so can any saved version but the active one. Each of those touches no other sample or script, and changes nothing if it's refused.
-- Only tested: that a request's text is turned into the right one of those edits, the limit on each upload's size, races between connections, and that what's confirmed survives a crash or a failing disk.
+- Proved: a sample is refused only if it wouldn't fit your quota even without all your recent samples that have no expectation, and then nothing changes. Otherwise it's saved, those samples are dropped in the order of their names just until it fits, and no other sample or script is touched. The reply is written from the list of those that were dropped.
+- Proved: a script that passes the check of uploads is accepted exactly when it fits your quota. Any sample of yours can be deleted, and so can any saved version but the active one. Each of those touches no other sample or script, and changes nothing if it's refused.
+- Only tested: that a request's text is turned into the right one of those edits, the `* dropped` line for each name in that list, the limit on each upload's size, races between connections, that what's confirmed survives a crash or a failing disk, and that neither separates an upload from its drops.
 
 **Other users**
 - Proved: every request is carried out for the user whose token was verified, and leaves everyone else's data as it was. Nothing that another user has stored makes any difference to what it does or what you're told, including a count, a version number or a refusal.
@@ -170,4 +186,4 @@ The proofs are about calls that return, so they don't rule out a panic. They tak
 
 The store also checks five rules at each write, and saves nothing if one is broken: a saved script is valid and never edited, the active version is a saved one, only a saved sample has an expectation, an edit makes earlier codes stale, and switching versions takes a code that's still good, for version 0 or for a list with no miss.
 
-The explanations of `TRIAL` are only tested. They and the other replies are compared with a plain model, on generated scripts that use every field, test and action, and in generated sessions of two users with power failures.
+The explanations of `TRIAL` are only tested. They and the other replies are compared with a plain model, on generated scripts that use every field, test and action, and in generated sessions of two users with power failures. Uploads near the quota are compared with a model of their own.
