@@ -151,39 +151,48 @@ An HTML part counts as its text, and one with no text is blank.
 Plain text counts as it's written, except that `format=flowed` lines are joined as RFC 3676 says, with or without `delsp=yes`. It wins over an HTML version, unless it's blank.
 
 ## What's proved, and what's tested
-The proofs are about calls that return, so they don't rule out a panic. They take the store and Stet's other libraries at their word.
+The proofs don't rule out a panic, and they assume that the store and Stet's other libraries work. They also stop short of the connection, so **for every request, these are only tested:**
+- That your line and your upload are read as you sent them, and that the request is then carried out as the right action.
+- The wording of the reply, including its names, outcomes and counts, and that it has no extra lines.
+- Races between connections, and that a confirmed change survives a crash or a failing disk in one piece.
 
 **Scripts with errors**
-- Proved: only a script that passes the check of uploads is ever saved, and such a script parses. A saved version never changes, and the active version is always a saved one or version 0.
+- Proved: a script is saved only if it passes the check for errors, and such a script parses. A saved version never changes, and the active version is always a saved one or version 0.
 - Only tested: that the check finds every mistake, that the parser reads a script as described above, and that it still reads the versions that an earlier build saved.
 
 **Where a message goes**
-- Proved: a run takes just the actions that the parsed script calls for, given its tests' answers. The message goes to just the folders that those actions name, or to the inbox if none claims it. It's lost only if a `discard` ran. No outcome has a folder twice, even as "inbox" and "INBOX" or with an accent encoded in two ways.
-- Only tested: reading the message, answering the tests, and turning a name in a script into its folder's one spelling. That includes that HTML markup never matches, and that reading takes time and memory in proportion to a sample's size.
+- Proved: given the answers to its tests, a script takes just the actions that it calls for. The message goes to just the folders that those actions name, or to the inbox if none claims it. It's lost only if a `discard` ran. No outcome has a folder twice, even as "inbox" and "INBOX" or with an accent encoded in two ways.
+- Only tested: reading the message, answering the tests, and working out which folder a name means. That includes that HTML markup never matches, and that reading takes time and memory in proportion to a sample's size.
 
 **The change list**
-- Proved: it has exactly those of your samples whose outcomes differ between the active version and the proposed one, each once. The proposed one is the version in the parsed request. A line is sent for each of them before the code is made.
-- Only tested: parsing the request, the wording of those lines and of the counts, and that no other lines are sent.
+- Proved: it has exactly those of your samples whose outcomes differ between the active version and the one that you asked about, each once. A line is sent for each of them before the code is made.
 
 **Expectations**
-- Proved: `CHECK` finds exactly those of your samples whose expectations the requested version misses, and a line is sent for each. An expectation changes only by your `EXPECT`, `UNEXPECT` or `DELSAMPLE` of that sample, or by your `PIN`. A `PIN` saves all that it worked out, or else changes nothing.
+- Proved: `CHECK` finds exactly those of your samples whose expectations the version misses, and a line is sent for each. An expectation changes only by your `EXPECT`, `UNEXPECT` or `DELSAMPLE` of that sample, or by your `PIN`. A `PIN` saves all that it worked out, or else changes nothing.
 - Checked on every call: that a `PIN` replaces no expectation.
-- Only tested: reading an expectation, that `PIN` works out the right ones, the wording of the lines and counts, that no other lines are sent, and that a slow script holds up nobody else.
+- Only tested: that `PIN` works out the right expectations.
 
 **Activation**
-- Proved: only `ACTIVATE` changes your active version. It needs the version and the code of a change list that the same connection was sent, and your samples, expectations and active version mustn't have changed since. The list that the connection holds does work then, unless its version was deleted, or it has a miss and isn't for version 0.
-- Proved: any version but 0 needs a list with no miss. When such a list is made, each of your samples either keeps its outcome, has no expectation or meets it.
-- Only tested: that the connection holds its last list, and that each list has a new code. Nothing can show that you read the list.
+- Proved: only `ACTIVATE` changes your active version. It needs the version and the code of a change list that the same connection was sent. Your samples, expectations and active version mustn't have changed since that list was made.
+- Proved: any version but 0 is refused if it would move one of your samples to an outcome that misses its expectation. Apart from these rules, the list that the connection remembers is refused only if its version has been deleted.
+- Only tested: that the connection remembers its last list, and that each list has a new code. Nothing can show that you read the list.
 
 **Saving and deleting**
-- Proved: a sample is refused only if it wouldn't fit your quota even without all your recent samples that have no expectation, and then nothing changes. Otherwise it's saved, those samples are dropped in the order of their names just until it fits, and no other sample or script is touched. The reply is written from the list of those that were dropped.
-- Proved: a script that passes the check of uploads is accepted exactly when it fits your quota. Any sample of yours can be deleted, and so can any saved version but the active one. Each of those touches no other sample or script, and changes nothing if it's refused.
-- Only tested: that a request's text is turned into the right one of those edits, the `* dropped` line for each name in that list, the limit on each upload's size, races between connections, that what's confirmed survives a crash or a failing disk, and that neither separates an upload from its drops.
+- Proved: a sample is refused for lack of room only if it wouldn't fit even after dropping all your recent samples that have no expectation. Otherwise those are dropped in the order of their names, just until it fits, and it's saved. The reply is written from the list of those that were dropped.
+- Proved: a script that passes the check for errors is accepted exactly when it fits your quota. Any sample of yours can be deleted, and so can any saved version but the active one.
+- Proved: none of these touches any other sample or script, and one that's refused changes nothing.
+- Only tested: the limit on each upload's size.
 
 **Other users**
-- Proved: every request is carried out for the user whose token was verified, and leaves everyone else's data as it was. Nothing that another user has stored makes any difference to what it does or what you're told, including a count, a version number or a refusal.
-- Where that stops: it says nothing of timing, or of `ERR busy` and `ERR down`, since users share one machine and one disk. The proofs in src/privacy.stet end at the values that a reply is written from. Checking a token, the limit on each user's connections, and writing to the right connection are only tested.
+- Proved: a request acts only for the user whose token was verified, and leaves everyone else's data as it was. Nothing that another user has stored makes any difference to what it does or to its answer, including a count, a version number or a refusal.
+- Not covered: timing, `ERR busy` and `ERR down`, since users share one machine and one disk.
+- Only tested: checking a token, the limit on each user's connections, that an answer goes to the right connection, and that a slow script holds up nobody else.
 
-The store also checks five rules at each write, and saves nothing if one is broken: a saved script is valid and never edited, the active version is a saved one, only a saved sample has an expectation, an edit makes earlier codes stale, and switching versions takes a code that's still good, for version 0 or for a list with no miss.
+The store also checks five rules at each write, and saves nothing if one is broken:
+- A saved script is valid, and is never edited.
+- The active version is a saved one.
+- Only a saved sample has an expectation.
+- A change to samples, expectations or the active version makes earlier codes stale.
+- Switching versions takes a code that's still good. Except for version 0, its list mustn't miss an expectation.
 
-The explanations of `TRIAL` are only tested. They and the other replies are compared with a plain model, on generated scripts that use every field, test and action, and in generated sessions of two users with power failures. Uploads near the quota are compared with a model of their own.
+**All that `TRIAL` shows is only tested,** including that it runs the version that you asked for. So are the replies that list or fetch samples, scripts and expectations. Replies are compared with a plain model, on generated scripts that use every field, test and action, and in generated sessions of two users with power failures. Uploads near the quota are compared with a model of their own.
