@@ -70,3 +70,80 @@ These are as README.md or NOTES.md describes, or are left open there, but each c
 - **Some malformed headers are misread with no warning.** `To: Ann <a@x.example> Bob <b@y.example>` has only Bob's address, and `To: Ann <3 <a@x.example>` has `3 <a@x.example`. A subject in an unknown charset is compared undecoded. A header in the body's charset is garbled if it's past the 28 that NOTES.md allows for.
 - **Some invisible characters are still allowed in a folder's name,** such as U+200E, U+2060 and U+00AD. `file "INBOX"` with U+200E at the name's end takes mail out of the inbox, and its change reads as `"INBOX" -> "INBOX"`.
 - **A store file that's cut short is taken for a crash.** With `state.1` cut to half, the server started without the later, confirmed uploads, and logged only that it removed 98 bytes. That's the store's way. It refused to start on an empty file or a changed byte.
+
+## 2027-01-07, second review, of commit 56432d2
+I found three more bugs, all in reading a message. Each takes an unusual message, and can get it discarded with no warning. I found no panic, no slow input and nothing wrong in saving or dropping. The code hasn't changed since the first review, so its bugs are still open.
+
+### What I tried
+All of it ran on the built server, and aimed at what the first review doesn't list.
+- **Mail, against Python's `email` package:** its 48 test messages, and 1,300 headers that it encoded in 13 charsets. Also about 200 messages written by hand: kinds of multipart, attachments, charsets, addresses and HTML.
+- **Panics:** 267,000 scrambled messages, with `CHANGES` compared with `TRIAL`, and 31,000 scrambled scripts and `EXPECT` lines.
+- **Storage:** 10,000 uploads of up to 1 MiB by three users at the quota of bytes, with 50 kills or shutdowns and 22 rewrites of the store's log. Also a data folder that's a link, or is removed or replaced while in use, and a `PIN` of 35 MB of folder names.
+- **Time and memory:** long runs of accents, deep nesting, and 1,000 searches for the slowest string, of which the worst took 3 ms for 1 MB. Eight users' slow `TRIAL`s or `CHANGES` at once delayed a ninth by under a second. Sixteen large `CHANGES` at once fit in 1 GiB.
+- **Connections:** one that's half closed with requests waiting, an upload that trickles in, and 300 strangers who never finish a line.
+
+### Bugs
+**4. The text of an attachment counts toward `body`, if the attachment is a multipart.** A saved web page is one. The script is `if body contains "sale" { discard }`, and the sample is:
+
+    Content-Type: multipart/mixed; boundary=a
+
+    --a
+    Content-Type: text/plain
+
+    Your invoice is due.
+    --a
+    Content-Type: multipart/related; boundary=b
+    Content-Disposition: attachment; filename="page.mht"
+
+    --b
+    Content-Type: text/html
+
+    <p>Summer sale</p>
+    --b--
+    --a--
+
+- Right: `"INBOX"`. README.md says that `body` is the text without attachments, and by RFC 2183, section 2.9, a multipart's disposition applies to all of it.
+- Seen: `discarded`, with no warning. The same happens with an attached multipart/mixed. With the page attached as one text/html part, the outcome is right.
+
+**5. A header in the body's charset is garbled if an attachment comes before the text.** The script is `if subject is "счет" { keep } else { discard }`, and the sample is this, sent in KOI8-R:
+
+    Subject: счет
+    Content-Type: multipart/mixed; boundary=a
+
+    --a
+    Content-Type: text/csv; charset=iso-8859-1
+    Content-Disposition: attachment; filename=a.csv
+
+    1,2
+    --a
+    Content-Type: text/plain; charset=koi8-r
+
+    Привет
+    --a--
+
+- Right: `"INBOX"`. NOTES.md says that a subject may be written in the body's charset, and the body's is KOI8-R.
+- Seen: `discarded`, with no warning, and the trial says that the subject is "ÓÞÅÔ". With the two parts swapped, the outcome is right. An attachment with `charset=us-ascii` does the same harm.
+
+**6. A valid subject in UTF-16 or UTF-7 is misread where two encoded words meet.** The script is `if subject contains "invoice" { keep } else { discard }`, and the sample is:
+
+    Subject: =?utf-16?B?//5ZAG8AdQByACAAaQBuAHYA?=
+     =?utf-16?B?//5vAGkAYwBlAA==?=
+
+- Right: `"INBOX"`. By RFC 2047, section 5, each encoded word stands alone. These are "Your inv" and "oice", each after its own byte order mark, which is how Python writes any long subject in UTF-16.
+- Seen: `discarded`, with no warning. The subject has a U+FEFF in the middle of "invoice".
+- Likewise, `Subject: =?utf-7?Q?caf+AOk?= =?utf-7?Q?s?=` is "cafés", but is read as "café" and U+FFFD.
+
+**One more input for bug 3.** The HTML `<svg><style>a{}<p>Your invoice</p>` has no body. By the HTML standard, `<p>` ends the `svg`, and NOTES.md says that a `style` ends with it. I had no browser either.
+
+### For the owner to decide
+- **Each piece of a body is compared by itself,** which neither README.md nor NOTES.md says. On a message with "Your invoice is due.", a picture and then "Sent from my phone", `if body is "sent from my phone" { discard }` discards it. `starts with` and `ends with` are tried on each piece too.
+- **Only `TRIAL` shows a warning.** With `From: Ann <a@x.example`, whose trial warns that the sender can't be read, `CHANGES` has just `"INBOX" -> discarded`.
+- **Some text that a reader may be shown is left out of `body`,** with no warning:
+  - A message/rfc822 part marked `inline`, even if it's all that the message has.
+  - The HTML in a multipart/related whose first part is blank plain text.
+  - Both versions in a multipart/alternative that ends with a `text/plain; name=terms.txt` part. That file becomes the body.
+- **ISO-2022-JP text that names no charset is compared undecoded,** with no warning, in a plain body or a header.
+- **A rule with a display name is saved, but doesn't match.** `from is "Ann <a@x.example>"` fails on `From: Ann <a@x.example>`. README.md says so, but other strings that can't match are refused.
+- **An upload has to arrive within 10 minutes,** which neither README.md nor NOTES.md says. I sent a script at a line every 20 seconds, as someone typing into `nc` might. At 10 minutes the connection closed with no `ERR`, and nothing was saved.
+- **A deleted sample stays readable in the data folder.** Its text was still in `state.1` after `DELSAMPLE` and a clean stop. The store's manual says that it's erased within a day, and README.md says nothing.
+- **Swapping the data folder under a running server can lose a confirmed upload.** I renamed the folder and put a copy in its place. The next upload got `OK`, but was missing after a restart on the copy. Three seconds later, uploads were being refused. That's the store's way.
