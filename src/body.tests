@@ -252,3 +252,27 @@ test "lines are joined after they're decoded, and a uuencoded file is still left
   expect mail_of(flowed, "in \nvoice \nbegin 644 a\n!80  \n \nend\npa \nid").values(:body).texts
     == ["invoice", "paid"]
 }
+
+// ## Parts
+
+// No part may have `boundary` in it.
+fn multipart_of(kind: Str, boundary: Str, parts: [Text]) -> Text {
+  written = parts.map(part => "--{boundary}\n{part}\n").join("")
+  "Content-Type: multipart/{kind}; boundary={boundary}\n\n{written}--{boundary}--"
+}
+
+test "a piece of the body isn't taken for all of it" {
+  (start, end) =
+    each(("Content-Type: text/plain\n\n", ""), ("Content-Type: text/html\n\n<p>", "</p>"))
+  message = Message.read(multipart_of("mixed", "a", [
+    "{start}Your invoice is due.{end}",
+    "Content-Type: image/png\n\nPNG",
+    "{start}Sent from my phone{end}",
+  ]))
+  expect not message.body_passes(:equals, "sent from my phone")
+  expect not message.body_passes(:starts_with, "sent from")
+  expect not message.body_passes(:ends_with, "is due.")
+  expect not message.body_passes(:contains, "due.Sent")
+  expect message.body_passes(:equals, "Your invoice is due. Sent from my phone")
+  expect message.body_passes(:contains, "due. Sent")
+}
