@@ -276,3 +276,39 @@ test "a piece of the body isn't taken for all of it" {
   expect message.body_passes(:equals, "Your invoice is due. Sent from my phone")
   expect message.body_passes(:contains, "due. Sent")
 }
+
+type Word = red | green | blue
+type Contents = List<Content> where 1 <= it.size <= 3
+type Content = plain(Word) | html(Word) | blank | picture | mixed(Contents)
+
+fn Content.written(self, depth: Int = 0) -> Text {
+  match self {
+    :plain(word) => "\n{word.name}"
+    :html(word) => "Content-Type: text/html\n\n{word.name}"
+    :blank => "\n "
+    :picture => "Content-Type: image/png\n\nPNG"
+    :mixed(inner) => multipart_of("mixed", "b{depth}b", inner.map(it => it.written(depth + 1)))
+  }
+}
+
+fn Content.words(self) -> List<Text> {
+  match self {
+    :plain(word) | :html(word) => [word.name]
+    :blank | :picture => []
+    :mixed(inner) => inner.flat_map(it => it.words())
+  }
+}
+
+test "every comparison applies to all of a message's own text, in order" (contents: Contents) {
+  mail = Content.mixed(contents)
+  (message, whole) = (Message.read(mail.written()), mail.words().join(" "))
+  expect_body(message, whole)
+  for first in Word.all {
+    for wanted in Word.all.map(second => "{first.name} {second.name}") + [first.name] {
+      expect message.body_passes(:equals, wanted) == (whole == wanted)
+      expect message.body_passes(:contains, wanted) == whole.contains(wanted)
+      expect message.body_passes(:starts_with, wanted) == whole.starts_with(wanted)
+      expect message.body_passes(:ends_with, wanted) == whole.ends_with(wanted)
+    }
+  }
+}

@@ -28,7 +28,7 @@ type Values = List<Value> where it.size <= 5
 type ByteCount = Int where 1023 <= it <= 1025
 
 // How a body is written, which makes no difference to what a test sees.
-type Format = plain | html | flowed
+type Format = plain | html | flowed | pieces
 
 pub type Mail {
   from: Value?,
@@ -127,6 +127,10 @@ fn Format.written(self, body: Str) -> Text {
     :flowed => {
       lines = body.replace("E", "E \r\n ")  // Each new line is stuffed, since a space may be next.
       "Content-Type: text/plain; format=flowed; delsp=yes\r\n\r\n{lines}\r\n"
+    }
+    :pieces => {
+      parts = body.replace(" ", "\r\n--b\r\nContent-Type: image/png\r\n\r\n\r\n--b\r\n\r\n")
+      "Content-Type: multipart/mixed; boundary=b\r\n\r\n--b\r\n\r\n{parts}\r\n--b--\r\n"
     }
   }
 }
