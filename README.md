@@ -142,6 +142,8 @@ An upload is also refused for these, though a version that was saved with one st
 - A folder's name with a level that's `.` or `..`, or with any of U+0080 to U+009F, U+200B, U+2028 to U+202E, U+2066 to U+2069 and U+FEFF. Joiners are allowed.
 
 ### What `body` sees
+The body is one text: the message's own pieces of text in order, with a space between them. Every comparison applies to all of it.
+
 An HTML part counts as its text, and one with no text is blank.
 - Tags, attributes, comments and the contents of `title`, `style` and `script` don't count. So **a link's address in HTML can't be tested,** and nor can a picture's `alt`.
 - Character references are decoded once, so `AT&amp;T` is `AT&T`.

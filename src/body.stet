@@ -6,7 +6,8 @@ import extra/mime { Part }
 import ./flowed
 import ./html_text
 
-pub data Body { texts: List<Text>, is_damaged: Bool }
+// `text` is none if every part is blank.
+pub data Body { text: Text?, is_damaged: Bool }
 
 // Decodes what it can of the text of `root`, which was parsed from `bytes`.
 pub fn of(root: Part, bytes: [u8]) -> Body {
@@ -14,8 +15,9 @@ pub fn of(root: Part, bytes: [u8]) -> Body {
   outline = outline_of(root, is_in_version: false, edit has_damaged_blank)
   parts = outline.body_parts("text/plain")
     .map(part => Part { ..part, body: bytes[part.body_start..part.end] })
+  texts = parts.flat_map(part => texts_in(part))
   Body {
-    texts: parts.flat_map(part => texts_in(part)),
+    text: if texts.is_empty() { none } else { texts.join(" ") },
     is_damaged: has_damaged_blank or parts.any(part => is_damaged(part)),
   }
 }

@@ -249,8 +249,7 @@ test "lines are joined after they're decoded, and a uuencoded file is still left
     mail_of("{flowed}\nContent-Transfer-Encoding: quoted-printable", "in=20\nvo=\nice"),
     "invoice",
   )
-  expect mail_of(flowed, "in \nvoice \nbegin 644 a\n!80  \n \nend\npa \nid").values(:body).texts
-    == ["invoice", "paid"]
+  expect_body(mail_of(flowed, "in \nvoice \nbegin 644 a\n!80  \n \nend\npa \nid"), "invoice paid")
 }
 
 // ## Parts

@@ -1,10 +1,10 @@
 // A mail message as a script's tests see it.
 import unicode
 import extra/mime
-import ./body
+import ./body { Body }
 import ./script { AddressField, Comparison, Field, Test }
 
-// All that a message has for one field: a header's values, the addresses or the parts of the body.
+// All that a message has for one field: a header's values, the addresses or the body's one text.
 pub type Values {
   pub readonly texts: List<Text> = [],
 
@@ -77,8 +77,8 @@ pub fn Message.read(bytes: [u8]) -> Message {
   addresses =
     Map.of(AddressField.all, field => { (field, read_addresses(root.headers, field, edit flaws)) })
 
-  text = body.of(root, bytes)
-  if text.is_damaged {
+  Body { text, is_damaged } = body.of(root, bytes)
+  if is_damaged {
     flaws.push("the body's encoding or charset is unknown or doesn't fit, so it may be misread")
   }
 
@@ -87,7 +87,7 @@ pub fn Message.read(bytes: [u8]) -> Message {
     flaws,
     headers: read_headers(root.headers),
     addresses,
-    body: Values.of(text.texts),
+    body: if text is some(whole) { Values.of([whole]) } else { Values {} },
   }
 }
 

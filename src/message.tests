@@ -100,8 +100,7 @@ test "the body is the decoded text, without attachments" {
 const uuencoded_file = "begin 644 a\n!80``\n`\nend\n"
 
 test "the body leaves out uuencoded files, and keeps the text around them" {
-  expect Message.read("\nbefore\n{uuencoded_file}after\n").values(:body).texts
-    == ["before", "after"]
+  expect passes("\nbefore\n{uuencoded_file}after\n", `body is "before after"`)
 }
 
 test "the body is the plain text if there is one, and otherwise the HTML's text" {
