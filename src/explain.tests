@@ -73,3 +73,8 @@ test "a message can't add lines to its explanation, or control a terminal" {
   expect explained(`if subject is "z" {}`, "Subject: =?utf-8?Q?a=0AOK=1B=C2=9B?=\n\n")[1]
     .ends_with("it has \"a\\nOK\\u001b\u{fffd}\"")
 }
+
+test "a value is quoted with its invisible characters" {
+  expect explained(`if header "X" is "bc" {}`, "X: \u{ad}\u{ad}\u{ad}\nX: b\u{34f}c\nX: d\n\n")[1]
+    .ends_with("yes, it has \"b\u{34f}c\"")
+}

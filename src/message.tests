@@ -337,3 +337,35 @@ test "one search finds what comparing each value would" (
   expect Values.of(texts).first_match(comparison, spelled(wanted))
     == expected.map(text => text.trim())
 }
+
+// ## Invisible characters
+
+test "a character that can't be seen doesn't split a word" {
+  html = "Content-Type: text/html; charset=utf-8\n\n"
+  expect passes("{html}Ihre Rech&shy;nung", `body contains "Rechnung"`)
+  expect passes(
+    "{html}<div>&zwnj;&nbsp;&#847; </div><p>Your &zwj; invoice</p>",
+    `body is "Your invoice"`,
+  )
+  expect passes(
+    "Subject: Ihre Rech\u{200b}nung\n\n",
+    each(`subject is "Ihre Rechnung"`, `header "Subject" ends with "Rechnung"`),
+  )
+}
+
+test "a rule can still look for one, and an address keeps it" {
+  expect passes("Subject: Ihre Rech\u{200b}nung\n\n", "subject contains \"\u{200b}\"")
+  wanted = each("\u{200b}", "Rech\u{200b}nung")
+  expect not passes("Subject: Ihre Rechnung\n\n", "subject contains \"{wanted}\"")
+
+  field = each(AddressField.all).name
+  mail = "{field}: ann@ba\u{200b}nk.example\n\n"
+  expect not passes(mail, "{field} is \"ann@bank.example\"")
+  expect passes(mail, "header \"{field}\" is \"ann@bank.example\"")
+}
+
+test "text that's all invisible isn't blank" {
+  versions: List<Text> = ["\n\u{200b}", "Content-Type: text/html\n\nwords"]
+  mail = multipart_of("alternative", versions)
+  expect passes(mail, each("body exists", `body is ""`))
+}
