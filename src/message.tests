@@ -369,3 +369,85 @@ test "text that's all invisible isn't blank" {
   mail = multipart_of("alternative", versions)
   expect passes(mail, each("body exists", `body is ""`))
 }
+
+const invisible_codes: List<u32> = [
+  0xad, 0x34f, 0x200b, 0x200c, 0x200d, 0x200e, 0x200f, 0x2060, 0xfeff,
+]
+
+type InvisibleIndex = Int where 0 <= it < invisible_codes.size
+
+table Glyph | text: Str {
+  letter    | "E"
+  accent    | "\u{301}"
+  accented  | "é"
+  space     | " "
+}
+
+type Mark = seen(Glyph) | unseen(InvisibleIndex)
+
+fn text_of(marks: [Mark]) -> Text {
+  var text = ""
+  for mark in marks {
+    match mark {
+      :seen(glyph) => text.add(glyph.text)
+      :unseen(index) => text.push_char(Char.of(invisible_codes[index]) else panic("it's valid"))
+    }
+  }
+
+  text
+}
+
+// Returns each way that a message can have this text in a field.
+fn places_for(text: Str) -> List<(Field, Text)> {
+  references = text.char_list().map(c => "&#{Int(c)};").join("")
+  encoded = text.bytes.map(byte => "={Int(byte).hex(2)}").join("")
+  [
+    (:subject, "Subject: {text}\n\n"),
+    (:subject, "Subject: =?utf-8?Q?{encoded}?=\n\n"),
+    (:header("X"), "X: other\nX: {text}\n\n"),
+    (:body, "\n{text}"),
+    (:body, "Content-Type: text/html\n\n<p>{text}"),
+    (:body, "Content-Type: text/html\n\n<p>{references}"),
+  ]
+}
+
+test "invisible characters make no difference to a string that has none" (marks: List<Mark>) {
+  shown = text_of(marks.filter(mark => mark is :seen(_)))
+  if shown.is_blank() { return }  // Without them, there would be no body.
+
+  for at, (field, mail) in places_for(text_of(marks)) {
+    (message, without) = (Message.read(mail), Message.read(places_for(shown)[at].1))
+    expect message.passes(:compare(field, :equals, shown.trim()))
+    for comparison in Comparison.all {
+      for wanted in [shown.trim(), "e", "é", " e", "e ", "e e", "ee"] {
+        test = Test.compare(field, comparison, wanted)
+        expect message.passes(test) == without.passes(test)
+      }
+    }
+  }
+}
+
+test "a string that has one is compared with all that's there" (
+  marks: List<Mark>,
+  index: InvisibleIndex,
+) {
+  text = "x" + text_of(marks.filter(mark => mark is not :seen(:accent)))
+  (value, sought) = (text.words().list().join(" "), text_of([:unseen(index)]))
+  for (field, mail) in places_for(text) {
+    message = Message.read(mail)
+    for wanted in [sought, "x{sought}", "E{sought}", " {sought}", "{value}{sought}"] {
+      expect message.passes(:compare(field, :equals, wanted)) == (value == wanted)
+      expect message.passes(:compare(field, :contains, wanted)) == value.contains(wanted)
+      expect message.passes(:compare(field, :starts_with, wanted)) == value.starts_with(wanted)
+      expect message.passes(:compare(field, :ends_with, wanted)) == value.ends_with(wanted)
+    }
+  }
+}
+
+test "no other character is ignored" {
+  for code in 0..=0xffff {
+    c = Char.of(u32(code)) else continue
+    is_ignored = Values.of(["a{c}b"]).first_match(:equals, "ab") is not none
+    expect is_ignored == invisible_codes.has(u32(code))
+  }
+}

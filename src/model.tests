@@ -28,7 +28,7 @@ type Values = List<Value> where it.size <= 5
 type ByteCount = Int where 1023 <= it <= 1025
 
 // How a body is written, which makes no difference to what a test sees.
-type Format = plain | html | flowed | pieces
+type Format = plain | html | flowed | pieces | hyphenated
 
 pub type Mail {
   from: Value?,
@@ -132,6 +132,7 @@ fn Format.written(self, body: Str) -> Text {
       parts = body.replace(" ", "\r\n--b\r\nContent-Type: image/png\r\n\r\n\r\n--b\r\n\r\n")
       "Content-Type: multipart/mixed; boundary=b\r\n\r\n--b\r\n\r\n{parts}\r\n--b--\r\n"
     }
+    :hyphenated => "\r\n{body.replace("E", "E\u{ad}").replace(" ", " \u{200b} ")}\r\n"
   }
 }
 
