@@ -2,6 +2,7 @@
 
 ## Open questions
 - **May an upload drop a recent sample that has an expectation?** The ticket on recent samples makes no exception for one. But dropping it would remove its expectation, which rule 13 forbids, and a version that the expectation had blocked could then be activated. So for now it's passed over, and the next recent sample goes instead. `PIN` gives recent samples expectations too, so after a `PIN` at the quota, new samples get `ERR samples_full` until you `UNEXPECT` or delete some.
+- **Should plain text that's just soft hyphens, U+034F or direction marks count as blank?** The ticket on invisible characters says that what's blank doesn't change, so for now it doesn't. Such text still wins over an HTML version, whose words `body` then misses. That's the one exception to rule 18.
 
 ## What must always hold
 1. A script with errors never replaces my active one.
@@ -21,6 +22,7 @@
 15. A sample is dropped only if it's mine, it's recent, it has no expectation, and my upload didn't yet fit. The reply names every one.
 16. The drops and the upload are saved together or not at all, even in a crash.
 17. `body` is all of the message's own text, in order.
+18. The invisible characters that README.md lists never keep a body or a subject from matching a string that has none of them.
 
 ## Other rules
 - Commands may be in any case. The rule language's words are in lower case.
@@ -35,7 +37,8 @@
 - Broken HTML is split into tags and text as a browser would split it. So a tag, a comment, a `title`, a `style` or a `script` that's never closed hides all that follows (in an `svg`, the last three end with it), and what looks like a tag in a `textarea` or an `xmp` is text.
 - What's inside `iframe`, `noframes` or `noembed` is read as HTML, except for one of those that's inside another.
 - A quoted paragraph of flowed text keeps the `>` marks of its first line, and loses the others.
-- A soft hyphen or a zero-width character in a body is kept, so it can split a word.
+- Invisible characters are ignored only in comparing, after the text has been decoded and its flowed lines joined. `TRIAL` quotes them.
+- Text is blank if it has only spaces, U+200B to U+200D, U+2060 and U+FEFF. A body that's just the other invisible characters `exists`, and passes `is ""`.
 - A header may be written in the body's charset. That's allowed for in Subject, From, To, Cc and up to 28 other names in one message.
 - A comparison on a field that the message lacks fails, even `is ""`.
 - An empty string is an error after `contains`, `starts with` and `ends with`, since it would match any text.

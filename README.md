@@ -134,6 +134,7 @@ A message that no action files, keeps or discards stays in the inbox.
 - **A test** is a field followed by `exists`, or by `is`, `contains`, `starts with` or `ends with` and a string. Or it's `size over` or `size under` a number of bytes, which may end in `K` or `M`.
 - **The fields** are `from`, `to` and `cc` (the addresses, without display names), `subject`, `body` (the decoded text, without attachments) and `header "Name"`. If a field has several values, a test passes if any of them does.
 - **Comparisons** ignore case, and treat any run of spaces and line breaks as one space. A string's only escapes are `\"` and `\\`.
+- **Invisible characters** are U+00AD, U+034F, U+200B to U+200F, U+2060 and U+FEFF. `body`, `subject` and `header` are compared without them, and spaces are merged and trimmed after that. They still count if your string has one, so a rule can look for them, and they always count in `from`, `to` and `cc`.
 - **Conditions** join tests with `not`, `and` and `or`. Mixing `and` with `or` takes parentheses.
 
 An upload is also refused for these, though a version that was saved with one still works as it did:

@@ -11,6 +11,9 @@ pub type Values {
   // Each text's key, between line feeds, which no key contains. So any comparison is one search,
   // even if the message has 100,000 addresses.
   keys: Text = "\n",
+
+  // The same for the texts without their invisible characters, or none if those always count.
+  visible_keys: Text? = "\n",
 }
 
 const no_values = Values {}
@@ -24,25 +27,40 @@ fn Values.of(texts: [Text]) -> Values {
 
 fn Values.add(edit self, text: Str) {
   @texts.push(text.trim())
-  @keys.add(key_of(text).trim())
-  @keys.push('\n')
+  key = key_of(text)
+  add_key(edit @keys, key)
+  if edit @visible_keys is some(keys) {
+    // This takes a new key, since one of them may have come between a letter and its accent.
+    add_key(edit keys, if has_invisible(text) { key_of(without_invisible(text)) } else { key })
+  }
 }
 
-// Returns where the first match begins in `keys`, not counting a line feed that it begins with.
+fn add_key(edit keys: Text, key: Str) {
+  keys.add(key.trim())
+  keys.push('\n')
+}
+
+// Invisible characters count only if the rule's string has one.
+fn Values.keys_for(self, text: Str) -> Str {
+  if @visible_keys is some(keys) and not has_invisible(text) { keys } else { @keys }
+}
+
+// Returns where the first match begins in `keys_for(text)`, after any line feed that it begins
+// with.
 fn Values.search(self, comparison: Comparison, text: Str) -> Int? {
-  key = key_of(text)
+  (keys, key) = (@keys_for(text), key_of(text))
   match comparison {
-    :equals => @keys.find_bytes("\n{key}\n").map(at => at + 1)
-    :contains => @keys.find_bytes(key)
-    :starts_with => @keys.find_bytes("\n{key}").map(at => at + 1)
-    :ends_with => @keys.find_bytes("{key}\n")
+    :equals => keys.find_bytes("\n{key}\n").map(at => at + 1)
+    :contains => keys.find_bytes(key)
+    :starts_with => keys.find_bytes("\n{key}").map(at => at + 1)
+    :ends_with => keys.find_bytes("{key}\n")
   }
 }
 
 // Returns the first text that passes the comparison.
 pub fn Values.first_match(self, comparison: Comparison, text: Str) -> Str? {
   at = try @search(comparison, text)
-  @texts[@keys[..at].count("\n") - 1]
+  @texts[@keys_for(text)[..at].count("\n") - 1]
 }
 
 // Two texts have the same key if they differ only in case, in how accents are encoded, or in how
@@ -60,6 +78,21 @@ fn key_of(text: Str) -> Text {
   }
 
   key
+}
+
+fn is_invisible(c: Char) -> Bool {
+  c is '\u{ad}' | '\u{34f}' | '\u{200b}'..='\u{200f}' | '\u{2060}' | '\u{feff}'
+}
+
+fn has_invisible(text: Str) -> Bool { not text.is_ascii() and text.chars.any(c => is_invisible(c)) }
+
+fn without_invisible(text: Str) -> Text {
+  var kept = ""
+  for c in text.chars {
+    if not is_invisible(c) { kept.push_char(c) }
+  }
+
+  kept
 }
 
 pub type Message {
@@ -115,7 +148,8 @@ fn read_headers(headers: mime.Headers) -> Map<Text, Values> {
 }
 
 fn read_addresses(headers: mime.Headers, field: AddressField, edit flaws: List<Text>) -> Values {
-  var values = Values {}
+  // An address with an invisible character is another address, and mustn't pass for a trusted one.
+  var values = Values { visible_keys: none }
   for raw in headers.get_all(field.name) {
     mailboxes = mime.parse_mailboxes_strict(raw) catch problem {
       flaws.push_unique("in {field.name}, {problem}, so the rest of that header is left out")

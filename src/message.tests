@@ -364,10 +364,12 @@ test "a rule can still look for one, and an address keeps it" {
   expect passes(mail, "header \"{field}\" is \"ann@bank.example\"")
 }
 
-test "text that's all invisible isn't blank" {
-  versions: List<Text> = ["\n\u{200b}", "Content-Type: text/html\n\nwords"]
-  mail = multipart_of("alternative", versions)
-  expect passes(mail, each("body exists", `body is ""`))
+test "of the invisible characters, only the zero-width ones are blank" {
+  (text, is_blank) = each(("\u{200b}", true), ("\u{ad}", false))
+  expect passes("\n{text}", each("body exists", `body is ""`)) == not is_blank
+
+  versions: List<Text> = ["\n{text}", "Content-Type: text/html\n\nwords"]
+  expect passes(multipart_of("alternative", versions), `body is "words"`) == is_blank
 }
 
 const invisible_codes: List<u32> = [
