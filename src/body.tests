@@ -243,13 +243,16 @@ test "a flowed line's first space is stuffing" {
   expect_body(mail_of(flowed, "blue \n  blue"), "blue blue")
 }
 
-test "lines are joined after they're decoded, and a uuencoded file is still left out" {
+test "lines are joined after they're decoded, even in a uuencoded file" {
   flowed = "text/plain; format=flowed; delsp=yes"
   expect_body(
     mail_of("{flowed}\nContent-Transfer-Encoding: quoted-printable", "in=20\nvo=\nice"),
     "invoice",
   )
-  expect_body(mail_of(flowed, "in \nvoice \nbegin 644 a\n!80  \n \nend\npa \nid"), "invoice paid")
+  expect_body(
+    mail_of(flowed, "in \nvoice \nbegin 644 a\n!80  \n \nend\npa \nid"),
+    "invoicebegin 644 a !80 end paid",
+  )
 }
 
 // ## Parts

@@ -97,10 +97,25 @@ test "the body is the decoded text, without attachments" {
   expect not passes("Subject: a\n\n \n", "body exists")
 }
 
-const uuencoded_file = "begin 644 a\n!80``\n`\nend\n"
+const uuencoded_file = "begin 644 words\n!80``\n`\nend\n"
 
-test "the body leaves out uuencoded files, and keeps the text around them" {
-  expect passes("\nbefore\n{uuencoded_file}after\n", `body is "before after"`)
+test "text that resembles a uuencoded file is part of the body" {
+  mail = """
+    Subject: Rent
+
+    The new rates will
+    begin 2027 for all tenants.
+    $1,500.00
+    Your invoice is due by the month's
+    {each("end\n", "")}
+    """
+  expect passes(mail, each(`body contains "invoice"`, `body contains "tenants"`))
+}
+
+test "so is a real uuencoded file, which is decoded only if its part says so" {
+  cat = "begin 644 cat.txt\n#0V%T\n`\nend\n"
+  expect passes("Subject: Cat\n\nSee this.\n{cat}", `body contains "See this. begin 644 cat.txt"`)
+  expect passes("Content-Transfer-Encoding: x-uuencode\n\n{cat}", `body is "Cat"`)
 }
 
 test "the body is the plain text if there is one, and otherwise the HTML's text" {
@@ -156,7 +171,7 @@ table Leaf     | written: Str                                    | has_text: Boo
   blank_html   | "Content-Type: text/html\n\n"                   | false
   only_markup  | "Content-Type: text/html\n\n<p id=words>&nbsp;" | false
   blank_base64 | "Content-Transfer-Encoding: base64\n\nDQo="     | false
-  only_a_file  | "\n{uuencoded_file}"                            | false
+  only_a_file  | "\n{uuencoded_file}"                            | true
   attachment   | "Content-Disposition: attachment\n\nattached"   | false
 }
 
