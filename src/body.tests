@@ -1,3 +1,4 @@
+import codec
 import ./message { Message }
 import ./script { Comparison }
 
@@ -30,10 +31,6 @@ test "text that only styling hides still counts, and a reference is decoded once
 test "an HTML part with no text is blank" {
   picture = mail_of("text/html", `<p><img src="a.png" alt="sale">&nbsp;</p>`)
   expect not picture.passes(:exists(:body)) and not picture.body_passes(:contains, "sale")
-}
-
-test "plain text counts as it's written" {
-  expect mail_of("text/plain", "a <b> &amp; c").body_passes(:equals, "a <b> &amp; c")
 }
 
 // Every piece of markup below has the word "sale" in it, and no text does.
@@ -149,6 +146,41 @@ test "HTML that's cut off anywhere keeps its text so far, and shows no markup" (
     message = mail_of("text/html", "ab{start}{rest[..size]}")
     expect message.body_passes(:starts_with, text) and not message.body_passes(:contains, "sale")
   }
+}
+
+// ## Plain text
+
+test "plain text counts as it's written" {
+  expect mail_of("text/plain", "a <b> &amp; c").body_passes(:equals, "a <b> &amp; c")
+}
+
+// Lines that some mail program takes for more than text.
+table Lookalike | line: Str {
+  uuencode      | "begin 644 cat.txt\n#0V%T"
+  dated         | "begin 2027 for all tenants.\n$1,500.00"
+  last_line     | "`"
+  end           | "end"
+  base64        | "begin-base64 644 cat.txt\nQ2F0\n===="
+  yenc          | "=ybegin line=128 size=3 name=cat.txt"
+  binhex        | "(This file must be converted with BinHex 4.0)"
+  armor         | "-----BEGIN PGP SIGNATURE-----"
+  header        | "Content-Disposition: attachment"
+  signature     | "-- "
+  markup        | "<html><style>a &amp; b"
+  prose         | "Your invoice"
+  empty         | ""
+}
+
+test "no line of plain text goes missing, whatever it looks like" (lines: List<Lookalike>) {
+  text = lines.map(it => it.line).join(each("\n", "\r\n"))
+  part: Text = each("\n{text}", "Content-Transfer-Encoding: base64\n\n{codec.base64(text)}")
+  html: Text = "Content-Type: text/html\n\n<p>rich"
+  expect_body(Message.read(part), text)
+  expect_body(Message.read(multipart_of("mixed", "a", [part, html])), "{text} rich")
+  expect_body(
+    Message.read(multipart_of("alternative", "a", [part, html])),
+    if text.is_blank() { "rich" } else { text },
+  )
 }
 
 // ## Flowed text
