@@ -151,7 +151,7 @@ An HTML part counts as its text, and one with no text is blank.
 - Inline tags such as `b`, `span` and `a` don't split a word. Paragraphs, headings, `div`, `br`, `hr`, list items and table cells separate words.
 - Styling is ignored, so **text that only styling hides still counts.**
 
-Plain text counts as it's written, except that `format=flowed` lines are joined as RFC 3676 says, with or without `delsp=yes`. It wins over an HTML version, unless it's blank.
+Plain text counts as it's written, except that `format=flowed` lines are joined as RFC 3676 says, with or without `delsp=yes`. **Even a uuencoded file in it counts,** since nobody can always tell one from ordinary text. A part's declared transfer encoding is still decoded. Plain text wins over an HTML version, unless it's blank.
 
 ## What's proved, and what's tested
 The proofs don't rule out a panic, and they assume that the store and Stet's other libraries work. They also stop short of the connection, so **for every request, these are only tested:**

@@ -1,7 +1,7 @@
 // Finds a message's own text, without its attachments.
 //
-// mime's `body_parts` cuts plain text at each uuencoded file, and copies the part's whole header
-// for every piece, which can take gigabytes. So it never gets a sender's header and text at once.
+// mime's `body_parts` cuts out whatever resembles a uuencoded file, and copies the part's whole
+// header for every piece that's left, which can take gigabytes. So it never gets a sender's text.
 import extra/mime { Part }
 import ./flowed
 import ./html_text
@@ -15,7 +15,7 @@ pub fn of(root: Part, bytes: [u8]) -> Body {
   outline = outline_of(root, is_in_version: false, edit has_damaged_blank)
   parts = outline.body_parts("text/plain")
     .map(part => Part { ..part, body: bytes[part.body_start..part.end] })
-  texts = parts.flat_map(part => texts_in(part))
+  texts = parts.map(part => text_in(part)).filter(text => not text.is_blank())
   Body {
     text: if texts.is_empty() { none } else { texts.join(" ") },
     is_damaged: has_damaged_blank or parts.any(part => is_damaged(part)),
@@ -49,32 +49,17 @@ fn as_file(headers: mime.Headers) -> mime.Headers {
 }
 
 fn is_blank(part: Part) -> Bool {
-  part.headers.content_type().starts_with("text/") and texts_in(part).is_empty()
+  part.headers.content_type().starts_with("text/") and text_in(part).is_blank()
 }
 
-// A part has several texts if there are uuencoded files between them, and none if it's blank.
-fn texts_in(part: Part) -> List<Text> {
+fn text_in(part: Part) -> Text {
   text = part.text_lossy()
-  pieces: List<Text> = match part.headers.content_type() {
-    "text/plain" => unwrapped(without_files(text), part.headers)
-    "text/html" => [html_text.of(text)]
-    else => [text]
+  match part.headers.content_type() {
+    "text/plain" if has_parameter(part.headers, "format", "flowed") =>
+      flowed.joined(text, deletes_spaces: has_parameter(part.headers, "delsp", "yes"))
+    "text/html" => html_text.of(text)
+    else => text
   }
-
-  pieces.filter(piece => not piece.is_blank())
-}
-
-fn without_files(text: Str) -> List<Text> {
-  alone = "Content-Type: text/plain; charset=utf-8\n\n{text}"
-  (root, _) = mime.parse(alone, mime.Limits {})
-  root.body_parts("text/plain").map(piece => piece.text_lossy())
-}
-
-fn unwrapped(take texts: List<Text>, headers: mime.Headers) -> List<Text> {
-  if not has_parameter(headers, "format", "flowed") { return texts }
-
-  deletes_spaces = has_parameter(headers, "delsp", "yes")
-  texts.map(text => flowed.joined(text, deletes_spaces))
 }
 
 fn has_parameter(headers: mime.Headers, name: Str, value: Str) -> Bool {
