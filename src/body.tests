@@ -346,3 +346,33 @@ test "every comparison applies to all of a message's own text, in order" (conten
     }
   }
 }
+
+fn saved_page(kind: Str, disposition: Str) -> Text {
+  """
+    Content-Type: multipart/{kind}; boundary=b
+    {disposition}
+    --b
+    Content-Type: text/html
+
+    <p>Summer sale</p>
+    --b--
+    """
+}
+
+const invoice: Text = "Content-Type: text/plain\n\nYour invoice is due."
+const as_attachment = "Content-Disposition: attachment; filename=\"page.mht\"\n"
+
+test "a saved web page that's attached isn't part of the body" {
+  page = saved_page(each("related", "mixed"), as_attachment)
+  message = Message.read(multipart_of("mixed", "a", each([invoice, page], [page, invoice])))
+  expect not message.body_passes(:contains, "sale")
+  expect_body(message, "Your invoice is due.")
+  expect_body(Message.read(multipart_of("mixed", "a", [page])), "")
+}
+
+test "a multipart counts if it's inline or isn't marked, or if it's the whole message" {
+  disposition = each(as_attachment.replace("attachment", "inline"), "")
+  mail = multipart_of("mixed", "a", [invoice, saved_page("related", disposition)])
+  expect_body(Message.read(mail), "Your invoice is due. Summer sale")
+  expect_body(Message.read(saved_page("related", as_attachment)), "Summer sale")
+}
