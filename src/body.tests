@@ -313,7 +313,15 @@ test "a piece of the body isn't taken for all of it" {
 
 type Word = red | green | blue
 type Contents = List<Content> where 1 <= it.size <= 3
-type Content = plain(Word) | html(Word) | blank | picture | mixed(Contents)
+
+type Content =
+  | plain(Word)
+  | html(Word)
+  | blank
+  | picture
+  | mixed(Contents)
+  | shown_inline(Contents)
+  | attached(Content)
 
 fn Content.written(self, depth: Int = 0) -> Text {
   match self {
@@ -322,14 +330,16 @@ fn Content.written(self, depth: Int = 0) -> Text {
     :blank => "\n "
     :picture => "Content-Type: image/png\n\nPNG"
     :mixed(inner) => multipart_of("mixed", "b{depth}b", inner.map(it => it.written(depth + 1)))
+    :shown_inline(inner) => "Content-Disposition: inline\n{Content.mixed(inner).written(depth)}"
+    :attached(inner) => "Content-Disposition: attachment\n{inner.written(depth)}"
   }
 }
 
 fn Content.words(self) -> List<Text> {
   match self {
     :plain(word) | :html(word) => [word.name]
-    :blank | :picture => []
-    :mixed(inner) => inner.flat_map(it => it.words())
+    :blank | :picture | :attached(_) => []
+    :mixed(inner) | :shown_inline(inner) => inner.flat_map(it => it.words())
   }
 }
 
@@ -375,4 +385,37 @@ test "a multipart counts if it's inline or isn't marked, or if it's the whole me
   mail = multipart_of("mixed", "a", [invoice, saved_page("related", disposition)])
   expect_body(Message.read(mail), "Your invoice is due. Summer sale")
   expect_body(Message.read(saved_page("related", as_attachment)), "Summer sale")
+}
+
+test "what's inside an attachment makes no difference, wherever it is" (
+  inside: Contents,
+  other: Content,
+) {
+  (outer, inner) = (each("mixed", "related", "alternative"), each("related", "alternative"))
+  damaged: Text = "Content-Transfer-Encoding: base64\n\n****"
+  page = multipart_of(inner, "c", inside.map(it => it.written()) + [damaged])
+  is_first = each(true, false)
+  [with_page, with_file] = [page, "Content-Type: application/pdf\n\nPDF"].map(file => {
+    parts: List<Text> = [as_attachment + file, other.written()]
+    Message.read(multipart_of(outer, "a", if is_first { parts } else { parts.reversed() }))
+  }) else panic("there are two")
+
+  expect with_page.values(:body).texts == with_file.values(:body).texts
+  expect with_page.flaws == with_file.flaws
+}
+
+test "a multipart is an attachment however a single part would be marked as one" {
+  (value, is_attached) = each(
+    ("ATTACHMENT", true),
+    ("\n attachment ; size=1", true),
+    ("(saved) attachment", true),
+    (`"attachment"`, true),
+    ("attachment filename=a", true),
+    ("inline; filename=attachment", false),
+    ("attachments", false),
+    ("", false),
+  )
+  content = each(Content.plain(:red), :mixed([:plain(:red)]))
+  mail = multipart_of("mixed", "a", ["Content-Disposition: {value}\n{content.written()}"])
+  expect_body(Message.read(mail), if is_attached { "" } else { "red" })
 }

@@ -28,7 +28,7 @@ type Values = List<Value> where it.size <= 5
 type ByteCount = Int where 1023 <= it <= 1025
 
 // How a body is written, which makes no difference to what a test sees.
-type Format = plain | html | flowed | pieces | hyphenated
+type Format = plain | html | flowed | pieces | hyphenated | with_attachment
 
 pub type Mail {
   from: Value?,
@@ -133,6 +133,11 @@ fn Format.written(self, body: Str) -> Text {
       "Content-Type: multipart/mixed; boundary=b\r\n\r\n--b\r\n\r\n{parts}\r\n--b--\r\n"
     }
     :hyphenated => "\r\n{body.replace("E", "E\u{ad}").replace(" ", " \u{200b} ")}\r\n"
+    :with_attachment => {
+      page = "Content-Type: multipart/related; boundary=c\r\nContent-Disposition: attachment\r\n"
+        + "\r\n--c\r\n\r\nRED\r\n--c--"
+      "Content-Type: multipart/mixed; boundary=b\r\n\r\n--b\r\n\r\n{body}\r\n--b\r\n{page}\r\n--b--\r\n"
+    }
   }
 }
 
