@@ -21,7 +21,7 @@
 14. However slow my script is, none of my requests holds up other users.
 15. A sample is dropped only if it's mine, it's recent, it has no expectation, and my upload didn't yet fit. The reply names every one.
 16. The drops and the upload are saved together or not at all, even in a crash.
-17. `body` is all of the message's own text, in order.
+17. `body` is all of the message's own text, in order, and nothing from an attachment.
 18. The invisible characters that README.md lists never keep a body or a subject from matching a string that has none of them.
 
 ## Other rules

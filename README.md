@@ -145,6 +145,8 @@ An upload is also refused for these, though a version that was saved with one st
 ### What `body` sees
 The body is one text: the message's own pieces of text in order, with a space between them. Every comparison applies to all of it.
 
+Nothing inside a part with `Content-Disposition: attachment` counts, at any depth. A multipart does count if it's marked `inline` or isn't marked, or if it's the whole message.
+
 An HTML part counts as its text, and one with no text is blank.
 - Tags, attributes, comments and the contents of `title`, `style` and `script` don't count. So **a link's address in HTML can't be tested,** and nor can a picture's `alt`.
 - Character references are decoded once, so `AT&amp;T` is `AT&T`.

@@ -29,7 +29,7 @@ fn is_damaged(part: Part) -> Bool {
 
 // Keeps just enough of each body to show whether it's blank. Where a message has several versions,
 // their blank parts don't count as text, so that blank plain text is never chosen over HTML. One
-// that's damaged may have had text, so that's noted.
+// that's damaged may have had text, so that's noted. An attached multipart becomes one file.
 fn outline_of(part: Part, is_in_version: Bool, edit has_damaged_blank: Bool) -> Part {
   is_passed_over = is_in_version and is_blank(part)
   if is_passed_over and is_damaged(part) { has_damaged_blank = true }
@@ -39,11 +39,22 @@ fn outline_of(part: Part, is_in_version: Bool, edit has_damaged_blank: Bool) -> 
     ..part,
     headers: if is_passed_over { as_file(part.headers) } else { part.headers },
     body: part.body.trim().first_items(1),
-    parts: part.parts.map(inner => outline_of(inner, has_versions, edit has_damaged_blank)),
+    parts: part.parts.map(inner => if inner.is_multipart and is_attachment(inner.headers) {
+      Part { ..inner, headers: as_file(inner.headers), is_multipart: false, parts: [] }
+    } else {
+      outline_of(inner, has_versions, edit has_damaged_blank)
+    }),
   }
 }
 
-// A blank part has to keep its place and its name, since they decide which others are attachments.
+// `body_parts` heeds a disposition only on a single part, so this tries it on one.
+fn is_attachment(headers: mime.Headers) -> Bool {
+  disposition = headers.get("content-disposition") else return false
+  single = concat(["Content-Disposition: ", disposition, "\n\ntext"])
+  mime.parse(single, mime.Limits {}).0.body_parts("text/plain").is_empty()
+}
+
+// A part that's left out keeps its place and its name, which decide what else is an attachment.
 fn as_file(headers: mime.Headers) -> mime.Headers {
   mime.Headers.parse(concat(["Content-Type: application/octet-stream\n", headers.raw]))
 }
