@@ -148,6 +148,21 @@ test "HTML that's cut off anywhere keeps its text so far, and shows no markup" (
   }
 }
 
+// ## SVG and MathML
+
+test "a picture that's left open neither hides the text nor shows a script" {
+  (html, text) = each(
+    (
+      `<div><svg><path d="M0 0"/></div><script>if(a<b){}</script><p>Your invoice</p>`,
+      "Your invoice",
+    ),
+    (`<svg><style>a{}<p>Your invoice</p>`, "Your invoice"),
+    (`<svg><g><title/></g><style>a{}</style></svg><p>Your invoice</p>`, "Your invoice"),
+    (`<div><svg></div><script>s="</svg>sale"</script>`, ""),
+  )
+  expect_body(mail_of("text/html; charset=utf-8", html), text)
+}
+
 // ## Plain text
 
 test "plain text counts as it's written" {
