@@ -163,6 +163,150 @@ test "a picture that's left open neither hides the text nor shows a script" {
   expect_body(mail_of("text/html; charset=utf-8", html), text)
 }
 
+// Each of these is misread if it's taken for part of a picture.
+const only_in_html: List<Text> = [
+  `<script>if(a<b){}</script>`,
+  `<script>s="</svg></math></span><p>sale"</script>`,
+  `<style/>sale</style>`,
+  `<title/><b>sale</title>`,
+]
+
+// And each of these if it's taken for HTML.
+const only_in_picture: List<Text> = [
+  `<style/>`,
+  `<script href="sale"/>`,
+  `<iframe/>`,
+  `<style><![CDATA[</style><p>sale]]></style>`,
+  `<g><style>.sale {}</g>`,
+  `<script></sale>sale</script>`,
+  `<path/></path>`,
+]
+
+type HtmlIndex = Int where 0 <= it < only_in_html.size
+type PictureIndex = Int where 0 <= it < only_in_picture.size
+
+table Holder | root: Str | start: Str                              | end: Str            | is_seen: Bool {
+  object     | "svg"     | "<foreignObject>"                       | "</foreignObject>"  | true
+  title      | "svg"     | "<title>"                               | "</title>"          | false
+  math_text  | "math"    | "<mtext>"                               | "</mtext>"          | true
+  annotation | "math"    | `<annotation-xml encoding="Text/HTML">` | "</annotation-xml>" | true
+}
+
+type Ending = own_end_tag | inline_parent | block_parent | inline_tag | block_tag | p_end | br_end
+type LeftOpen = g | a | style | script
+
+type Drawings = List<Drawing> where it.size <= 3
+type Drawing = word | quoted | markup(PictureIndex) | group(Drawings) | holding_html(Items)
+
+// The picture is an `svg` or a `math`, whichever has that holder.
+type Picture { holder: Holder, drawings: Drawings, left_open: List<LeftOpen>, ending: Ending }
+
+type Items = List<Item> where it.size <= 3
+type Item = word | line_break | markup(HtmlIndex) | picture(Picture)
+
+type Page { html: Text = "", seen: Text = "" }
+
+fn Page.add(edit self, html: Str, seen: Str = "") {
+  @html.add(html)
+  @seen.add(seen)
+}
+
+fn Page.add_items(edit self, items: [Item]) {
+  for item in items {
+    match item {
+      :word => @add("ab", "ab")
+      :line_break => @add("<br></br>", " ")
+      :markup(index) => @add(only_in_html[index])
+      :picture(picture) => @add_picture(picture)
+    }
+  }
+}
+
+fn Page.add_picture(edit self, picture: Picture) {
+  root = picture.holder.root
+  (before, after, gap_before, gap_after): (Text, Text, Text, Text) = match picture.ending {
+    :own_end_tag => ("", "</{root}>", "", "")
+    :inline_parent => ("<span>", "</span>", "", "")
+    :block_parent => ("<div>", "</div>", " ", " ")
+    :inline_tag => ("", "<b></b>", "", "")
+    :block_tag => ("", "<hr>", "", " ")
+    :p_end => ("", "</p>", "", " ")
+    :br_end => ("", "</br>", "", " ")
+  }
+
+  @add("{before}<{root}>", gap_before)
+  @add_drawings(picture.drawings, picture.holder)
+  for element in picture.left_open {
+    @add("<{element.name}>{if element is :style | :script { "sale" } else { "" }}")
+  }
+
+  @add(after, gap_after)
+}
+
+fn Page.add_drawings(edit self, drawings: [Drawing], holder: Holder) {
+  for drawing in drawings {
+    match drawing {
+      :word => @add("c&#100;", "cd")
+      :quoted => @add("<![CDATA[<p>&lt;]]>", "<p>&lt;")
+      :markup(index) => @add(only_in_picture[index])
+      :group(inner) => {
+        @add("<g>")
+        @add_drawings(inner, holder)
+        @add("</g>")
+      }
+      :holding_html(items) => {
+        var inner = Page {}
+        inner.add_items(items)
+        @add("{holder.start}{inner.html}{holder.end}", if holder.is_seen { inner.seen } else { "" })
+      }
+    }
+  }
+}
+
+// Whatever is read in the wrong way after the items spoils the last word.
+fn expect_seen(items: [Item]) {
+  var page = Page {}
+  page.add_items(items)
+  page.add("{only_in_html.join("")}end", "end")
+  expect_body(mail_of("text/html", page.html), page.seen)
+}
+
+test "a picture ends where a browser ends it, whatever is in it or left open" (items: List<Item>) {
+  expect_seen(items)
+}
+
+test "each way to end a picture ends just that one, even inside another" {
+  (holder, ending) = (each(Holder.all), each(Ending.all))
+  all_markup = List.filled_by(only_in_picture.size, index => Drawing.markup(index))
+  for markup in all_markup {
+    for element in LeftOpen.all {
+      inner =
+        Item.picture(Picture { holder, drawings: [markup, :quoted], left_open: [element], ending })
+      drawings: Drawings = [:holding_html([inner, :markup(1), :line_break]), markup, :word]
+      expect_seen([inner, :picture(Picture { holder, drawings, left_open: [], ending })])
+    }
+  }
+}
+
+test "what holds HTML depends on the kind of picture" {
+  (html, text) = each(
+    (`<math><title>sale<p>ab`, "ab"),
+    (`<svg><mtext><style/>ab`, "ab"),
+    (`<math><annotation-xml><style/>ab`, "ab"),
+    (`<math><annotation-xml><svg><title><p>sale</p></title></svg>ab`, "ab"),
+    (`<svg><g><desc></g><style/>ab`, "ab"),
+    (`<svg><svg></svg><style/>ab`, "ab"),
+    (`<svg/><style/>sale</style>ab`, "ab"),
+    (`<svg></svg><![CDATA[sale]]>ab`, "ab"),
+  )
+  expect_body(mail_of("text/html", html), text)
+}
+
+test "a picture keeps a U+FEFF in its text, for a rule that looks for one" {
+  html = each("a<svg>\u{feff}b", "a<svg><![CDATA[]]>\u{feff}b")
+  expect mail_of("text/html", html).body_passes(:equals, "a\u{feff}b")
+}
+
 // ## Plain text
 
 test "plain text counts as it's written" {
