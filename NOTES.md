@@ -34,7 +34,7 @@
 - `GETSAMPLE` returns a sample's exact bytes, even ones that control a terminal. `TRIAL` escapes those.
 - Any bytes can be a sample, and a malformed message is read as far as it can be. Its trial begins with a warning if its header or its parts are broken, if an address has a `<` with no `>`, or if its body can't be decoded exactly.
 - Only plain text and HTML count toward `body`, and no other type of text, such as text/enriched.
-- Broken HTML is split into tags and text as a browser would split it. So a tag, a comment, a `title`, a `style` or a `script` that's never closed hides all that follows (in an `svg`, the last three end with it), and what looks like a tag in a `textarea` or an `xmp` is text.
+- Broken HTML is split into tags and text as a browser would split it. So a tag, a comment, a `title`, a `style` or a `script` that's never closed hides all that follows (in an `svg` or a `math`, the last three end with the element that they're in), and what looks like a tag in a `textarea` or an `xmp` is text.
 - What's inside `iframe`, `noframes` or `noembed` is read as HTML, except for one of those that's inside another.
 - A quoted paragraph of flowed text keeps the `>` marks of its first line, and loses the others.
 - Invisible characters are ignored only in comparing, after the text has been decoded and its flowed lines joined. `TRIAL` quotes them.

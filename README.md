@@ -151,6 +151,7 @@ An HTML part counts as its text, and one with no text is blank.
 - Tags, attributes, comments and the contents of `title`, `style` and `script` don't count. So **a link's address in HTML can't be tested,** and nor can a picture's `alt`.
 - Character references are decoded once, so `AT&amp;T` is `AT&T`.
 - Inline tags such as `b`, `span` and `a` don't split a word. Paragraphs, headings, `div`, `br`, `hr`, list items and table cells separate words.
+- An `svg` or a `math` ends where a browser ends it: at its own end tag, at that of an element around it, or at an HTML tag such as `<p>` outside the elements that hold HTML, such as `foreignObject`. For broken HTML there's one rule: **an end tag closes the nearest open element of its name, with any `svg` or `math` in it, and is ignored if there's none.** An element outside them is open from its start tag until its own end tag.
 - Styling is ignored, so **text that only styling hides still counts.**
 
 Plain text counts as it's written, except that `format=flowed` lines are joined as RFC 3676 says, with or without `delsp=yes`. **Even a uuencoded file in it counts,** since nobody can always tell one from ordinary text. A part's declared transfer encoding is still decoded. Plain text wins over an HTML version, unless it's blank.

@@ -320,7 +320,19 @@ test "whatever a message has many of, it's cheap to read" {
 
 test "however HTML is nested or broken, it's cheap to read" {
   start = each("", "<a ", "<!--", "<script>", "<svg><title>", "<svg>")
-  piece = each("<div>a", "<b><p>", "</b>", "<", "&", "a=b ", "<svg>", "<style>", "<iframe>", "<g></b>", "<![CDATA[]]>")
+  piece = each(
+    "<div>a",
+    "<b><p>",
+    "</b>",
+    "<",
+    "&",
+    "a=b ",
+    "<svg>",
+    "<style>",
+    "<iframe>",
+    "<g></b>",
+    "<![CDATA[]]>",
+  )
   expect_cheap_to_read("Content-Type: text/html\n\n{start}{repeated(piece)}")
 }
 
