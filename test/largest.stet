@@ -112,6 +112,8 @@ fn try_most_files(edit server: Connection) {
 fn try_hardest_bodies(edit server: Connection) {
   attributes = List.filled_by(150_000, number => "a{number.hex(1)} ").join("")
   (html, flowed) = ("text/html", "text/plain; format=flowed; delsp=yes")
+  mixed = "multipart/mixed; boundary=b"
+  attached = "Content-Type: multipart/related; boundary=c\nContent-Disposition: attachment"
   for (content_type, start, piece) in [
     (html, "", "<div>a"),
     (html, "<b>".repeat(150_000), "</i>"),
@@ -121,11 +123,20 @@ fn try_hardest_bodies(edit server: Connection) {
     (html, "<a {attributes}>", "a"),
     (html, "", "<iframe>"),
     (html, "", "<svg><title>"),
+    (html, "<svg>", "<style>"),
+    (html, "<svg>", "<![CDATA[]]>"),
+    (html, "<svg>", "\u{feff}"),
+    (html, "<svg>" + "<g>".repeat(150_000), "</i>"),
+    (html, "<svg>", "<desc><div><svg></div>"),
+    ("text/plain", "", "\u{301}\u{34f}\u{316}\u{200b}"),
+    (mixed, "", "--b\n\n{"a".repeat(100)}\n"),
+    (mixed, "", "--b\n{attached}\n\n--c\n\n{"a".repeat(200)}\n--c--\n"),
     (flowed, "", "a \n"),
     (flowed, "", ">"),
   ] {
     head = "Content-Type: {content_type}\n\n{start}"
-    message = head + piece.repeat((mebibyte - 1 - head.size) / piece.size)
+    end = if content_type == mixed { "--b--" } else { "" }
+    message = head + piece.repeat((mebibyte - 1 - head.size - end.size) / piece.size) + end
     _ = check(edit server, "PUTSAMPLE s0\n{message}\n.", 0, "OK")
     _ = check(edit server, "TRIAL 0 s0", 2, "OK")
   }
