@@ -1,7 +1,6 @@
 # Notes
 
 ## Open questions
-- **May an upload drop a recent sample that has an expectation?** The ticket on recent samples makes no exception for one. But dropping it would remove its expectation, which rule 13 forbids, and a version that the expectation had blocked could then be activated. So for now it's passed over, and the next recent sample goes instead. `PIN` gives recent samples expectations too, so after a `PIN` at the quota, new samples get `ERR samples_full` until you `UNEXPECT` or delete some.
 - **Should plain text that's just soft hyphens, U+034F or direction marks count as blank?** The ticket on invisible characters says that what's blank doesn't change, so for now it doesn't. Such text still wins over an HTML version, whose words `body` then misses. That's the one exception to rule 18.
 
 ## What must always hold

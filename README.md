@@ -168,7 +168,7 @@ The proofs don't rule out a panic, and they assume that the store and Stet's oth
 
 **Where a message goes**
 - Proved: given the answers to its tests, a script takes just the actions that it calls for. The message goes to just the folders that those actions name, or to the inbox if none claims it. It's lost only if a `discard` ran. No outcome has a folder twice, even as "inbox" and "INBOX" or with an accent encoded in two ways.
-- Only tested: reading the message, answering the tests, and working out which folder a name means. That includes that HTML markup never matches, and that reading takes time and memory in proportion to a sample's size.
+- Only tested: reading the message, answering the tests, and working out which folder a name means. That includes that `body` is all of the message's own text in order, that attachments and HTML markup never match, that invisible characters are ignored, and that reading takes time and memory in proportion to a sample's size.
 
 **The change list**
 - Proved: it has exactly those of your samples whose outcomes differ between the active version and the one that you asked about, each once. A line is sent for each of them before the code is made.
