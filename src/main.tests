@@ -6,6 +6,10 @@ import server/scenarios {
 }
 import ./model { Mail, Rule, Wish }
 import ./refusal { Refusal }
+import ./scenes/client {
+  activate, active_version, code_for, expect_closed, is_refused, Person, preview, put_sample,
+  sample_names, send, send_all, sign_in, upload, upload_all,
+}
 import ./sessions { Account, Step }
 
 with scenarios
@@ -23,32 +27,6 @@ fn with_server_on(files: [(Str, [u8])], scenario: fn()) {
     files: files,
     scenario,
   )
-}
-
-fn is_whole_reply(reply: [u8]) -> Bool {
-  last_line = reply.trim_end().split('\n').last() else return false
-  reply.ends_with("\n") and not last_line.starts_with("*")
-}
-
-// Sends one request on the named connection, which stays open. Returns the reply without its last
-// line ending, or as much of it as came.
-fn send(connection: Str, request: Str) -> Text {
-  reply =
-    write_bytes_until(connection, "{request}\n", 30s, so_far => is_whole_reply(so_far.bytes()))
-  reply.bytes().utf8_lossy().trim_end()
-}
-
-fn sign_in(connection: Str, user: Str = "ann") {
-  expect send(connection, "AUTH secret-token-of-{user}") == "OK {user}"
-}
-
-fn is_refused(reply: Str, reason: Refusal) -> Bool { reply.starts_with("ERR {reason.reason()} ") }
-
-// Expects the server to give just this refusal, and to close the connection.
-fn expect_closed(connection: Str, text: Str, reason: Refusal) {
-  reply = write_bytes_until(connection, text, 30s, _ => false)
-  expect reply.bytes() == reason.line()
-  expect reply.is_closed()
 }
 
 // ## Connections
@@ -160,7 +138,7 @@ test "samples are saved, listed, replaced and deleted" {
     expect send("a", "GETSAMPLE a") == "OK"
 
     expect send("a", "PUTSAMPLE b\nSubject: three\n.") == "OK"
-    expect send("a", "DELSAMPLE a") == "OK"
+    send_all("a", ["DELSAMPLE a"])
     expect send("a", "SAMPLES") == "* b 15\nOK"
     expect is_refused(send("a", "GETSAMPLE a"), :no_sample)
     expect is_refused(send("a", "DELSAMPLE a"), :no_sample)
@@ -208,7 +186,7 @@ test "each upload is a new version, and none of them is active yet" {
     expect send("a", "PUTSCRIPT\n# Nothing is wanted.\ndiscard\n.") == "OK 2"
     expect send("a", "GETSCRIPT 2") == "* # Nothing is wanted.\n* discard\nOK"
     expect send("a", "GETSCRIPT 0") == "OK"
-    expect send("a", "DELSCRIPT 1") == "OK"
+    send_all("a", ["DELSCRIPT 1"])
     expect send("a", "SCRIPTS") == "* 0 active\n* 2\nOK"
 
     expect is_refused(send("a", "DELSCRIPT 0"), :in_use)
@@ -306,10 +284,6 @@ test "uploads at the same time get different versions" {
 
 const friends_script = `if from ends with "@home.example" { file "Friends" }`
 
-fn put_sample(connection: Str, name: Str, from: Str) {
-  expect send(connection, "PUTSAMPLE {name}\nFrom: {from}\n\nHello\n.") == "OK"
-}
-
 // Gives Ann two samples, and a version 1 that files one of them.
 fn set_up(connection: Str) {
   sign_in(connection)
@@ -387,21 +361,6 @@ test "a request that has waited a minute for its turn is refused, and can be sen
 
 // ## Changes and activation
 
-// Returns a version's change list, and apart from it, the code that it ends with.
-fn preview(connection: Str, version: Int) -> (Text, Text) {
-  reply = send(connection, "CHANGES {version}")
-  (list, code) = reply.cut_text(" code=")
-  (list, code else panic("no code in {reply}"))
-}
-
-fn code_for(connection: Str, version: Int) -> Text { preview(connection, version).1 }
-
-fn active_version(connection: Str) -> Text {
-  listing = send(connection, "SCRIPTS")
-  line = listing.lines().first_where(line => line.ends_with(" active")) else panic("none is active")
-  line.trim_prefix("* ").trim_suffix(" active")
-}
-
 test "the change list has the samples that a version would treat differently" {
   with_server(() => {
     set_up("a")
@@ -430,7 +389,7 @@ test "a word that's only in a message's markup doesn't get it discarded" {
 test "an activated version is what later ones are compared with, and can be rolled back" {
   with_server(() => {
     set_up("a")
-    expect send("a", "ACTIVATE 1 {code_for("a", 1)}") == "OK"
+    expect activate("a", 1) == "OK"
     expect active_version("a") == "1"
     expect is_refused(send("a", "DELSCRIPT 1"), :in_use)
 
@@ -440,7 +399,7 @@ test "an activated version is what later ones are compared with, and can be roll
     expect preview("a", 2).0
       == "* boss: \"INBOX\" -> discarded\n* mum: \"Friends\" -> discarded\nOK changed=2 samples=2"
 
-    expect send("a", "ACTIVATE 0 {code_for("a", 0)}") == "OK"
+    expect activate("a", 0) == "OK"
     expect active_version("a") == "0"
   })
 }
@@ -475,12 +434,12 @@ test "a list that's out of date activates nothing" {
       "UNEXPECT mum",
     ] {
       code = code_for("a", 1)
-      expect send("other", edit_request) == "OK"
+      send_all("other", [edit_request])
       expect is_refused(send("a", "ACTIVATE 1 {code}"), :stale)
     }
 
     code = code_for("a", 1)
-    expect send("other", "DELSCRIPT 1") == "OK"
+    send_all("other", ["DELSCRIPT 1"])
     expect send("other", "PUTSCRIPT\ndiscard\n.") == "OK 2"
     expect is_refused(send("a", "ACTIVATE 1 {code}"), :no_version)
     expect active_version("a") == "0"
@@ -500,14 +459,6 @@ test "a list stays good through uploads of scripts, and through other users' edi
 }
 
 // ## Expectations
-
-fn activate(connection: Str, version: Int) -> Text {
-  send(connection, "ACTIVATE {version} {code_for(connection, version)}")
-}
-
-fn send_all(connection: Str, requests: [Str]) {
-  for request in requests { expect send(connection, request) == "OK" }
-}
 
 // Gives Ann three samples and three versions, of which the first is active, on connection "a".
 fn with_payslip(scenario: fn()) {
@@ -593,7 +544,7 @@ test "an expected folder has to be UTF-8, though it may have U+FFFD" {
       == Refusal.bad_outcome.line()
     expect write_bytes("a", concat(["EXPECT ", latin_1, " ", latin_1, "\n"]), 5s).bytes()
       == Refusal.bad_name.line()
-    expect send("a", "EXPECT pay \"\u{fffd}\"") == "OK"
+    send_all("a", ["EXPECT pay \"\u{fffd}\""])
   })
 }
 
@@ -752,22 +703,8 @@ test "CHECK and PIN wait for their user's trial, and for nobody else's" {
 
 const mebibyte = 1 << 20
 
-// Uploads a sample of exactly this size, and returns the reply.
-fn upload(connection: Str, name: Str, size: Size = 3) -> Text {
-  message: Text = if size == 0 { "" } else { "x".repeat(size - 1) + "\n" }
-  send(connection, "PUTSAMPLE {name}\n{message}.")
-}
-
-fn upload_all(connection: Str, names: [Text], size: Size = 3) {
-  for name in names { expect upload(connection, name, size) == "OK" }
-}
-
 // Returns s001, s002 and so on.
 fn plain_names(count: Size) -> List<Text> { List.filled_by(count, i => "s{(i + 1).zero_pad(3)}") }
-
-fn sample_names(connection: Str) -> List<Text> {
-  send(connection, "SAMPLES").lines().filter_map(line => Text(try line.words().get(1)))
-}
 
 fn fill_by_count(connection: Str) {
   upload_all(connection, plain_names(197) + ["recent-0103", "recent-0101", "recent-0102"])
@@ -934,7 +871,7 @@ test "a version that was saved earlier can still be fetched, tried and activated
     expect send("a", "GETSCRIPT 1") == "* {old_script.replace("\n", "\n* ")}\nOK"
     expect send("a", "PUTSAMPLE hello\nSubject: hello\n\n.") == "OK"
     expect send("a", "TRIAL 1 hello").lines()[0] == `* hello: ".."`
-    expect send("a", "ACTIVATE 1 {code_for("a", 1)}") == "OK"
+    expect activate("a", 1) == "OK"
     expect send("a", "PUTSCRIPT\n{old_script}\n.").starts_with("ERR bad_script line 1, column 15: ")
 
     power_loss()
@@ -980,7 +917,6 @@ fn expect_model_reply(connection: Str, edit account: Account, step: Step) {
   expect compared == account.reply(step, code: reply.cut_text(" code=").1 else "")
 }
 
-type Person = ann | bob
 type Event = by_ann(Step) | by_bob(Step) | switch_version(Person, List<Rule>) | power_failure
 type Events = List<Event> where it.size <= 24
 
@@ -1159,10 +1095,10 @@ test "a sample that's given an expectation during an upload is either kept with 
 test "what was confirmed survives a power failure" {
   with_server(() => {
     set_up("before")
-    expect send("before", "ACTIVATE 1 {code_for("before", 1)}") == "OK"
-    expect send("before", "DELSAMPLE boss") == "OK"
+    expect activate("before", 1) == "OK"
+    send_all("before", ["DELSAMPLE boss"])
     expect send("before", "PUTSCRIPT\nstop\n.") == "OK 2"
-    expect send("before", "DELSCRIPT 2") == "OK"
+    send_all("before", ["DELSCRIPT 2"])
 
     power_loss()
     start([])
