@@ -7,8 +7,8 @@ import server/scenarios {
 import ./model { Mail, Rule, Wish }
 import ./refusal { Refusal }
 import ./scenes/client {
-  activate, active_version, code_for, expect_closed, is_refused, Person, preview, put_sample,
-  sample_names, send, send_all, sign_in, upload, upload_all,
+  activate, active_version, code_for, expect_closed, is_refused, mail_from, mail_of_size, Person,
+  preview, sample_names, send, send_all, sign_in, upload, upload_all,
 }
 import ./sessions { Account, Step }
 
@@ -59,7 +59,7 @@ test "a message may have 1 MiB, and no more" {
   with_server(() => {
     sign_in("a")
     half = "x".repeat((1 << 19) - 1)
-    expect send("a", "PUTSAMPLE a\n{half}\n{half}\n.") == "OK"
+    expect upload("a", "a", "{half}\n{half}\n") == "OK"
     expect_closed("a", "PUTSAMPLE a\n{half}\n{half}x\n.\n", :too_long)
   })
 }
@@ -132,12 +132,12 @@ test "a shutdown doesn't wait for an idle client" {
 test "samples are saved, listed, replaced and deleted" {
   with_server(() => {
     sign_in("a")
-    expect send("a", "PUTSAMPLE b\nSubject: one\n.") == "OK"
-    expect send("a", "PUTSAMPLE a\n.") == "OK"
+    expect upload("a", "b", "Subject: one\n") == "OK"
+    expect upload("a", "a", "") == "OK"
     expect send("a", "SAMPLES") == "* a 0\n* b 13\nOK"
     expect send("a", "GETSAMPLE a") == "OK"
 
-    expect send("a", "PUTSAMPLE b\nSubject: three\n.") == "OK"
+    expect upload("a", "b", "Subject: three\n") == "OK"
     send_all("a", ["DELSAMPLE a"])
     expect send("a", "SAMPLES") == "* b 15\nOK"
     expect is_refused(send("a", "GETSAMPLE a"), :no_sample)
@@ -168,11 +168,11 @@ test "an upload that's cut off isn't saved" {
 test "users can't see or change each other's samples" {
   with_server(() => {
     for user in ["ann", "bob"] { sign_in(user, user) }
-    expect send("ann", "PUTSAMPLE a\nSubject: private\n.") == "OK"
+    expect upload("ann", "a", "Subject: private\n") == "OK"
     expect send("bob", "SAMPLES") == "OK"
     expect is_refused(send("bob", "GETSAMPLE a"), :no_sample)
     expect is_refused(send("bob", "DELSAMPLE a"), :no_sample)
-    expect send("bob", "PUTSAMPLE a\nSubject: other\n.") == "OK"
+    expect upload("bob", "a", "Subject: other\n") == "OK"
     expect send("ann", "GETSAMPLE a") == "* Subject: private\nOK"
   })
 }
@@ -233,7 +233,7 @@ test "a script's lines may end in CR LF, but not in just CR" {
       == "ERR bad_script line 1, column 4: a CR needs an LF after it, so end each line with LF or CR LF"
     expect send("a", "SCRIPTS") == "* 0 active\nOK"
 
-    put_sample("a", "mum", "mum@home.example")
+    expect upload("a", "mum", mail_from("mum@home.example")) == "OK"
     expect send("a", "PUTSCRIPT\n# c\r\ndiscard\r\n.") == "OK 1"
     expect preview("a", 1).0 == "* mum: \"INBOX\" -> discarded\nOK changed=1 samples=1"
   })
@@ -287,8 +287,8 @@ const friends_script = `if from ends with "@home.example" { file "Friends" }`
 // Gives Ann two samples, and a version 1 that files one of them.
 fn set_up(connection: Str) {
   sign_in(connection)
-  put_sample(connection, "mum", "mum@home.example")
-  put_sample(connection, "boss", "boss@work.example")
+  expect upload(connection, "mum", mail_from("mum@home.example")) == "OK"
+  expect upload(connection, "boss", mail_from("boss@work.example")) == "OK"
   expect send(connection, "PUTSCRIPT\n{friends_script}\n.") == "OK 1"
 }
 
@@ -329,7 +329,10 @@ test "a client that stops reading a trial holds up its own user's trials, and no
   with_server(() => {
     for connection in ["stuck", "waiting"] { sign_in(connection) }
     sign_in("bob", "bob")
-    for number in 0..40 { put_sample("stuck", "s{number}", "mum@home.example") }
+    for number in 0..40 {
+      expect upload("stuck", "s{number}", mail_from("mum@home.example")) == "OK"
+    }
+
     expect send("stuck", "PUTSCRIPT\n{"if from is \"a\" \{}\n".repeat(1_000)}.") == "OK 1"
 
     _ = write_bytes("stuck", "TRIAL 1\n", 0s)
@@ -344,7 +347,10 @@ test "a client that stops reading a trial holds up its own user's trials, and no
 test "a request that has waited a minute for its turn is refused, and can be sent again" {
   with_server(() => {
     for connection in ["stuck", "also stuck", "waiting"] { sign_in(connection) }
-    for number in 0..40 { put_sample("stuck", "s{number}", "mum@home.example") }
+    for number in 0..40 {
+      expect upload("stuck", "s{number}", mail_from("mum@home.example")) == "OK"
+    }
+
     expect send("stuck", "PUTSCRIPT\n{"if from is \"a\" \{}\n".repeat(1_000)}.") == "OK 1"
 
     // Each of these keeps its turn for a minute, until it's dropped for not reading.
@@ -377,7 +383,7 @@ test "a word that's only in a message's markup doesn't get it discarded" {
       + `<p>Your <b>state</b>ment is&nbsp;ready. AT&amp;T paid &euro;5.</p>`
       + `<a href="https://bank.example/?c=sale">Open</a>`
     script = `if body contains "sale" or body contains "unsubscribe" { discard }`
-    expect send("a", "PUTSAMPLE bank\nContent-Type: text/html\n\n{html}\n.") == "OK"
+    expect upload("a", "bank", "Content-Type: text/html\n\n{html}\n") == "OK"
     expect send("a", "PUTSCRIPT\n{script}\n.") == "OK 1"
 
     expect send("a", "TRIAL 1").lines()[0] == `* bank: "INBOX"`
@@ -451,7 +457,7 @@ test "a list stays good through uploads of scripts, and through other users' edi
     set_up("ann")
     sign_in("bob", "bob")
     code = code_for("ann", 1)
-    put_sample("bob", "mum", "mum@elsewhere.example")
+    expect upload("bob", "mum", mail_from("mum@elsewhere.example")) == "OK"
     expect send("ann", "PUTSCRIPT\ndiscard\n.") == "OK 2"
     expect send("ann", "ACTIVATE 1 {code}") == "OK"
     expect active_version("ann") == "1" and active_version("bob") == "0"
@@ -464,9 +470,9 @@ test "a list stays good through uploads of scripts, and through other users' edi
 fn with_payslip(scenario: fn()) {
   with_server(() => {
     sign_in("a")
-    put_sample("a", "pay", "no-reply@work.example")
-    put_sample("a", "home", "me@home.example")
-    put_sample("a", "news", "no-reply@shop.example")
+    expect upload("a", "pay", mail_from("no-reply@work.example")) == "OK"
+    expect upload("a", "home", mail_from("me@home.example")) == "OK"
+    expect upload("a", "news", mail_from("no-reply@shop.example")) == "OK"
     filing = `if from ends with "@work.example" { file "Work" }`
     discarding = `if from starts with "no-reply@" { discard }`
     expect send("a", "PUTSCRIPT\n{filing}\n.") == "OK 1"
@@ -551,13 +557,13 @@ test "an expected folder has to be UTF-8, though it may have U+FFFD" {
 test "replacing a sample keeps its expectation, and deleting it removes it" {
   with_payslip(() => {
     send_all("a", [`EXPECT pay "Work"`])
-    put_sample("a", "pay", "no-reply@payroll.example")
+    expect upload("a", "pay", mail_from("no-reply@payroll.example")) == "OK"
     expect send("a", "EXPECTS") == "* pay: \"Work\"\nOK"
     expect send("a", "CHECK 1").lines()
       == [`* pay: "INBOX", but expected "Work"`, "OK unmet=1 expected=1 samples=3"]
 
     send_all("a", ["DELSAMPLE pay"])
-    put_sample("a", "pay", "no-reply@payroll.example")
+    expect upload("a", "pay", mail_from("no-reply@payroll.example")) == "OK"
     expect send("a", "EXPECTS") == "OK"
   })
 }
@@ -676,7 +682,7 @@ test "PIN fills in the missing expectations, which are private and survive a cra
     expect send("ann", "ACTIVATE 0 {code}") == "OK"
     expect send("ann", "EXPECTS") == listing
 
-    put_sample("bob", "pay", "no-reply@work.example")
+    expect upload("bob", "pay", mail_from("no-reply@work.example")) == "OK"
     expect send("bob", "EXPECTS") == "OK"
   })
 }
@@ -686,7 +692,10 @@ test "CHECK and PIN wait for their user's trial, and for nobody else's" {
   with_server(() => {
     for connection in ["stuck", "waiting", "other"] { sign_in(connection) }
     sign_in("bob", "bob")
-    for number in 0..40 { put_sample("stuck", "s{number}", "mum@home.example") }
+    for number in 0..40 {
+      expect upload("stuck", "s{number}", mail_from("mum@home.example")) == "OK"
+    }
+
     expect send("stuck", "PUTSCRIPT\n{"if from is \"a\" \{}\n".repeat(1_000)}.") == "OK 1"
 
     _ = write_bytes("stuck", "TRIAL 1\n", 0s)
@@ -711,12 +720,16 @@ fn fill_by_count(connection: Str) {
 }
 
 fn upload_15_mebibytes(connection: Str) {
-  upload_all(connection, List.filled_by(15, i => "big{(i + 1).zero_pad(2)}"), mebibyte)
+  upload_all(
+    connection,
+    List.filled_by(15, i => "big{(i + 1).zero_pad(2)}"),
+    mail_of_size(mebibyte),
+  )
 }
 
 fn fill_by_size(connection: Str) {
   upload_15_mebibytes(connection)
-  upload_all(connection, ["recent-a", "recent-b", "recent-c", "recent-d"], 262_144)
+  upload_all(connection, ["recent-a", "recent-b", "recent-c", "recent-d"], mail_of_size(262_144))
 }
 
 test "an upload of any name drops the first recent sample, which stays gone after a crash" {
@@ -740,7 +753,7 @@ test "a replacement that fits drops nothing, and an upload that sorts first is k
     sign_in("a")
     fill_by_count("a")
     upload_all("a", ["recent-0103", "s001"])
-    expect send("a", "PUTSAMPLE recent-0001\nHello\n.") == "* dropped recent-0101\nOK"
+    expect upload("a", "recent-0001", "Hello\n") == "* dropped recent-0101\nOK"
     expect send("a", "GETSAMPLE recent-0001") == "* Hello\nOK"
   })
 }
@@ -752,8 +765,8 @@ test "dropping stops as soon as the upload fits, to the byte" {
       fill_by_size(user)
     }
 
-    expect upload("ann", "x", 524_288) == "* dropped recent-a\n* dropped recent-b\nOK"
-    expect upload("bob", "x", 524_289)
+    expect upload("ann", "x", mail_of_size(524_288)) == "* dropped recent-a\n* dropped recent-b\nOK"
+    expect upload("bob", "x", mail_of_size(524_289))
       == "* dropped recent-a\n* dropped recent-b\n* dropped recent-c\nOK"
   })
 }
@@ -762,7 +775,7 @@ test "the sample that's replaced isn't dropped, and its old bytes don't count" {
   with_server(() => {
     sign_in("a")
     fill_by_size("a")
-    expect upload("a", "recent-a", 524_288) == "* dropped recent-b\nOK"
+    expect upload("a", "recent-a", mail_of_size(524_288)) == "* dropped recent-b\nOK"
     expect send("a", "SAMPLES")
       .ends_with("* recent-a 524288\n* recent-c 262144\n* recent-d 262144\nOK")
   })
@@ -772,12 +785,12 @@ test "if room can't be made, nothing is dropped and a code stays good" {
   with_server(() => {
     sign_in("a")
     upload_15_mebibytes("a")
-    upload_all("a", ["half"], 524_288)
-    upload_all("a", ["recent-a"], 262_144)
+    upload_all("a", ["half"], mail_of_size(524_288))
+    upload_all("a", ["recent-a"], mail_of_size(262_144))
     expect send("a", "PUTSCRIPT\nkeep\n.") == "OK 1"
     code = code_for("a", 1)
 
-    expect upload("a", "x", 524_289) + "\n" == Refusal.samples_full.line()
+    expect upload("a", "x", mail_of_size(524_289)) + "\n" == Refusal.samples_full.line()
     expect sample_names("a").has("recent-a")
     expect send("a", "ACTIVATE 1 {code}") == "OK"
   })
@@ -816,8 +829,8 @@ test "recent samples go in the order that they're listed, even empty ones" {
   with_server(() => {
     sign_in("a")
     upload_15_mebibytes("a")
-    upload_all("a", ["recent-9", "recent-10"], 524_288)
-    upload_all("a", ["recent-", "recent-11"], 0)
+    upload_all("a", ["recent-9", "recent-10"], mail_of_size(524_288))
+    upload_all("a", ["recent-", "recent-11"], "")
     expect upload("a", "x") == "* dropped recent-\n* dropped recent-10\nOK"
   })
 }
@@ -869,7 +882,7 @@ test "a version that was saved earlier can still be fetched, tried and activated
   with_data(old_data, () => {
     sign_in("a")
     expect send("a", "GETSCRIPT 1") == "* {old_script.replace("\n", "\n* ")}\nOK"
-    expect send("a", "PUTSAMPLE hello\nSubject: hello\n\n.") == "OK"
+    expect upload("a", "hello", "Subject: hello\n\n") == "OK"
     expect send("a", "TRIAL 1 hello").lines()[0] == `* hello: ".."`
     expect activate("a", 1) == "OK"
     expect send("a", "PUTSCRIPT\n{old_script}\n.").starts_with("ERR bad_script line 1, column 15: ")
@@ -889,7 +902,7 @@ test "a version that was already active is parsed as it was, and no longer match
     expect preview("a", 0).0 == "OK changed=0 samples=1"
 
     // The comment still hides the `keep`.
-    expect send("a", "PUTSAMPLE shop\n\nBig sale\n.") == "OK"
+    expect upload("a", "shop", "\nBig sale\n") == "OK"
     expect preview("a", 0).0 == "* shop: discarded -> \"INBOX\"\nOK changed=1 samples=2"
   })
 }
@@ -1009,7 +1022,10 @@ test "a list that's made while a sample arrives either has that sample or is sta
     set_up("a")
     sign_in("b")
     ((list, code), _) = simulate(only: [], () => {
-      tasks.all(() => preview("a", 1), () => put_sample("b", "dad", "dad@home.example"))
+      tasks.all(
+        () => preview("a", 1),
+        () => upload_all("b", ["dad"], mail_from("dad@home.example")),
+      )
     })
 
     reply = send("a", "ACTIVATE 1 {code}")

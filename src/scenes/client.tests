@@ -41,19 +41,18 @@ pub fn expect_closed(connection: Str, text: Str, reason: Refusal) {
 
 // ## Samples
 
-pub fn put_sample(connection: Str, name: Str, from: Str) {
-  expect send(connection, "PUTSAMPLE {name}\nFrom: {from}\n\nHello\n.") == "OK"
-}
-
-// Uploads a sample of exactly this size, and returns the reply.
-pub fn upload(connection: Str, name: Str, size: Size = 3) -> Text {
-  message: Text = if size == 0 { "" } else { "x".repeat(size - 1) + "\n" }
+// Uploads a sample, and returns the reply. The message has to be empty or end with a line feed.
+pub fn upload(connection: Str, name: Str, message: Str = "xx\n") -> Text {
   send(connection, "PUTSAMPLE {name}\n{message}.")
 }
 
-pub fn upload_all(connection: Str, names: [Text], size: Size = 3) {
-  for name in names { expect upload(connection, name, size) == "OK" }
+pub fn upload_all(connection: Str, names: [Text], message: Str = "xx\n") {
+  for name in names { expect upload(connection, name, message) == "OK" }
 }
+
+pub fn mail_from(address: Str) -> Text { "From: {address}\n\nHello\n" }
+
+pub fn mail_of_size(size: Size) -> Text { "x".repeat(size - 1) + "\n" }
 
 pub fn sample_names(connection: Str) -> List<Text> {
   send(connection, "SAMPLES").lines().filter_map(line => Text(try line.words().get(1)))
