@@ -10,6 +10,10 @@ import ./scenes/client {
   activate, active_version, code_for, expect_closed, is_refused, mail_from, mail_of_size, Person,
   preview, sample_names, send, send_all, sign_in, upload, upload_all,
 }
+import ./scenes/fixtures {
+  friends_script, plain_names, set_up_friends, set_up_full_count, set_up_full_size,
+  set_up_nearly_full_size, set_up_payslip, set_up_stuck_trial,
+}
 import ./sessions { Account, Step }
 
 with scenarios
@@ -282,19 +286,9 @@ test "uploads at the same time get different versions" {
 
 // ## Trials
 
-const friends_script = `if from ends with "@home.example" { file "Friends" }`
-
-// Gives Ann two samples, and a version 1 that files one of them.
-fn set_up(connection: Str) {
-  sign_in(connection)
-  expect upload(connection, "mum", mail_from("mum@home.example")) == "OK"
-  expect upload(connection, "boss", mail_from("boss@work.example")) == "OK"
-  expect send(connection, "PUTSCRIPT\n{friends_script}\n.") == "OK 1"
-}
-
 test "a trial explains every sample, or just one, and activates nothing" {
   with_server(() => {
-    set_up("a")
+    set_up_friends("a")
     expect send("a", "TRIAL 1") == """
       * boss: "INBOX"
       *   line 1: from ends with "@home.example"? no, it has "boss@work.example"
@@ -317,7 +311,7 @@ test "a trial explains every sample, or just one, and activates nothing" {
 
 test "a trial uses only the caller's own scripts and samples" {
   with_server(() => {
-    set_up("ann")
+    set_up_friends("ann")
     sign_in("bob", "bob")
     expect send("bob", "TRIAL 0") == "OK"
     expect is_refused(send("bob", "TRIAL 1"), :no_version)
@@ -327,15 +321,10 @@ test "a trial uses only the caller's own scripts and samples" {
 
 test "a client that stops reading a trial holds up its own user's trials, and nobody else's" {
   with_server(() => {
-    for connection in ["stuck", "waiting"] { sign_in(connection) }
+    sign_in("waiting")
     sign_in("bob", "bob")
-    for number in 0..40 {
-      expect upload("stuck", "s{number}", mail_from("mum@home.example")) == "OK"
-    }
+    set_up_stuck_trial("stuck")
 
-    expect send("stuck", "PUTSCRIPT\n{"if from is \"a\" \{}\n".repeat(1_000)}.") == "OK 1"
-
-    _ = write_bytes("stuck", "TRIAL 1\n", 0s)
     expect write_bytes("waiting", "TRIAL 0 s0\n", 5s).bytes().is_empty()
     expect write_bytes("bob", "TRIAL 0\n", 1s).bytes() == "OK\n"
 
@@ -346,18 +335,13 @@ test "a client that stops reading a trial holds up its own user's trials, and no
 
 test "a request that has waited a minute for its turn is refused, and can be sent again" {
   with_server(() => {
-    for connection in ["stuck", "also stuck", "waiting"] { sign_in(connection) }
-    for number in 0..40 {
-      expect upload("stuck", "s{number}", mail_from("mum@home.example")) == "OK"
-    }
+    for connection in ["also stuck", "waiting"] { sign_in(connection) }
+    set_up_stuck_trial("stuck")
 
-    expect send("stuck", "PUTSCRIPT\n{"if from is \"a\" \{}\n".repeat(1_000)}.") == "OK 1"
-
-    // Each of these keeps its turn for a minute, until it's dropped for not reading.
-    for connection in ["stuck", "also stuck"] {
-      _ = write_bytes(connection, "TRIAL 1\n", 0s)
-      wait(20s)
-    }
+    // This one gets the next turn, and keeps it for another minute.
+    wait(20s)
+    _ = write_bytes("also stuck", "TRIAL 1\n", 0s)
+    wait(20s)
 
     expect write_bytes("waiting", "CHANGES 1\n", 59s).bytes().is_empty()
     expect write_bytes("waiting", "", 2s).bytes() == Refusal.busy.line()
@@ -369,7 +353,7 @@ test "a request that has waited a minute for its turn is refused, and can be sen
 
 test "the change list has the samples that a version would treat differently" {
   with_server(() => {
-    set_up("a")
+    set_up_friends("a")
     expect preview("a", 1).0 == "* mum: \"INBOX\" -> \"Friends\"\nOK changed=1 samples=2"
     expect preview("a", 0).0 == "OK changed=0 samples=2"
     expect is_refused(send("a", "CHANGES 2"), :no_version)
@@ -394,7 +378,7 @@ test "a word that's only in a message's markup doesn't get it discarded" {
 
 test "an activated version is what later ones are compared with, and can be rolled back" {
   with_server(() => {
-    set_up("a")
+    set_up_friends("a")
     expect activate("a", 1) == "OK"
     expect active_version("a") == "1"
     expect is_refused(send("a", "DELSCRIPT 1"), :in_use)
@@ -412,7 +396,7 @@ test "an activated version is what later ones are compared with, and can be roll
 
 test "activation takes the code from this connection's last list, for that version" {
   with_server(() => {
-    set_up("a")
+    set_up_friends("a")
     sign_in("other")
     expect is_refused(send("a", "ACTIVATE 1 00000000"), :not_previewed)
 
@@ -428,7 +412,7 @@ test "activation takes the code from this connection's last list, for that versi
 
 test "a list that's out of date activates nothing" {
   with_server(() => {
-    set_up("a")
+    set_up_friends("a")
     sign_in("other")
     for edit_request in [
       "PUTSAMPLE dad\n.",
@@ -454,7 +438,7 @@ test "a list that's out of date activates nothing" {
 
 test "a list stays good through uploads of scripts, and through other users' edits" {
   with_server(() => {
-    set_up("ann")
+    set_up_friends("ann")
     sign_in("bob", "bob")
     code = code_for("ann", 1)
     expect upload("bob", "mum", mail_from("mum@elsewhere.example")) == "OK"
@@ -466,25 +450,9 @@ test "a list stays good through uploads of scripts, and through other users' edi
 
 // ## Expectations
 
-// Gives Ann three samples and three versions, of which the first is active, on connection "a".
-fn with_payslip(scenario: fn()) {
-  with_server(() => {
-    sign_in("a")
-    expect upload("a", "pay", mail_from("no-reply@work.example")) == "OK"
-    expect upload("a", "home", mail_from("me@home.example")) == "OK"
-    expect upload("a", "news", mail_from("no-reply@shop.example")) == "OK"
-    filing = `if from ends with "@work.example" { file "Work" }`
-    discarding = `if from starts with "no-reply@" { discard }`
-    expect send("a", "PUTSCRIPT\n{filing}\n.") == "OK 1"
-    expect send("a", "PUTSCRIPT\n{discarding}\n.") == "OK 2"
-    expect send("a", "PUTSCRIPT\n{filing}\n{discarding}\n.") == "OK 3"
-    expect activate("a", 1) == "OK"
-    scenario()
-  })
-}
-
 test "expectations are set, listed, replaced and removed" {
-  with_payslip(() => {
+  with_server(() => {
+    set_up_payslip("a")
     send_all("a", ["EXPECT pay Delivered", " expect\tnews  DISCARDED \r", "UNEXPECT home"])
     expect send("a", "EXPECTS") == "* news: discarded\n* pay: delivered\nOK"
     send_all("a", ["EXPECT pay \"# a\" \t\"delivered\"", "UNEXPECT news"])
@@ -493,7 +461,8 @@ test "expectations are set, listed, replaced and removed" {
 }
 
 test "the order, repeats and spellings of expected folders don't matter, but their spaces do" {
-  with_payslip(() => {
+  with_server(() => {
+    set_up_payslip("a")
     send_all("a", [`EXPECT home "Work" "inbox" "Two  spaces" "INBOX" "a \"b\""`])
     expect send("a", "EXPECTS").lines() == [`* home: "INBOX" "Two  spaces" "Work" "a \"b\""`, "OK"]
     send_all("a", ["EXPECT home \"e\u{301}\" \"\u{e9}\""])
@@ -502,7 +471,8 @@ test "the order, repeats and spellings of expected folders don't matter, but the
 }
 
 test "a refused request about expectations changes nothing, and spoils no code" {
-  with_payslip(() => {
+  with_server(() => {
+    set_up_payslip("a")
     code = code_for("a", 3)
     for request in [
       "EXPECT", "EXPECT pay", "EXPECT a/b ", "UNEXPECT", "UNEXPECT pay x", "EXPECTS x", "PIN pay",
@@ -544,7 +514,8 @@ test "a refused request about expectations changes nothing, and spoils no code" 
 }
 
 test "an expected folder has to be UTF-8, though it may have U+FFFD" {
-  with_payslip(() => {
+  with_server(() => {
+    set_up_payslip("a")
     latin_1: [u8; 1] = [0xe9]
     expect write_bytes("a", concat(["EXPECT pay \"", latin_1, "\"\n"]), 5s).bytes()
       == Refusal.bad_outcome.line()
@@ -555,7 +526,8 @@ test "an expected folder has to be UTF-8, though it may have U+FFFD" {
 }
 
 test "replacing a sample keeps its expectation, and deleting it removes it" {
-  with_payslip(() => {
+  with_server(() => {
+    set_up_payslip("a")
     send_all("a", [`EXPECT pay "Work"`])
     expect upload("a", "pay", mail_from("no-reply@payroll.example")) == "OK"
     expect send("a", "EXPECTS") == "* pay: \"Work\"\nOK"
@@ -569,7 +541,8 @@ test "replacing a sample keeps its expectation, and deleting it removes it" {
 }
 
 test "a check lists just the samples whose expectations a version misses" {
-  with_payslip(() => {
+  with_server(() => {
+    set_up_payslip("a")
     send_all("a", ["EXPECT pay Delivered", "EXPECT news discarded"])
     expect send("a", "CHECK 1").lines()
       == [`* news: "INBOX", but expected discarded`, "OK unmet=1 expected=2 samples=3"]
@@ -585,7 +558,8 @@ test "a check lists just the samples whose expectations a version misses" {
 }
 
 test "expected folders are met in any order, but not with one more" {
-  with_payslip(() => {
+  with_server(() => {
+    set_up_payslip("a")
     expect send("a", "PUTSCRIPT\nkeep file \"Work\"\n.") == "OK 4"
     send_all("a", [`EXPECT home "INBOX" "Work"`, `EXPECT news "Work" "inbox"`, `EXPECT pay "Work"`])
     expect send("a", "CHECK 4").lines()
@@ -594,7 +568,8 @@ test "expected folders are met in any order, but not with one more" {
 }
 
 test "a sample's trial ends by saying whether its expectation is met" {
-  with_payslip(() => {
+  with_server(() => {
+    set_up_payslip("a")
     plain = send("a", "TRIAL 1 pay").trim_suffix("OK")
     send_all("a", [`EXPECT pay "Work" "INBOX"`])
     expect send("a", "TRIAL 1 pay") == "{plain}*   expected \"INBOX\" \"Work\": not met\nOK"
@@ -604,7 +579,8 @@ test "a sample's trial ends by saying whether its expectation is met" {
 }
 
 test "a change list marks each new outcome that misses its expectation" {
-  with_payslip(() => {
+  with_server(() => {
+    set_up_payslip("a")
     send_all("a", ["EXPECT pay Delivered", "EXPECT news discarded", `EXPECT home "Family"`])
     expect preview("a", 2).0 == """
       * news: "INBOX" -> discarded
@@ -615,7 +591,8 @@ test "a change list marks each new outcome that misses its expectation" {
 }
 
 test "a version that would discard the payslip isn't activated" {
-  with_payslip(() => {
+  with_server(() => {
+    set_up_payslip("a")
     send_all("a", ["EXPECT pay Delivered", "EXPECT news discarded"])
     code = code_for("a", 2)
     for _ in 0..2 { expect is_refused(send("a", "ACTIVATE 2 {code}"), :unmet) }
@@ -630,7 +607,8 @@ test "a version that would discard the payslip isn't activated" {
 }
 
 test "a missed expectation is an obstacle only if its sample moves" {
-  with_payslip(() => {
+  with_server(() => {
+    set_up_payslip("a")
     send_all("a", [`EXPECT home "Family"`, `EXPECT news "Shops"`])
     code = code_for("a", 3)
     expect is_refused(send("a", "ACTIVATE 3 {code}"), :unmet)
@@ -643,7 +621,8 @@ test "a missed expectation is an obstacle only if its sample moves" {
 }
 
 test "version 0 may miss an expectation, but needs its code, and another empty script may not" {
-  with_payslip(() => {
+  with_server(() => {
+    set_up_payslip("a")
     send_all("a", [`EXPECT pay "Work"`])
     expect send("a", "PUTSCRIPT\n.") == "OK 4"
     expect is_refused(activate("a", 4), :unmet)
@@ -653,7 +632,8 @@ test "version 0 may miss an expectation, but needs its code, and another empty s
 }
 
 test "an expectation from another connection holds too" {
-  with_payslip(() => {
+  with_server(() => {
+    set_up_payslip("a")
     sign_in("b")
     code = code_for("a", 2)
     send_all("b", ["EXPECT pay delivered"])
@@ -663,7 +643,8 @@ test "an expectation from another connection holds too" {
 }
 
 test "PIN fills in the missing expectations, which are private and survive a crash" {
-  with_payslip(() => {
+  with_server(() => {
+    set_up_payslip("a")
     send_all("a", ["EXPECT news discarded"])
     for count in [2, 0] {
       code = code_for("a", 3)
@@ -690,15 +671,10 @@ test "PIN fills in the missing expectations, which are private and survive a cra
 test "CHECK and PIN wait for their user's trial, and for nobody else's" {
   (request, reply) = each(("CHECK 1", "OK unmet=0 expected=1 samples=40"), ("PIN", "OK pinned=39"))
   with_server(() => {
-    for connection in ["stuck", "waiting", "other"] { sign_in(connection) }
+    for connection in ["waiting", "other"] { sign_in(connection) }
     sign_in("bob", "bob")
-    for number in 0..40 {
-      expect upload("stuck", "s{number}", mail_from("mum@home.example")) == "OK"
-    }
+    set_up_stuck_trial("stuck")
 
-    expect send("stuck", "PUTSCRIPT\n{"if from is \"a\" \{}\n".repeat(1_000)}.") == "OK 1"
-
-    _ = write_bytes("stuck", "TRIAL 1\n", 0s)
     expect write_bytes("waiting", "{request}\n", 5s).bytes().is_empty()
     expect send("bob", "PIN") == "OK pinned=0"
     send_all("other", ["EXPECT s0 delivered"])
@@ -710,32 +686,9 @@ test "CHECK and PIN wait for their user's trial, and for nobody else's" {
 
 // ## Recent samples
 
-const mebibyte = 1 << 20
-
-// Returns s001, s002 and so on.
-fn plain_names(count: Size) -> List<Text> { List.filled_by(count, i => "s{(i + 1).zero_pad(3)}") }
-
-fn fill_by_count(connection: Str) {
-  upload_all(connection, plain_names(197) + ["recent-0103", "recent-0101", "recent-0102"])
-}
-
-fn upload_15_mebibytes(connection: Str) {
-  upload_all(
-    connection,
-    List.filled_by(15, i => "big{(i + 1).zero_pad(2)}"),
-    mail_of_size(mebibyte),
-  )
-}
-
-fn fill_by_size(connection: Str) {
-  upload_15_mebibytes(connection)
-  upload_all(connection, ["recent-a", "recent-b", "recent-c", "recent-d"], mail_of_size(262_144))
-}
-
 test "an upload of any name drops the first recent sample, which stays gone after a crash" {
   with_server(() => {
-    sign_in("a")
-    fill_by_count("a")
+    set_up_full_count("a")
     expect upload("a", "recent-0104") == "* dropped recent-0101\nOK"
     expect upload("a", "payslip") == "* dropped recent-0102\nOK"
 
@@ -750,8 +703,7 @@ test "an upload of any name drops the first recent sample, which stays gone afte
 
 test "a replacement that fits drops nothing, and an upload that sorts first is kept" {
   with_server(() => {
-    sign_in("a")
-    fill_by_count("a")
+    set_up_full_count("a")
     upload_all("a", ["recent-0103", "s001"])
     expect upload("a", "recent-0001", "Hello\n") == "* dropped recent-0101\nOK"
     expect send("a", "GETSAMPLE recent-0001") == "* Hello\nOK"
@@ -760,10 +712,7 @@ test "a replacement that fits drops nothing, and an upload that sorts first is k
 
 test "dropping stops as soon as the upload fits, to the byte" {
   with_server(() => {
-    for user in ["ann", "bob"] {
-      sign_in(user, user)
-      fill_by_size(user)
-    }
+    for user in ["ann", "bob"] { set_up_full_size(user, user) }
 
     expect upload("ann", "x", mail_of_size(524_288)) == "* dropped recent-a\n* dropped recent-b\nOK"
     expect upload("bob", "x", mail_of_size(524_289))
@@ -773,8 +722,7 @@ test "dropping stops as soon as the upload fits, to the byte" {
 
 test "the sample that's replaced isn't dropped, and its old bytes don't count" {
   with_server(() => {
-    sign_in("a")
-    fill_by_size("a")
+    set_up_full_size("a")
     expect upload("a", "recent-a", mail_of_size(524_288)) == "* dropped recent-b\nOK"
     expect send("a", "SAMPLES")
       .ends_with("* recent-a 524288\n* recent-c 262144\n* recent-d 262144\nOK")
@@ -783,8 +731,7 @@ test "the sample that's replaced isn't dropped, and its old bytes don't count" {
 
 test "if room can't be made, nothing is dropped and a code stays good" {
   with_server(() => {
-    sign_in("a")
-    upload_15_mebibytes("a")
+    set_up_nearly_full_size("a")
     upload_all("a", ["half"], mail_of_size(524_288))
     upload_all("a", ["recent-a"], mail_of_size(262_144))
     expect send("a", "PUTSCRIPT\nkeep\n.") == "OK 1"
@@ -811,8 +758,8 @@ test "a name that's almost recent isn't dropped, and nor is another user's sampl
 
 test "an upload that drops a sample makes codes stale, and the next list is without it" {
   with_server(() => {
-    for connection in ["a", "b"] { sign_in(connection) }
-    fill_by_count("a")
+    set_up_full_count("a")
+    sign_in("b")
     expect send("a", "PUTSCRIPT\ndiscard\n.") == "OK 1"
     code = code_for("a", 1)
     expect upload("b", "recent-0104") == "* dropped recent-0101\nOK"
@@ -827,8 +774,7 @@ test "an upload that drops a sample makes codes stale, and the next list is with
 
 test "recent samples go in the order that they're listed, even empty ones" {
   with_server(() => {
-    sign_in("a")
-    upload_15_mebibytes("a")
+    set_up_nearly_full_size("a")
     upload_all("a", ["recent-9", "recent-10"], mail_of_size(524_288))
     upload_all("a", ["recent-", "recent-11"], "")
     expect upload("a", "x") == "* dropped recent-\n* dropped recent-10\nOK"
@@ -837,8 +783,7 @@ test "recent samples go in the order that they're listed, even empty ones" {
 
 test "a recent sample that has an expectation is passed over, and still blocks a version" {
   with_server(() => {
-    sign_in("a")
-    fill_by_count("a")
+    set_up_full_count("a")
     send_all("a", ["EXPECT recent-0101 delivered"])
     expect upload("a", "recent-0104") == "* dropped recent-0102\nOK"
     expect send("a", "EXPECTS") == "* recent-0101: delivered\nOK"
@@ -849,8 +794,7 @@ test "a recent sample that has an expectation is passed over, and still blocks a
 
 test "after a PIN, room can't be made until an expectation is removed" {
   with_server(() => {
-    sign_in("a")
-    fill_by_count("a")
+    set_up_full_count("a")
     expect send("a", "PIN") == "OK pinned=200"
     before = (send("a", "SAMPLES"), send("a", "EXPECTS"))
     expect is_refused(upload("a", "recent-0104"), :samples_full)
@@ -987,7 +931,7 @@ fn play(edit accounts: [Account; 2], person: Person, steps: [Step]) {
 
 test "of two versions activated at once, only one gets in, since the other's list is then stale" {
   with_server(() => {
-    set_up("1")
+    set_up_friends("1")
     sign_in("2")
     expect send("2", "PUTSCRIPT\ndiscard\n.") == "OK 2"
     requests = [1, 2].map(version => "ACTIVATE {version} {code_for("{version}", version)}")
@@ -1001,7 +945,7 @@ test "of two versions activated at once, only one gets in, since the other's lis
 
 test "a version that's activated and deleted at once is either active or gone" {
   with_server(() => {
-    set_up("a")
+    set_up_friends("a")
     sign_in("b")
     code = code_for("a", 1)
     (activated, deleted) = simulate(only: [], () => {
@@ -1019,7 +963,7 @@ test "a version that's activated and deleted at once is either active or gone" {
 
 test "a list that's made while a sample arrives either has that sample or is stale" {
   with_server(() => {
-    set_up("a")
+    set_up_friends("a")
     sign_in("b")
     ((list, code), _) = simulate(only: [], () => {
       tasks.all(
@@ -1034,7 +978,8 @@ test "a list that's made while a sample arrives either has that sample or is sta
 }
 
 test "a list that's made while an expectation arrives either shows its miss or is stale" {
-  with_payslip(() => {
+  with_server(() => {
+    set_up_payslip("a")
     sign_in("b")
     ((list, code), _) = simulate(only: [], () => {
       tasks.all(() => preview("a", 2), () => send_all("b", ["EXPECT pay delivered"]))
@@ -1046,7 +991,8 @@ test "a list that's made while an expectation arrives either shows its miss or i
 }
 
 test "of two PINs at once, the second finds nothing left to do" {
-  with_payslip(() => {
+  with_server(() => {
+    set_up_payslip("a")
     sign_in("b")
     replies = simulate(only: [], () => tasks.map(["a", "b"], name => send(name, "PIN")))
     expect replies.sorted() == ["OK pinned=0", "OK pinned=3"]
@@ -1054,7 +1000,8 @@ test "of two PINs at once, the second finds nothing left to do" {
 }
 
 test "a PIN that races with an EXPECT never replaces it, and saves all or nothing" {
-  with_payslip(() => {
+  with_server(() => {
+    set_up_payslip("a")
     sign_in("b")
     (reply, _) = simulate(only: [], () => {
       tasks.all(() => send("a", "PIN"), () => send_all("b", ["EXPECT pay delivered"]))
@@ -1073,8 +1020,8 @@ test "a PIN that races with an EXPECT never replaces it, and saves all or nothin
 test "uploads at the same time each drop a different sample, until there's none left" {
   with_server(() => {
     connections = ["a", "b", "c", "d"]
-    for connection in connections { sign_in(connection) }
-    fill_by_count("a")
+    set_up_full_count("a")
+    for connection in connections[1..] { sign_in(connection) }
     replies = simulate(only: [], () => tasks.map(connections, name => upload(name, name)))
 
     expect replies.sorted() == [
@@ -1092,8 +1039,8 @@ test "uploads at the same time each drop a different sample, until there's none 
 
 test "a sample that's given an expectation during an upload is either kept with it or gone" {
   with_server(() => {
-    for connection in ["a", "b"] { sign_in(connection) }
-    fill_by_count("a")
+    set_up_full_count("a")
+    sign_in("b")
     (uploaded, expected) = simulate(only: [], () => {
       tasks.all(() => upload("a", "x"), () => send("b", "EXPECT recent-0101 delivered"))
     })
@@ -1110,7 +1057,7 @@ test "a sample that's given an expectation during an upload is either kept with 
 
 test "what was confirmed survives a power failure" {
   with_server(() => {
-    set_up("before")
+    set_up_friends("before")
     expect activate("before", 1) == "OK"
     send_all("before", ["DELSAMPLE boss"])
     expect send("before", "PUTSCRIPT\nstop\n.") == "OK 2"
@@ -1127,7 +1074,7 @@ test "what was confirmed survives a power failure" {
 
 test "an activation that can't be saved doesn't happen, and can be sent again" {
   with_server(() => {
-    set_up("a")
+    set_up_friends("a")
     code = code_for("a", 1)
     set_disk_fault(:full)
     expect is_refused(send("a", "ACTIVATE 1 {code}"), :busy)
@@ -1142,7 +1089,7 @@ test "an activation that can't be saved doesn't happen, and can be sent again" {
 // sync, at each write and sync in turn.
 test "whatever fails, the reply to an activation is true" {
   with_server(() => {
-    set_up("writer")
+    set_up_friends("writer")
     code = code_for("writer", 1)
     reply = simulate(() => send("writer", "ACTIVATE 1 {code}"))
 
@@ -1174,7 +1121,7 @@ fn listings(connection: Str) -> Text {
 test "whatever fails, the reply to an upload or a deletion is true" {
   write = each(Write.all)
   with_server(() => {
-    set_up("writer")
+    set_up_friends("writer")
     before = listings("writer")
     reply = simulate(() => send("writer", write.request))
 
@@ -1193,8 +1140,7 @@ test "whatever fails, the reply to an upload or a deletion is true" {
 
 test "whatever fails, an upload and its drop are saved together or not at all, as the reply says" {
   with_server(() => {
-    sign_in("writer")
-    fill_by_count("writer")
+    set_up_full_count("writer")
     before = sample_names("writer")
     reply = simulate(() => upload("writer", "recent-0104"))
 
@@ -1221,7 +1167,8 @@ table Recording | request: Str           | success: Str  | listing_after: Str {
 
 test "whatever fails, expectations change all together or not at all, as the reply says" {
   recording = each(Recording.all)
-  with_payslip(() => {
+  with_server(() => {
+    set_up_payslip("a")
     send_all("a", ["EXPECT pay delivered"])
     before = send("a", "EXPECTS")
     reply = simulate(() => send("a", recording.request))
