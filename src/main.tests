@@ -1085,8 +1085,23 @@ test "an activation that can't be saved doesn't happen, and can be sent again" {
   })
 }
 
-// This runs many times, each with a different fault: a crash, a power loss, a full disk or a failed
-// sync, at each write and sync in turn.
+// Each test below runs many times, each with a different fault: a crash, a power loss, a full disk
+// or a failed sync, at each write and sync in turn.
+
+// Expects `found`, which was read after the reply, to be the state that the reply says it is.
+// That's `saved` after a success, and `before` after `busy`. After `down` or no reply, it may be
+// either.
+fn expect_true_reply<T: Equal>(reply: Str, success: Str, before: T, saved: T, found: T) {
+  if reply == success {
+    expect found == saved
+  } else if is_refused(reply, :busy) {
+    expect found == before
+  } else {
+    expect reply.is_empty() or is_refused(reply, :down)
+    expect found == before or found == saved
+  }
+}
+
 test "whatever fails, the reply to an activation is true" {
   with_server(() => {
     set_up_friends("writer")
@@ -1094,47 +1109,8 @@ test "whatever fails, the reply to an activation is true" {
     reply = simulate(() => send("writer", "ACTIVATE 1 {code}"))
 
     sign_in("reader")
-    active = active_version("reader")
-    if reply == "OK" {
-      expect active == "1"
-    } else if is_refused(reply, :busy) {
-      expect active == "0"
-    } else {
-      expect reply.is_empty() or is_refused(reply, :down)
-    }
-
+    expect_true_reply<Text>(reply, "OK", before: "0", saved: "1", found: active_version("reader"))
     expect send("reader", "GETSCRIPT 1") == "* {friends_script}\nOK"
-  })
-}
-
-table Write     | request: Str       | success: Str | listings_after: Str {
-  put_sample    | "PUTSAMPLE mum\n." | "OK"         | "* boss 31\n* mum 0\nOK * 0 active\n* 1\nOK"
-  delete_sample | "DELSAMPLE mum"    | "OK"         | "* boss 31\nOK * 0 active\n* 1\nOK"
-  put_script    | "PUTSCRIPT\n."     | "OK 2"       | "* boss 31\n* mum 30\nOK * 0 active\n* 1\n* 2\nOK"
-  delete_script | "DELSCRIPT 1"      | "OK"         | "* boss 31\n* mum 30\nOK * 0 active\nOK"
-}
-
-fn listings(connection: Str) -> Text {
-  "{send(connection, "SAMPLES")} {send(connection, "SCRIPTS")}"
-}
-
-test "whatever fails, the reply to an upload or a deletion is true" {
-  write = each(Write.all)
-  with_server(() => {
-    set_up_friends("writer")
-    before = listings("writer")
-    reply = simulate(() => send("writer", write.request))
-
-    sign_in("reader")
-    after = listings("reader")
-    if reply == write.success {
-      expect after == write.listings_after
-    } else if is_refused(reply, :busy) {
-      expect after == before
-    } else {
-      expect reply.is_empty() or is_refused(reply, :down)
-      expect after == before or after == write.listings_after
-    }
   })
 }
 
@@ -1142,46 +1118,44 @@ test "whatever fails, an upload and its drop are saved together or not at all, a
   with_server(() => {
     set_up_full_count("writer")
     before = sample_names("writer")
+    saved = ["recent-0102", "recent-0103", "recent-0104"] + plain_names(197)
     reply = simulate(() => upload("writer", "recent-0104"))
 
     sign_in("reader")
-    after = sample_names("reader")
-    is_saved = after == ["recent-0102", "recent-0103", "recent-0104"] + plain_names(197)
-    if reply == "* dropped recent-0101\nOK" {
-      expect is_saved
-    } else if is_refused(reply, :busy) {
-      expect after == before
-    } else {
-      expect reply.is_empty() or is_refused(reply, :down)
-      expect after == before or is_saved
-    }
+    expect_true_reply(reply, "* dropped recent-0101\nOK", before, saved, sample_names("reader"))
   })
 }
 
-table Recording | request: Str           | success: Str  | listing_after: Str {
-  set           | "EXPECT pay discarded" | "OK"          | "* pay: discarded\nOK"
-  remove        | "UNEXPECT pay"         | "OK"          | "OK"
-  delete_sample | "DELSAMPLE pay"        | "OK"          | "OK"
-  pin           | "PIN"                  | "OK pinned=2" | "* home: \"INBOX\"\n* news: \"INBOX\"\n* pay: delivered\nOK"
+// Returns the user's samples, versions and expectations, as in "a 3, b 3; 0 active; a: delivered".
+fn listings(connection: Str) -> Text {
+  ["SAMPLES", "SCRIPTS", "EXPECTS"]
+    .map(request => {
+      lines = send(connection, request).strip_suffix("OK") else panic("{request} was refused")
+      lines.lines().map(line => line.trim_prefix("* ")).join(", ")
+    })
+    .join("; ")
 }
 
-test "whatever fails, expectations change all together or not at all, as the reply says" {
-  recording = each(Recording.all)
+table Write       | request: Str           | success: Str  | listings_after: Str {
+  put_sample      | "PUTSAMPLE home\n."    | "OK"          | "home 0, news 35, pay 35; 0, 1 active, 2, 3; pay: delivered"
+  delete_sample   | "DELSAMPLE home"       | "OK"          | "news 35, pay 35; 0, 1 active, 2, 3; pay: delivered"
+  delete_expected | "DELSAMPLE pay"        | "OK"          | "home 29, news 35; 0, 1 active, 2, 3; "
+  put_script      | "PUTSCRIPT\n."         | "OK 4"        | "home 29, news 35, pay 35; 0, 1 active, 2, 3, 4; pay: delivered"
+  delete_script   | "DELSCRIPT 2"          | "OK"          | "home 29, news 35, pay 35; 0, 1 active, 3; pay: delivered"
+  set_expectation | "EXPECT pay discarded" | "OK"          | "home 29, news 35, pay 35; 0, 1 active, 2, 3; pay: discarded"
+  unexpect        | "UNEXPECT pay"         | "OK"          | "home 29, news 35, pay 35; 0, 1 active, 2, 3; "
+  pin             | "PIN"                  | "OK pinned=2" | `home 29, news 35, pay 35; 0, 1 active, 2, 3; home: "INBOX", news: "INBOX", pay: delivered`
+}
+
+test "whatever fails, any other write is saved whole or not at all, as the reply says" {
+  write = each(Write.all)
   with_server(() => {
-    set_up_payslip("a")
-    send_all("a", ["EXPECT pay delivered"])
-    before = send("a", "EXPECTS")
-    reply = simulate(() => send("a", recording.request))
+    set_up_payslip("writer")
+    send_all("writer", ["EXPECT pay delivered"])
+    before = listings("writer")
+    reply = simulate(() => send("writer", write.request))
 
     sign_in("reader")
-    after = send("reader", "EXPECTS")
-    if reply == recording.success {
-      expect after == recording.listing_after
-    } else if is_refused(reply, :busy) {
-      expect after == before
-    } else {
-      expect reply.is_empty() or is_refused(reply, :down)
-      expect after == before or after == recording.listing_after
-    }
+    expect_true_reply(reply, write.success, before, write.listings_after, listings("reader"))
   })
 }
