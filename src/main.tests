@@ -1,26 +1,25 @@
 // These tests run the real main on a simulated network, disk and clock.
 import tasks
-import server/scenarios {
-  checkpoint, close, kill, power_loss, send_sigterm, set_disk_fault, start, wait, write_bytes,
-  write_bytes_until,
-}
+import server/scenarios { close, kill, power_loss, set_disk_fault, start, wait, write_bytes }
 import ./model { Mail, Rule, Wish }
 import ./refusal { Refusal }
+import ./sessions { Account, Step }
 import ./scenes/client {
-  activate, active_version, code_for, expect_closed, is_refused, mail_from, mail_of_size, Person,
-  preview, sample_names, send, send_all, sign_in, upload, upload_all,
+  activate, active_version, code_for, is_refused, mail_from, mail_of_size, Person, preview,
+  sample_names, send, send_all, sign_in, upload, upload_all,
 }
 import ./scenes/fixtures {
   friends_script, plain_names, set_up_friends, set_up_full_count, set_up_full_size,
   set_up_nearly_full_size, set_up_payslip, set_up_stuck_trial,
 }
-import ./sessions { Account, Step }
 
 with scenarios
 
-fn with_server(scenario: fn()) { with_server_on([], scenario) }
+pub fn with_server(scene: fn()) { with_data([], scene) }
 
-fn with_server_on(files: [(Str, [u8])], scenario: fn()) {
+// Runs a scene on a server whose data folder begins with these files.
+pub fn with_data(files: [(Str, [u8])], scene: fn()) {
+  paths = files.map(((name, _)) => "data/{name}")
   scenarios.run(
     main,
     settings: [
@@ -28,260 +27,9 @@ fn with_server_on(files: [(Str, [u8])], scenario: fn()) {
       "127.0.0.1:8090",
       "TOKENS=ann:secret-token-of-ann,bob:secret-token-of-bob",
     ],
-    files: files,
-    scenario,
+    files: List.filled_by(paths.size, i => (paths[i][..], files[i].1)),
+    scene,
   )
-}
-
-// ## Connections
-
-test "nothing is done for a client without a valid token" {
-  with_server(() => {
-    expect_closed("a", "PUTSAMPLE a\n.\n", :denied)
-    expect_closed("b", "AUTH secret-token-of-cy\nPUTSAMPLE a\n.\n", :denied)
-    expect_closed("c", "AUTH\n", :denied)
-  })
-}
-
-test "a command may be in any case and end in CR LF, and blank lines are skipped" {
-  with_server(() => {
-    reply = write_bytes("a", "auth secret-token-of-ann\r\n\r\nPutSample a\r\n.\r\nquit\r\n", 5s)
-    expect reply.bytes() == "OK ann\nOK\nOK\n"
-  })
-}
-
-test "the text of an upload is never run as commands" {
-  with_server(() => {
-    sign_in("a")
-    expect is_refused(send("a", "PUTSAMPLE two words\nQUIT\n."), :usage)
-    expect is_refused(send("a", "PUTSAMPLE a/b\nQUIT\n."), :bad_name)
-    expect_closed("a", "PUTSAMPEL a\nQUIT\n.\n", :unknown)
-  })
-}
-
-test "a message may have 1 MiB, and no more" {
-  with_server(() => {
-    sign_in("a")
-    half = "x".repeat((1 << 19) - 1)
-    expect upload("a", "a", "{half}\n{half}\n") == "OK"
-    expect_closed("a", "PUTSAMPLE a\n{half}\n{half}x\n.\n", :too_long)
-  })
-}
-
-test "a request's line may have 1,024 bytes, and no more" {
-  with_server(() => {
-    sign_in("a")
-    expect send("a", "SAMPLES".pad_end(1_024)) == "OK"
-    expect_closed("a", "SAMPLES".pad_end(1_025) + "\n", :too_long)
-  })
-}
-
-test "a connection may be idle for 30 minutes, and no more" {
-  with_server(() => {
-    sign_in("a")
-    wait(29m)
-    expect send("a", "SAMPLES") == "OK"
-    wait(31m)
-    expect write_bytes("a", "", 1s).is_closed()
-  })
-}
-
-type Ending = quit | hang_up | bad_command | long_line
-type Movement = connect | leave(Ending)
-type Movements = List<(Person, Movement)> where it.size <= 12
-
-fn leave(connection: Str, ending: Ending) {
-  match ending {
-    :quit => expect send(connection, "QUIT") == "OK"
-    :hang_up => close(connection)
-    :bad_command => expect_closed(connection, "HELLO\n", :unknown)
-    :long_line => expect_closed(connection, "x".repeat(2_000), :too_long)
-  }
-
-  wait(100ms)
-}
-
-test "a user can sign in exactly when they have under 16 connections, whatever others have" (
-  movements: Movements,
-) {
-  with_server(() => {
-    var open: [List<Text>; 2] = [[], []]
-    crowd = List.filled_by(31, i => (Person.all[i % 2], Movement.connect))
-    for number, (person, movement) in crowd + movements + crowd[..4] {
-      edit own = open[Int(person)]
-      if movement is :leave(ending) {
-        leave(own.remove(0), ending)
-      } else if own.size < 16 {
-        sign_in("{number}", person.name)
-        own.push("{number}")
-      } else {
-        expect send("{number}", "AUTH secret-token-of-{person.name}").starts_with("ERR crowded ")
-      }
-    }
-  })
-}
-
-test "a shutdown doesn't wait for an idle client" {
-  with_server(() => {
-    sign_in("a")
-    since = checkpoint()
-    send_sigterm()
-    expect since.exit_codes() == [0]
-    expect checkpoint().at - since.at < 1000
-  })
-}
-
-// ## Samples
-
-test "samples are saved, listed, replaced and deleted" {
-  with_server(() => {
-    sign_in("a")
-    expect upload("a", "b", "Subject: one\n") == "OK"
-    expect upload("a", "a", "") == "OK"
-    expect send("a", "SAMPLES") == "* a 0\n* b 13\nOK"
-    expect send("a", "GETSAMPLE a") == "OK"
-
-    expect upload("a", "b", "Subject: three\n") == "OK"
-    send_all("a", ["DELSAMPLE a"])
-    expect send("a", "SAMPLES") == "* b 15\nOK"
-    expect is_refused(send("a", "GETSAMPLE a"), :no_sample)
-    expect is_refused(send("a", "DELSAMPLE a"), :no_sample)
-  })
-}
-
-test "a sample keeps its exact bytes, apart from the dot that escapes a line" {
-  with_server(() => {
-    sign_in("a")
-    not_utf8: [u8; 2] = [0xff, 0]
-    _ = write_bytes("a", concat(["PUTSAMPLE a\nOK\r\n\n..\n", not_utf8, "\n.\n"]), 5s)
-    reply = write_bytes("a", "GETSAMPLE a\n", 5s)
-    expect reply.bytes() == concat(["* OK\r\n* \n* .\n* ", not_utf8, "\nOK\n"])
-  })
-}
-
-test "an upload that's cut off isn't saved" {
-  with_server(() => {
-    sign_in("a")
-    _ = write_bytes("a", "PUTSAMPLE a\nSubject: one\n", 1s)
-    close("a")
-    sign_in("b")
-    expect send("b", "SAMPLES") == "OK"
-  })
-}
-
-test "users can't see or change each other's samples" {
-  with_server(() => {
-    for user in ["ann", "bob"] { sign_in(user, user) }
-    expect upload("ann", "a", "Subject: private\n") == "OK"
-    expect send("bob", "SAMPLES") == "OK"
-    expect is_refused(send("bob", "GETSAMPLE a"), :no_sample)
-    expect is_refused(send("bob", "DELSAMPLE a"), :no_sample)
-    expect upload("bob", "a", "Subject: other\n") == "OK"
-    expect send("ann", "GETSAMPLE a") == "* Subject: private\nOK"
-  })
-}
-
-// ## Scripts
-
-test "each upload is a new version, and none of them is active yet" {
-  with_server(() => {
-    sign_in("a")
-    expect send("a", "PUTSCRIPT\nkeep\n.") == "OK 1"
-    expect send("a", "PUTSCRIPT\n# Nothing is wanted.\ndiscard\n.") == "OK 2"
-    expect send("a", "GETSCRIPT 2") == "* # Nothing is wanted.\n* discard\nOK"
-    expect send("a", "GETSCRIPT 0") == "OK"
-    send_all("a", ["DELSCRIPT 1"])
-    expect send("a", "SCRIPTS") == "* 0 active\n* 2\nOK"
-
-    expect is_refused(send("a", "DELSCRIPT 0"), :in_use)
-    for request in [
-      "GETSCRIPT 1",
-      "DELSCRIPT 1",
-      "GETSCRIPT -1",
-      "GETSCRIPT 99999999999999999999",
-    ] {
-      expect is_refused(send("a", request), :no_version)
-    }
-  })
-}
-
-test "a script with errors isn't saved" {
-  with_server(() => {
-    sign_in("a")
-    expect send("a", "PUTSCRIPT\nkeep\nfile Work\n.")
-      == "ERR bad_script line 2, column 6: expected a string in double quotes"
-
-    latin_1: [u8; 1] = [0xe9]
-    expect write_bytes("a", concat(["PUTSCRIPT\nfile \"", latin_1, "\"\n.\n"]), 5s).bytes()
-      == Refusal.not_utf8.line()
-    expect send("a", "SCRIPTS") == "* 0 active\nOK"
-  })
-}
-
-test "a comparison that can never pass isn't saved" {
-  with_server(() => {
-    sign_in("a")
-    expect send("a", "PUTSCRIPT\nif subject is \"hello \" \{ keep }\n.")
-      == "ERR bad_script line 1, column 15: remove the space at the end of this string, or it can never match"
-    expect send("a", "SCRIPTS") == "* 0 active\nOK"
-
-    script = `if subject starts with "re: " or subject contains " a " or subject is "" { keep }`
-    expect send("a", "PUTSCRIPT\n{script}\n.") == "OK 1"
-  })
-}
-
-test "a script's lines may end in CR LF, but not in just CR" {
-  with_server(() => {
-    sign_in("a")
-    expect send("a", "PUTSCRIPT\n# c\rdiscard\n.")
-      == "ERR bad_script line 1, column 4: a CR needs an LF after it, so end each line with LF or CR LF"
-    expect send("a", "SCRIPTS") == "* 0 active\nOK"
-
-    expect upload("a", "mum", mail_from("mum@home.example")) == "OK"
-    expect send("a", "PUTSCRIPT\n# c\r\ndiscard\r\n.") == "OK 1"
-    expect preview("a", 1).0 == "* mum: \"INBOX\" -> discarded\nOK changed=1 samples=1"
-  })
-}
-
-test "a folder's name that would mislead isn't saved" {
-  with_server(() => {
-    sign_in("a")
-    expect send("a", "PUTSCRIPT\nfile \"a/../b\"\n.")
-      == `ERR bad_script line 1, column 6: remove or rename the level ".." in this folder's name`
-    expect send("a", "PUTSCRIPT\nfile \"a\u{202e}b\"\n.")
-      == "ERR bad_script line 1, column 6: remove the invisible character U+202E from this folder's name"
-    expect send("a", "SCRIPTS") == "* 0 active\nOK"
-
-    expect send("a", "PUTSCRIPT\nfile \"v1..2/.old\"\n.") == "OK 1"
-    expect send("a", "PUTSCRIPT\nfile \"\u{1f469}\u{200d}\u{1f4bb}\"\n.") == "OK 2"
-  })
-}
-
-test "a script may have 64 KiB, and no more" {
-  with_server(() => {
-    sign_in("a")
-    comment = "#".repeat((64 << 10) - 1)
-    expect send("a", "PUTSCRIPT\n{comment}\n.") == "OK 1"
-    expect_closed("a", "PUTSCRIPT\n{comment}#\n.\n", :too_long)
-  })
-}
-
-test "users can't see or delete each other's scripts" {
-  with_server(() => {
-    for user in ["ann", "bob"] { sign_in(user, user) }
-    expect send("ann", "PUTSCRIPT\nkeep\n.") == "OK 1"
-    expect send("bob", "SCRIPTS") == "* 0 active\nOK"
-    expect is_refused(send("bob", "GETSCRIPT 1"), :no_version)
-    expect is_refused(send("bob", "DELSCRIPT 1"), :no_version)
-  })
-}
-
-test "uploads at the same time get different versions" {
-  with_server(() => {
-    for client in 0..3 { sign_in("{client}") }
-    replies = simulate(only: [], () => tasks.map_index(3, i => send("{i}", "PUTSCRIPT\nkeep\n.")))
-    expect replies.sorted() == ["OK 1", "OK 2", "OK 3"]
-  })
 }
 
 // ## Trials
@@ -815,11 +563,6 @@ const old_data = embed "old_data/"
 // The same build wrote these. Ann has a sample named "a", and her active version is `file ".."`.
 const old_dots_data = embed "old_dots_data/"
 
-fn with_data(files: [(Str, [u8])], scenario: fn()) {
-  paths = files.map(((name, _)) => "data/{name}")
-  with_server_on(List.filled_by(paths.size, i => (paths[i][..], files[i].1)), scenario)
-}
-
 const old_script = "if subject is \"hello \" \{ discard }\nfile \"..\""
 
 test "a version that was saved earlier can still be fetched, tried and activated" {
@@ -927,7 +670,15 @@ fn play(edit accounts: [Account; 2], person: Person, steps: [Step]) {
   }
 }
 
-// ## Races and failures
+// ## Races
+
+test "uploads at the same time get different versions" {
+  with_server(() => {
+    for client in 0..3 { sign_in("{client}") }
+    replies = simulate(only: [], () => tasks.map_index(3, i => send("{i}", "PUTSCRIPT\nkeep\n.")))
+    expect replies.sorted() == ["OK 1", "OK 2", "OK 3"]
+  })
+}
 
 test "of two versions activated at once, only one gets in, since the other's list is then stale" {
   with_server(() => {
@@ -1054,6 +805,8 @@ test "a sample that's given an expectation during an upload is either kept with 
     }
   })
 }
+
+// ## Failures
 
 test "what was confirmed survives a power failure" {
   with_server(() => {
