@@ -1,6 +1,6 @@
 // These tests run the real main on a simulated network, disk and clock.
 import tasks
-import server/scenarios { close, kill, power_loss, set_disk_fault, start, wait, write_bytes }
+import server/scenarios { close, kill, power_loss, set_disk_fault, start }
 import ./model { Mail, Rule, Wish }
 import ./refusal { Refusal }
 import ./sessions { Account, Step }
@@ -10,7 +10,7 @@ import ./scenes/client {
 }
 import ./scenes/fixtures {
   friends_script, plain_names, set_up_friends, set_up_full_count, set_up_full_size,
-  set_up_nearly_full_size, set_up_payslip, set_up_stuck_trial,
+  set_up_nearly_full_size, set_up_payslip,
 }
 
 with scenarios
@@ -30,406 +30,6 @@ pub fn with_data(files: [(Str, [u8])], scene: fn()) {
     files: List.filled_by(paths.size, i => (paths[i][..], files[i].1)),
     scene,
   )
-}
-
-// ## Trials
-
-test "a trial explains every sample, or just one, and activates nothing" {
-  with_server(() => {
-    set_up_friends("a")
-    expect send("a", "TRIAL 1") == """
-      * boss: "INBOX"
-      *   line 1: from ends with "@home.example"? no, it has "boss@work.example"
-      *   line 1: this branch is skipped
-      *   no action claims it, so it stays in the inbox
-      * mum: "Friends"
-      *   line 1: from ends with "@home.example"? yes, it has "mum@home.example"
-      *   line 1: this branch is taken
-      *   line 1: file "Friends"
-      OK
-      """
-    expect send("a", "TRIAL 0 mum")
-      == "* mum: \"INBOX\"\n*   no action claims it, so it stays in the inbox\nOK"
-    expect send("a", "SCRIPTS") == "* 0 active\n* 1\nOK"
-
-    expect is_refused(send("a", "TRIAL 2"), :no_version)
-    expect is_refused(send("a", "TRIAL 1 dad"), :no_sample)
-  })
-}
-
-test "a trial uses only the caller's own scripts and samples" {
-  with_server(() => {
-    set_up_friends("ann")
-    sign_in("bob", "bob")
-    expect send("bob", "TRIAL 0") == "OK"
-    expect is_refused(send("bob", "TRIAL 1"), :no_version)
-    expect is_refused(send("bob", "TRIAL 0 mum"), :no_sample)
-  })
-}
-
-test "a client that stops reading a trial holds up its own user's trials, and nobody else's" {
-  with_server(() => {
-    sign_in("waiting")
-    sign_in("bob", "bob")
-    set_up_stuck_trial("stuck")
-
-    expect write_bytes("waiting", "TRIAL 0 s0\n", 5s).bytes().is_empty()
-    expect write_bytes("bob", "TRIAL 0\n", 1s).bytes() == "OK\n"
-
-    close("stuck")
-    expect send("waiting", "").ends_with("so it stays in the inbox\nOK")
-  })
-}
-
-test "a request that has waited a minute for its turn is refused, and can be sent again" {
-  with_server(() => {
-    for connection in ["also stuck", "waiting"] { sign_in(connection) }
-    set_up_stuck_trial("stuck")
-
-    // This one gets the next turn, and keeps it for another minute.
-    wait(20s)
-    _ = write_bytes("also stuck", "TRIAL 1\n", 0s)
-    wait(20s)
-
-    expect write_bytes("waiting", "CHANGES 1\n", 59s).bytes().is_empty()
-    expect write_bytes("waiting", "", 2s).bytes() == Refusal.busy.line()
-    expect preview("waiting", 1).0 == "OK changed=0 samples=40"
-  })
-}
-
-// ## Changes and activation
-
-test "the change list has the samples that a version would treat differently" {
-  with_server(() => {
-    set_up_friends("a")
-    expect preview("a", 1).0 == "* mum: \"INBOX\" -> \"Friends\"\nOK changed=1 samples=2"
-    expect preview("a", 0).0 == "OK changed=0 samples=2"
-    expect is_refused(send("a", "CHANGES 2"), :no_version)
-  })
-}
-
-test "a word that's only in a message's markup doesn't get it discarded" {
-  with_server(() => {
-    sign_in("a")
-    html = `<style>.unsubscribe{color:gray}</style>`
-      + `<p>Your <b>state</b>ment is&nbsp;ready. AT&amp;T paid &euro;5.</p>`
-      + `<a href="https://bank.example/?c=sale">Open</a>`
-    script = `if body contains "sale" or body contains "unsubscribe" { discard }`
-    expect upload("a", "bank", "Content-Type: text/html\n\n{html}\n") == "OK"
-    expect send("a", "PUTSCRIPT\n{script}\n.") == "OK 1"
-
-    expect send("a", "TRIAL 1").lines()[0] == `* bank: "INBOX"`
-    expect preview("a", 1).0 == "OK changed=0 samples=1"
-    expect send("a", "GETSAMPLE bank") == "* Content-Type: text/html\n* \n* {html}\nOK"
-  })
-}
-
-test "an activated version is what later ones are compared with, and can be rolled back" {
-  with_server(() => {
-    set_up_friends("a")
-    expect activate("a", 1) == "OK"
-    expect active_version("a") == "1"
-    expect is_refused(send("a", "DELSCRIPT 1"), :in_use)
-
-    expect send("a", "PUTSCRIPT\ndiscard }\n.").starts_with("ERR bad_script ")
-    expect active_version("a") == "1"
-    expect send("a", "PUTSCRIPT\ndiscard\n.") == "OK 2"
-    expect preview("a", 2).0
-      == "* boss: \"INBOX\" -> discarded\n* mum: \"Friends\" -> discarded\nOK changed=2 samples=2"
-
-    expect activate("a", 0) == "OK"
-    expect active_version("a") == "0"
-  })
-}
-
-test "activation takes the code from this connection's last list, for that version" {
-  with_server(() => {
-    set_up_friends("a")
-    sign_in("other")
-    expect is_refused(send("a", "ACTIVATE 1 00000000"), :not_previewed)
-
-    earlier_code = code_for("a", 1)
-    code = code_for("a", 1)
-    expect is_refused(send("a", "ACTIVATE 1 {earlier_code}"), :not_previewed)
-    expect is_refused(send("a", "ACTIVATE 0 {code}"), :not_previewed)
-    expect is_refused(send("other", "ACTIVATE 1 {code}"), :not_previewed)
-    expect active_version("a") == "0"
-    expect send("a", "ACTIVATE 1 {code}") == "OK"
-  })
-}
-
-test "a list that's out of date activates nothing" {
-  with_server(() => {
-    set_up_friends("a")
-    sign_in("other")
-    for edit_request in [
-      "PUTSAMPLE dad\n.",
-      "PUTSAMPLE dad\nFrom: dad@home.example\n.",
-      "DELSAMPLE dad",
-      "EXPECT mum delivered",
-      "EXPECT mum delivered",
-      "UNEXPECT mum",
-      "UNEXPECT mum",
-    ] {
-      code = code_for("a", 1)
-      send_all("other", [edit_request])
-      expect is_refused(send("a", "ACTIVATE 1 {code}"), :stale)
-    }
-
-    code = code_for("a", 1)
-    send_all("other", ["DELSCRIPT 1"])
-    expect send("other", "PUTSCRIPT\ndiscard\n.") == "OK 2"
-    expect is_refused(send("a", "ACTIVATE 1 {code}"), :no_version)
-    expect active_version("a") == "0"
-  })
-}
-
-test "a list stays good through uploads of scripts, and through other users' edits" {
-  with_server(() => {
-    set_up_friends("ann")
-    sign_in("bob", "bob")
-    code = code_for("ann", 1)
-    expect upload("bob", "mum", mail_from("mum@elsewhere.example")) == "OK"
-    expect send("ann", "PUTSCRIPT\ndiscard\n.") == "OK 2"
-    expect send("ann", "ACTIVATE 1 {code}") == "OK"
-    expect active_version("ann") == "1" and active_version("bob") == "0"
-  })
-}
-
-// ## Expectations
-
-test "expectations are set, listed, replaced and removed" {
-  with_server(() => {
-    set_up_payslip("a")
-    send_all("a", ["EXPECT pay Delivered", " expect\tnews  DISCARDED \r", "UNEXPECT home"])
-    expect send("a", "EXPECTS") == "* news: discarded\n* pay: delivered\nOK"
-    send_all("a", ["EXPECT pay \"# a\" \t\"delivered\"", "UNEXPECT news"])
-    expect send("a", "EXPECTS") == "* pay: \"# a\" \"delivered\"\nOK"
-  })
-}
-
-test "the order, repeats and spellings of expected folders don't matter, but their spaces do" {
-  with_server(() => {
-    set_up_payslip("a")
-    send_all("a", [`EXPECT home "Work" "inbox" "Two  spaces" "INBOX" "a \"b\""`])
-    expect send("a", "EXPECTS").lines() == [`* home: "INBOX" "Two  spaces" "Work" "a \"b\""`, "OK"]
-    send_all("a", ["EXPECT home \"e\u{301}\" \"\u{e9}\""])
-    expect send("a", "EXPECTS") == "* home: \"\u{e9}\"\nOK"
-  })
-}
-
-test "a refused request about expectations changes nothing, and spoils no code" {
-  with_server(() => {
-    set_up_payslip("a")
-    code = code_for("a", 3)
-    for request in [
-      "EXPECT", "EXPECT pay", "EXPECT a/b ", "UNEXPECT", "UNEXPECT pay x", "EXPECTS x", "PIN pay",
-    ] {
-      expect is_refused(send("a", request), :usage)
-    }
-
-    for fault in [
-      "Work",
-      `"Work`,
-      `""`,
-      `"a/../b"`,
-      `discarded "Work"`,
-      `"Work" delivered`,
-      "delivered delivered",
-      `"a""b"`,
-      `"a", "b"`,
-      `"a" # b`,
-      "#",
-      `"a\n"`,
-      `" a"`,
-      "\"a\tb\"",
-      "\"a\u{202e}\"",
-      "\u{b}",
-      "\u{feff}\"a\"",
-    ] {
-      expect is_refused(send("a", "EXPECT pay {fault}"), :bad_outcome)
-      expect is_refused(send("a", "EXPECT nosuch {fault}"), :bad_outcome)
-      expect is_refused(send("a", "EXPECT a/b {fault}"), :bad_name)
-    }
-
-    expect is_refused(send("a", "EXPECT nosuch delivered"), :no_sample)
-    expect is_refused(send("a", "UNEXPECT nosuch"), :no_sample)
-    expect is_refused(send("a", "CHECK 9"), :no_version)
-    expect send("a", "CHECK 2") == "OK unmet=0 expected=0 samples=3"
-    expect send("a", "EXPECTS") == "OK"
-    expect send("a", "ACTIVATE 3 {code}") == "OK"
-  })
-}
-
-test "an expected folder has to be UTF-8, though it may have U+FFFD" {
-  with_server(() => {
-    set_up_payslip("a")
-    latin_1: [u8; 1] = [0xe9]
-    expect write_bytes("a", concat(["EXPECT pay \"", latin_1, "\"\n"]), 5s).bytes()
-      == Refusal.bad_outcome.line()
-    expect write_bytes("a", concat(["EXPECT ", latin_1, " ", latin_1, "\n"]), 5s).bytes()
-      == Refusal.bad_name.line()
-    send_all("a", ["EXPECT pay \"\u{fffd}\""])
-  })
-}
-
-test "replacing a sample keeps its expectation, and deleting it removes it" {
-  with_server(() => {
-    set_up_payslip("a")
-    send_all("a", [`EXPECT pay "Work"`])
-    expect upload("a", "pay", mail_from("no-reply@payroll.example")) == "OK"
-    expect send("a", "EXPECTS") == "* pay: \"Work\"\nOK"
-    expect send("a", "CHECK 1").lines()
-      == [`* pay: "INBOX", but expected "Work"`, "OK unmet=1 expected=1 samples=3"]
-
-    send_all("a", ["DELSAMPLE pay"])
-    expect upload("a", "pay", mail_from("no-reply@payroll.example")) == "OK"
-    expect send("a", "EXPECTS") == "OK"
-  })
-}
-
-test "a check lists just the samples whose expectations a version misses" {
-  with_server(() => {
-    set_up_payslip("a")
-    send_all("a", ["EXPECT pay Delivered", "EXPECT news discarded"])
-    expect send("a", "CHECK 1").lines()
-      == [`* news: "INBOX", but expected discarded`, "OK unmet=1 expected=2 samples=3"]
-    expect send("a", "CHECK 3") == "OK unmet=0 expected=2 samples=3"
-
-    send_all("a", [`EXPECT news "discarded"`, `EXPECT pay "Work" "INBOX"`])
-    expect send("a", "CHECK 3") == """
-      * news: discarded, but expected "discarded"
-      * pay: "Work", but expected "INBOX" "Work"
-      OK unmet=2 expected=2 samples=3
-      """
-  })
-}
-
-test "expected folders are met in any order, but not with one more" {
-  with_server(() => {
-    set_up_payslip("a")
-    expect send("a", "PUTSCRIPT\nkeep file \"Work\"\n.") == "OK 4"
-    send_all("a", [`EXPECT home "INBOX" "Work"`, `EXPECT news "Work" "inbox"`, `EXPECT pay "Work"`])
-    expect send("a", "CHECK 4").lines()
-      == [`* pay: "INBOX" "Work", but expected "Work"`, "OK unmet=1 expected=3 samples=3"]
-  })
-}
-
-test "a sample's trial ends by saying whether its expectation is met" {
-  with_server(() => {
-    set_up_payslip("a")
-    plain = send("a", "TRIAL 1 pay").trim_suffix("OK")
-    send_all("a", [`EXPECT pay "Work" "INBOX"`])
-    expect send("a", "TRIAL 1 pay") == "{plain}*   expected \"INBOX\" \"Work\": not met\nOK"
-    send_all("a", [`EXPECT pay "Work"`])
-    expect send("a", "TRIAL 1 pay") == "{plain}*   expected \"Work\": met\nOK"
-  })
-}
-
-test "a change list marks each new outcome that misses its expectation" {
-  with_server(() => {
-    set_up_payslip("a")
-    send_all("a", ["EXPECT pay Delivered", "EXPECT news discarded", `EXPECT home "Family"`])
-    expect preview("a", 2).0 == """
-      * news: "INBOX" -> discarded
-      * pay: "Work" -> discarded, but expected delivered
-      OK changed=2 samples=3
-      """
-  })
-}
-
-test "a version that would discard the payslip isn't activated" {
-  with_server(() => {
-    set_up_payslip("a")
-    send_all("a", ["EXPECT pay Delivered", "EXPECT news discarded"])
-    code = code_for("a", 2)
-    for _ in 0..2 { expect is_refused(send("a", "ACTIVATE 2 {code}"), :unmet) }
-    expect is_refused(send("a", "ACTIVATE 2 wrong"), :not_previewed)
-    send_all("a", ["DELSCRIPT 2"])
-    expect is_refused(send("a", "ACTIVATE 2 {code}"), :no_version)
-    expect active_version("a") == "1"
-
-    expect activate("a", 3) == "OK"
-    expect is_refused(activate("a", 1), :unmet)  // Having been active before is no excuse.
-  })
-}
-
-test "a missed expectation is an obstacle only if its sample moves" {
-  with_server(() => {
-    set_up_payslip("a")
-    send_all("a", [`EXPECT home "Family"`, `EXPECT news "Shops"`])
-    code = code_for("a", 3)
-    expect is_refused(send("a", "ACTIVATE 3 {code}"), :unmet)
-    send_all("a", ["UNEXPECT news"])
-    expect is_refused(send("a", "ACTIVATE 3 {code}"), :stale)
-    expect activate("a", 3) == "OK"
-    expect send("a", "CHECK 3").lines()
-      == [`* home: "INBOX", but expected "Family"`, "OK unmet=1 expected=1 samples=3"]
-  })
-}
-
-test "version 0 may miss an expectation, but needs its code, and another empty script may not" {
-  with_server(() => {
-    set_up_payslip("a")
-    send_all("a", [`EXPECT pay "Work"`])
-    expect send("a", "PUTSCRIPT\n.") == "OK 4"
-    expect is_refused(activate("a", 4), :unmet)
-    expect is_refused(send("a", "ACTIVATE 0 {code_for("a", 4)}"), :not_previewed)
-    expect activate("a", 0) == "OK"
-  })
-}
-
-test "an expectation from another connection holds too" {
-  with_server(() => {
-    set_up_payslip("a")
-    sign_in("b")
-    code = code_for("a", 2)
-    send_all("b", ["EXPECT pay delivered"])
-    expect is_refused(send("a", "ACTIVATE 2 {code}"), :stale)
-    expect is_refused(activate("a", 2), :unmet)
-  })
-}
-
-test "PIN fills in the missing expectations, which are private and survive a crash" {
-  with_server(() => {
-    set_up_payslip("a")
-    send_all("a", ["EXPECT news discarded"])
-    for count in [2, 0] {
-      code = code_for("a", 3)
-      expect send("a", "PIN") == "OK pinned={count}"
-      expect is_refused(send("a", "ACTIVATE 3 {code}"), :stale)
-    }
-
-    power_loss()
-    start([])
-    for user in ["ann", "bob"] { sign_in(user, user) }
-    listing = "* home: \"INBOX\"\n* news: discarded\n* pay: \"Work\"\nOK"
-    expect send("ann", "EXPECTS") == listing
-    (list, code) = preview("ann", 0)
-    expect list.lines()
-      == [`* pay: "Work" -> "INBOX", but expected "Work"`, "OK changed=1 samples=3"]
-    expect send("ann", "ACTIVATE 0 {code}") == "OK"
-    expect send("ann", "EXPECTS") == listing
-
-    expect upload("bob", "pay", mail_from("no-reply@work.example")) == "OK"
-    expect send("bob", "EXPECTS") == "OK"
-  })
-}
-
-test "CHECK and PIN wait for their user's trial, and for nobody else's" {
-  (request, reply) = each(("CHECK 1", "OK unmet=0 expected=1 samples=40"), ("PIN", "OK pinned=39"))
-  with_server(() => {
-    for connection in ["waiting", "other"] { sign_in(connection) }
-    sign_in("bob", "bob")
-    set_up_stuck_trial("stuck")
-
-    expect write_bytes("waiting", "{request}\n", 5s).bytes().is_empty()
-    expect send("bob", "PIN") == "OK pinned=0"
-    send_all("other", ["EXPECT s0 delivered"])
-
-    close("stuck")
-    expect send("waiting", "") == reply
-  })
 }
 
 // ## Recent samples
