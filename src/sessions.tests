@@ -1,5 +1,6 @@
-// A plain model of the protocol, which main.tests compares with the server. Each user has an
-// Account that knows nothing of the others, so a reply that depends on another user can't match.
+// A plain model of the protocol, which scenes/whole_sessions.tests compares with the server. Each
+// user has an Account that knows nothing of the others, so a reply that depends on another user
+// can't match.
 import ./model { Mail, Rule, Wish, Word }
 
 // A step names a version by counting back from the next one, so that it often exists.

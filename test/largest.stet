@@ -1,5 +1,5 @@
 // Runs the built server on the largest scripts and samples that its limits allow, and restarts it.
-// Tests of behavior, races and failures are in src/main.tests.
+// Tests of behavior, races and failures are in src/scenes/.
 import exec
 import net
 import settings
