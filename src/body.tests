@@ -1,14 +1,6 @@
 import codec
+import ./mail { expect_body, mail_of, multipart_of, passes }
 import ./message { Message }
-import ./script { Comparison }
-
-fn mail_of(content_type: Str, body: Str) -> Message {
-  Message.read("Content-Type: {content_type}\n\n{body}")
-}
-
-fn Message.body_passes(self, comparison: Comparison, text: Str) -> Bool {
-  @passes(:compare(:body, comparison, text))
-}
 
 // ## HTML
 
@@ -17,20 +9,20 @@ test "an HTML part counts as its text" {
     + `<p>Your <b>state</b>ment is&nbsp;ready. AT&amp;T paid &euro;5.</p>`
     + `<a href="https://bank.example/?c=sale">Open</a>`
   statement = mail_of("text/html", html)
-  expect statement.body_passes(:equals, "your statement is ready. AT&T paid €5. open")
-  expect not statement.body_passes(:contains, each("sale", "unsubscribe"))
+  expect passes(statement, `body is "your statement is ready. AT&T paid €5. open"`)
+  expect not passes(statement, each(`body contains "sale"`, `body contains "unsubscribe"`))
 }
 
 test "text that only styling hides still counts, and a reference is decoded once" {
   html = `<title>Bill</title><div style="display:none">preview</div>`
     + `<table><tr><td>total</td><td>due</td></tr></table>pay<br>now<!-- secret --> &amp;lt;`
   bill = mail_of("text/html", html)
-  expect bill.body_passes(:equals, "preview total due pay now &lt;")
+  expect passes(bill, `body is "preview total due pay now &lt;"`)
 }
 
 test "an HTML part with no text is blank" {
   picture = mail_of("text/html", `<p><img src="a.png" alt="sale">&nbsp;</p>`)
-  expect not picture.passes(:exists(:body)) and not picture.body_passes(:contains, "sale")
+  expect not passes(picture, "body exists") and not passes(picture, `body contains "sale"`)
 }
 
 // Every piece of markup below has the word "sale" in it, and no text does.
@@ -110,12 +102,6 @@ fn seen(nodes: [Node]) -> Text {
     .join("")
 }
 
-fn expect_body(message: Message, text: Str) {
-  words = text.words().list()
-  expect message.passes(:exists(:body)) == not words.is_empty()
-  expect message.body_passes(:equals, words.join(" ")) == not words.is_empty()
-}
-
 test "the body of any HTML is just what a reader sees" (nodes: List<Node>) {
   expect_body(mail_of("text/html", written(nodes)), seen(nodes))
 }
@@ -144,7 +130,8 @@ test "HTML that's cut off anywhere keeps its text so far, and shows no markup" (
   text = "ab{seen(before)}".words().list().join(" ")
   for size in 0..min(rest.size, 200) {
     message = mail_of("text/html", "ab{start}{rest[..size]}")
-    expect message.body_passes(:starts_with, text) and not message.body_passes(:contains, "sale")
+    expect passes(message, "body starts with \"{text}\"")
+      and not passes(message, `body contains "sale"`)
   }
 }
 
@@ -304,13 +291,13 @@ test "what holds HTML depends on the kind of picture" {
 
 test "a picture keeps a U+FEFF in its text, for a rule that looks for one" {
   html = each("a<svg>\u{feff}b", "a<svg><![CDATA[]]>\u{feff}b")
-  expect mail_of("text/html", html).body_passes(:equals, "a\u{feff}b")
+  expect passes(mail_of("text/html", html), "body is \"a\u{feff}b\"")
 }
 
 // ## Plain text
 
 test "plain text counts as it's written" {
-  expect mail_of("text/plain", "a <b> &amp; c").body_passes(:equals, "a <b> &amp; c")
+  expect passes(mail_of("text/plain", "a <b> &amp; c"), `body is "a <b> &amp; c"`)
 }
 
 // Lines that some mail program takes for more than text.
@@ -334,10 +321,10 @@ test "no line of plain text goes missing, whatever it looks like" (lines: List<L
   text = lines.map(it => it.line).join(each("\n", "\r\n"))
   part: Text = each("\n{text}", "Content-Transfer-Encoding: base64\n\n{codec.base64(text)}")
   html: Text = "Content-Type: text/html\n\n<p>rich"
-  expect_body(Message.read(part), text)
-  expect_body(Message.read(multipart_of("mixed", "a", [part, html])), "{text} rich")
+  expect_body(part, text)
+  expect_body(multipart_of("mixed", [part, html]), "{text} rich")
   expect_body(
-    Message.read(multipart_of("alternative", "a", [part, html])),
+    multipart_of("alternative", [part, html]),
     if text.is_blank() { "rich" } else { text },
   )
 }
@@ -350,7 +337,7 @@ test "flowed lines are joined" {
     ("format=flowed", "your invo ice"),
     ("delsp=yes", "your invo ice"),
   ] {
-    expect mail_of("text/plain; {parameters}", "Your invo \nice\n").body_passes(:equals, text)
+    expect passes(mail_of("text/plain; {parameters}", "Your invo \nice\n"), "body is \"{text}\"")
   }
 }
 
@@ -448,26 +435,20 @@ test "lines are joined after they're decoded, even in a uuencoded file" {
 
 // ## Parts
 
-// No part may have `boundary` in it.
-fn multipart_of(kind: Str, boundary: Str, parts: [Text]) -> Text {
-  written = parts.map(part => "--{boundary}\n{part}\n").join("")
-  "Content-Type: multipart/{kind}; boundary={boundary}\n\n{written}--{boundary}--"
-}
-
 test "a piece of the body isn't taken for all of it" {
   (start, end) =
     each(("Content-Type: text/plain\n\n", ""), ("Content-Type: text/html\n\n<p>", "</p>"))
-  message = Message.read(multipart_of("mixed", "a", [
+  message = multipart_of("mixed", [
     "{start}Your invoice is due.{end}",
     "Content-Type: image/png\n\nPNG",
     "{start}Sent from my phone{end}",
-  ]))
-  expect not message.body_passes(:equals, "sent from my phone")
-  expect not message.body_passes(:starts_with, "sent from")
-  expect not message.body_passes(:ends_with, "is due.")
-  expect not message.body_passes(:contains, "due.Sent")
-  expect message.body_passes(:equals, "Your invoice is due. Sent from my phone")
-  expect message.body_passes(:contains, "due. Sent")
+  ])
+  expect not passes(message, `body is "sent from my phone"`)
+  expect not passes(message, `body starts with "sent from"`)
+  expect not passes(message, `body ends with "is due."`)
+  expect not passes(message, `body contains "due.Sent"`)
+  expect passes(message, `body is "Your invoice is due. Sent from my phone"`)
+  expect passes(message, `body contains "due. Sent"`)
 }
 
 type Word = red | green | blue
@@ -482,15 +463,15 @@ type Content =
   | shown_inline(Contents)
   | attached(Content)
 
-fn Content.written(self, depth: Int = 0) -> Text {
+fn Content.written(self) -> Text {
   match self {
     :plain(word) => "\n{word.name}"
     :html(word) => "Content-Type: text/html\n\n{word.name}"
     :blank => "\n "
     :picture => "Content-Type: image/png\n\nPNG"
-    :mixed(inner) => multipart_of("mixed", "b{depth}b", inner.map(it => it.written(depth + 1)))
-    :shown_inline(inner) => "Content-Disposition: inline\n{Content.mixed(inner).written(depth)}"
-    :attached(inner) => "Content-Disposition: attachment\n{inner.written(depth)}"
+    :mixed(inner) => multipart_of("mixed", inner.map(it => it.written()))
+    :shown_inline(inner) => "Content-Disposition: inline\n{Content.mixed(inner).written()}"
+    :attached(inner) => "Content-Disposition: attachment\n{inner.written()}"
   }
 }
 
@@ -504,14 +485,14 @@ fn Content.words(self) -> List<Text> {
 
 test "every comparison applies to all of a message's own text, in order" (contents: Contents) {
   mail = Content.mixed(contents)
-  (message, whole) = (Message.read(mail.written()), mail.words().join(" "))
+  (message, whole) = (mail.written(), mail.words().join(" "))
   expect_body(message, whole)
   for first in Word.all {
     for wanted in Word.all.map(second => "{first.name} {second.name}") + [first.name] {
-      expect message.body_passes(:equals, wanted) == (whole == wanted)
-      expect message.body_passes(:contains, wanted) == whole.contains(wanted)
-      expect message.body_passes(:starts_with, wanted) == whole.starts_with(wanted)
-      expect message.body_passes(:ends_with, wanted) == whole.ends_with(wanted)
+      expect passes(message, "body is \"{wanted}\"") == (whole == wanted)
+      expect passes(message, "body contains \"{wanted}\"") == whole.contains(wanted)
+      expect passes(message, "body starts with \"{wanted}\"") == whole.starts_with(wanted)
+      expect passes(message, "body ends with \"{wanted}\"") == whole.ends_with(wanted)
     }
   }
 }
@@ -533,17 +514,17 @@ const as_attachment = "Content-Disposition: attachment; filename=\"page.mht\"\n"
 
 test "a saved web page that's attached isn't part of the body" {
   page = saved_page(each("related", "mixed"), as_attachment)
-  message = Message.read(multipart_of("mixed", "a", each([invoice, page], [page, invoice])))
-  expect not message.body_passes(:contains, "sale")
+  message = multipart_of("mixed", each([invoice, page], [page, invoice]))
+  expect not passes(message, `body contains "sale"`)
   expect_body(message, "Your invoice is due.")
-  expect_body(Message.read(multipart_of("mixed", "a", [page])), "")
+  expect_body(multipart_of("mixed", [page]), "")
 }
 
 test "a multipart counts if it's inline or isn't marked, or if it's the whole message" {
   disposition = each(as_attachment.replace("attachment", "inline"), "")
-  mail = multipart_of("mixed", "a", [invoice, saved_page("related", disposition)])
-  expect_body(Message.read(mail), "Your invoice is due. Summer sale")
-  expect_body(Message.read(saved_page("related", as_attachment)), "Summer sale")
+  mail = multipart_of("mixed", [invoice, saved_page("related", disposition)])
+  expect_body(mail, "Your invoice is due. Summer sale")
+  expect_body(saved_page("related", as_attachment), "Summer sale")
 }
 
 test "what's inside an attachment makes no difference, wherever it is" (
@@ -552,11 +533,11 @@ test "what's inside an attachment makes no difference, wherever it is" (
 ) {
   (outer, inner) = (each("mixed", "related", "alternative"), each("related", "alternative"))
   damaged: Text = "Content-Transfer-Encoding: base64\n\n****"
-  page = multipart_of(inner, "c", inside.map(it => it.written()) + [damaged])
+  page = multipart_of(inner, inside.map(it => it.written()) + [damaged])
   is_first = each(true, false)
   [with_page, with_file] = [page, "Content-Type: application/pdf\n\nPDF"].map(file => {
     parts: List<Text> = [as_attachment + file, other.written()]
-    Message.read(multipart_of(outer, "a", if is_first { parts } else { parts.reversed() }))
+    Message.read(multipart_of(outer, if is_first { parts } else { parts.reversed() }))
   }) else panic("there are two")
 
   expect with_page.values(:body).texts == with_file.values(:body).texts
@@ -575,6 +556,6 @@ test "a multipart is an attachment however a single part would be marked as one"
     ("", false),
   )
   content = each(Content.plain(:red), :mixed([:plain(:red)]))
-  mail = multipart_of("mixed", "a", ["Content-Disposition: {value}\n{content.written()}"])
-  expect_body(Message.read(mail), if is_attached { "" } else { "red" })
+  mail = multipart_of("mixed", ["Content-Disposition: {value}\n{content.written()}"])
+  expect_body(mail, if is_attached { "" } else { "red" })
 }

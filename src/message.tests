@@ -1,11 +1,5 @@
 import tasks
-import ./parser
-
-fn passes(mail: [u8], test_text: Str) -> Bool {
-  [:choose([branch])] = parser.parse("if {test_text} \{}") else panic("expected one branch")
-  some(:check(_, test)) = branch.condition else panic("expected one test")
-  Message.read(mail).passes(test)
-}
+import ./mail { multipart_of, passes }
 
 test "each comparison looks at its own part of the text" {
   mail = "Subject: one two three\n\n"
@@ -201,16 +195,6 @@ test "a message has a body exactly when it has text outside its attachments" (tr
   mail = tree.written()
   expect passes(mail, each("body exists", `body contains "words"`)) == tree.has_text()
   expect not passes(mail, `body contains "attached"`)
-}
-
-fn multipart_of(kind: Str, parts: [Text]) -> Text {
-  // As a sender must, this picks a boundary that no part has in it.
-  var number = 0
-  while parts.any(part => part.contains("x{number}x")) { number += 1 }
-
-  boundary = "x{number}x"
-  written = parts.map(part => "--{boundary}\n{part}\n").join("")
-  "Content-Type: multipart/{kind}; boundary={boundary}\n\n{written}--{boundary}--"
 }
 
 test "a message reads the same when it's offered as the only version" (trees: Branches) {
