@@ -1,11 +1,30 @@
 import codec
-import ./mail { expect_body, mail_of, multipart_of, passes }
+import ./mail { expect_body, mail_of, multipart_of, passes, uuencoded_text }
 import ./message { Message }
 
 // ## Plain text
 
 test "plain text counts as it's written" {
   expect passes(mail_of("text/plain", "a <b> &amp; c"), `body is "a <b> &amp; c"`)
+}
+
+test "text that only looks uuencoded is part of the body" {
+  mail = """
+    Subject: Rent
+
+    The new rates will
+    begin 2027 for all tenants.
+    $1,500.00
+    Your invoice is due by the month's
+    {each("end\n", "")}
+    """
+  expect passes(mail, each(`body contains "invoice"`, `body contains "tenants"`))
+}
+
+test "so is text that really is uuencoded, which is decoded only if its part says so" {
+  cat = "begin 644 cat.txt\n#0V%T\n`\nend\n"
+  expect passes("Subject: Cat\n\nSee this.\n{cat}", `body contains "See this. begin 644 cat.txt"`)
+  expect passes("Content-Transfer-Encoding: x-uuencode\n\n{cat}", `body is "Cat"`)
 }
 
 // Lines that some mail program takes for more than text.
@@ -37,7 +56,7 @@ test "no line of plain text goes missing, whatever it looks like" (lines: List<L
   )
 }
 
-// ## Parts
+// ## Several parts
 
 test "a piece of the body isn't taken for all of it" {
   (start, end) =
@@ -56,6 +75,7 @@ test "a piece of the body isn't taken for all of it" {
 }
 
 type Word = red | green | blue
+
 type Contents = List<Content> where 1 <= it.size <= 3
 
 type Content =
@@ -99,6 +119,68 @@ test "every comparison applies to all of a message's own text, in order" (conten
       expect passes(message, "body ends with \"{wanted}\"") == whole.ends_with(wanted)
     }
   }
+}
+
+table Leaf     | written: Str                                    | has_text: Bool {
+  plain        | "Content-Type: text/plain\n\nwords"             | true
+  html         | "Content-Type: text/html\n\n<p>words"           | true
+  blank_plain  | "Content-Type: text/plain\n\n \n"               | false
+  blank_html   | "Content-Type: text/html\n\n"                   | false
+  only_markup  | "Content-Type: text/html\n\n<p id=words>&nbsp;" | false
+  blank_base64 | "Content-Transfer-Encoding: base64\n\nDQo="     | false
+  uuencoded    | "\n{uuencoded_text}"                            | true
+  attachment   | "Content-Disposition: attachment\n\nattached"   | false
+}
+
+type Multipart = mixed | alternative
+
+type Branches = List<Tree> where 1 <= it.size <= 3
+
+type Tree = leaf(Leaf) | multipart(Multipart, Branches)
+
+fn Tree.written(self, depth: Int = 0) -> Text {
+  match self {
+    :leaf(leaf) => leaf.written
+    :multipart(kind, branches) => {
+      boundary = "b{depth}b"
+      parts = branches.map(branch => "--{boundary}\n{branch.written(depth + 1)}\n").join("")
+      "Content-Type: multipart/{kind.name}; boundary={boundary}\n\n{parts}--{boundary}--"
+    }
+  }
+}
+
+fn Tree.has_text(self) -> Bool {
+  match self {
+    :leaf(leaf) => leaf.has_text
+    :multipart(_, branches) => branches.any(branch => branch.has_text())
+  }
+}
+
+test "a message has a body exactly when it has text outside its attachments" (tree: Tree) {
+  mail = tree.written()
+  expect passes(mail, each("body exists", `body contains "words"`)) == tree.has_text()
+  expect not passes(mail, `body contains "attached"`)
+}
+
+// ## Attachments
+
+test "the body is the decoded text, without attachments" {
+  mail = """
+    Content-Type: multipart/mixed; boundary=b
+
+    --b
+    Content-Transfer-Encoding: base64
+
+    aW52b2ljZQ==
+    --b
+    Content-Type: application/pdf
+
+    secret
+    --b--
+    """
+  expect passes(mail, `body is "invoice"`)
+  expect not passes(mail, `body contains "secret"`)
+  expect not passes("Subject: a\n\n \n", "body exists")
 }
 
 fn saved_page(kind: Str, disposition: Str) -> Text {
@@ -162,4 +244,76 @@ test "a multipart is an attachment however a single part would be marked as one"
   content = each(Content.plain(:red), :mixed([:plain(:red)]))
   mail = multipart_of("mixed", ["Content-Disposition: {value}\n{content.written()}"])
   expect_body(mail, if is_attached { "" } else { "red" })
+}
+
+// ## Versions
+
+test "the body is the plain text if there is one, and otherwise the HTML's text" {
+  html = "Content-Type: text/html\n\n<b>rich</b>\n"
+  both = "Content-Type: multipart/alternative; boundary=b\n\n--b\n\nplain\n--b\n{html}--b--\n"
+  expect passes(both, `body is "plain"`) and not passes(both, `body contains "rich"`)
+  expect passes(html, `body is "rich"`)
+}
+
+test "blank plain text doesn't hide the HTML" {
+  mail = """
+    Content-Type: multipart/alternative; boundary=b
+
+    --b
+    Content-Type: text/plain
+
+    --b
+    Content-Type: text/html
+
+    <p>Your invoice</p>
+    --b--
+    """
+  expect passes(mail, each("body exists", `body contains "invoice"`))
+}
+
+test "a file that follows blank text is still an attachment" {
+  mail = """
+    Content-Type: multipart/alternative; boundary=b
+
+    --b
+    Content-Type: text/html
+
+    <p>Your invoice</p>
+    --b
+    Content-Type: multipart/mixed; boundary=c
+
+    --c
+
+    --c
+    Content-Type: text/plain; name=terms.txt
+
+    small print
+    --c--
+    --b--
+    """
+  expect passes(mail, `body is "Your invoice"`)
+}
+
+test "of the invisible characters, only the zero-width ones are blank" {
+  (text, is_blank) = each(("\u{200b}", true), ("\u{ad}", false))
+  expect passes("\n{text}", each("body exists", `body is ""`)) == not is_blank
+
+  versions: List<Text> = ["\n{text}", "Content-Type: text/html\n\nwords"]
+  expect passes(multipart_of("alternative", versions), `body is "words"`) == is_blank
+}
+
+test "a message reads the same when it's offered as the only version" (trees: Branches) {
+  // Whether these are attachments depends on where they are.
+  last = each("Content-Type: text/plain; name=a.txt\n\nnamed", "Content-ID: <a@x>\n\nlinked")
+  mail = multipart_of(each("mixed", "related"), trees.map(tree => tree.written()) + [last])
+
+  (alone, offered) = (Message.read(mail), Message.read(multipart_of("alternative", [mail])))
+  expect offered.values(:body).texts == alone.values(:body).texts
+}
+
+test "whatever a body holds, it has the same flaws when it's the only version" (text: Text) {
+  encoding = each("8bit", "base64", "quoted-printable", "x-uuencode")
+  part = "Content-Transfer-Encoding: {encoding}\n\n{text}"
+  expect Message.read(multipart_of("alternative", [part])).flaws
+    == Message.read(multipart_of("mixed", [part])).flaws
 }

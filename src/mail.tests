@@ -2,6 +2,8 @@
 import ./message { Message }
 import ./parser
 
+pub const uuencoded_text = "begin 644 words\n!80``\n`\nend\n"
+
 pub fn mail_of(content_type: Str, body: Str) -> Text { "Content-Type: {content_type}\n\n{body}" }
 
 pub fn multipart_of(kind: Str, parts: [Text]) -> Text {

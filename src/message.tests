@@ -1,5 +1,5 @@
 import tasks
-import ./mail { multipart_of, passes }
+import ./mail { passes, uuencoded_text }
 
 test "each comparison looks at its own part of the text" {
   mail = "Subject: one two three\n\n"
@@ -72,147 +72,6 @@ test "a value reads the same in any header as in the subject" (bytes: List<u8>) 
   expect message.values(:header(name)).texts == message.values(:subject).texts
 }
 
-test "the body is the decoded text, without attachments" {
-  mail = """
-    Content-Type: multipart/mixed; boundary=b
-
-    --b
-    Content-Transfer-Encoding: base64
-
-    aW52b2ljZQ==
-    --b
-    Content-Type: application/pdf
-
-    secret
-    --b--
-    """
-  expect passes(mail, `body is "invoice"`)
-  expect not passes(mail, `body contains "secret"`)
-  expect not passes("Subject: a\n\n \n", "body exists")
-}
-
-const uuencoded_file = "begin 644 words\n!80``\n`\nend\n"
-
-test "text that resembles a uuencoded file is part of the body" {
-  mail = """
-    Subject: Rent
-
-    The new rates will
-    begin 2027 for all tenants.
-    $1,500.00
-    Your invoice is due by the month's
-    {each("end\n", "")}
-    """
-  expect passes(mail, each(`body contains "invoice"`, `body contains "tenants"`))
-}
-
-test "so is a real uuencoded file, which is decoded only if its part says so" {
-  cat = "begin 644 cat.txt\n#0V%T\n`\nend\n"
-  expect passes("Subject: Cat\n\nSee this.\n{cat}", `body contains "See this. begin 644 cat.txt"`)
-  expect passes("Content-Transfer-Encoding: x-uuencode\n\n{cat}", `body is "Cat"`)
-}
-
-test "the body is the plain text if there is one, and otherwise the HTML's text" {
-  html = "Content-Type: text/html\n\n<b>rich</b>\n"
-  both = "Content-Type: multipart/alternative; boundary=b\n\n--b\n\nplain\n--b\n{html}--b--\n"
-  expect passes(both, `body is "plain"`) and not passes(both, `body contains "rich"`)
-  expect passes(html, `body is "rich"`)
-}
-
-test "blank plain text doesn't hide the HTML" {
-  mail = """
-    Content-Type: multipart/alternative; boundary=b
-
-    --b
-    Content-Type: text/plain
-
-    --b
-    Content-Type: text/html
-
-    <p>Your invoice</p>
-    --b--
-    """
-  expect passes(mail, each("body exists", `body contains "invoice"`))
-}
-
-test "a file that follows blank text is still an attachment" {
-  mail = """
-    Content-Type: multipart/alternative; boundary=b
-
-    --b
-    Content-Type: text/html
-
-    <p>Your invoice</p>
-    --b
-    Content-Type: multipart/mixed; boundary=c
-
-    --c
-
-    --c
-    Content-Type: text/plain; name=terms.txt
-
-    small print
-    --c--
-    --b--
-    """
-  expect passes(mail, `body is "Your invoice"`)
-}
-
-table Leaf     | written: Str                                    | has_text: Bool {
-  plain        | "Content-Type: text/plain\n\nwords"             | true
-  html         | "Content-Type: text/html\n\n<p>words"           | true
-  blank_plain  | "Content-Type: text/plain\n\n \n"               | false
-  blank_html   | "Content-Type: text/html\n\n"                   | false
-  only_markup  | "Content-Type: text/html\n\n<p id=words>&nbsp;" | false
-  blank_base64 | "Content-Transfer-Encoding: base64\n\nDQo="     | false
-  only_a_file  | "\n{uuencoded_file}"                            | true
-  attachment   | "Content-Disposition: attachment\n\nattached"   | false
-}
-
-type Multipart = mixed | alternative
-type Branches = List<Tree> where 1 <= it.size <= 3
-type Tree = leaf(Leaf) | multipart(Multipart, Branches)
-
-fn Tree.written(self, depth: Int = 0) -> Text {
-  match self {
-    :leaf(leaf) => leaf.written
-    :multipart(kind, branches) => {
-      boundary = "b{depth}b"
-      parts = branches.map(branch => "--{boundary}\n{branch.written(depth + 1)}\n").join("")
-      "Content-Type: multipart/{kind.name}; boundary={boundary}\n\n{parts}--{boundary}--"
-    }
-  }
-}
-
-fn Tree.has_text(self) -> Bool {
-  match self {
-    :leaf(leaf) => leaf.has_text
-    :multipart(_, branches) => branches.any(branch => branch.has_text())
-  }
-}
-
-test "a message has a body exactly when it has text outside its attachments" (tree: Tree) {
-  mail = tree.written()
-  expect passes(mail, each("body exists", `body contains "words"`)) == tree.has_text()
-  expect not passes(mail, `body contains "attached"`)
-}
-
-test "a message reads the same when it's offered as the only version" (trees: Branches) {
-  // Whether these are attachments depends on where they are.
-  last = each("Content-Type: text/plain; name=a.txt\n\nnamed", "Content-ID: <a@x>\n\nlinked")
-  mail = multipart_of(each("mixed", "related"), trees.map(tree => tree.written()) + [last])
-
-  (alone, offered) = (Message.read(mail), Message.read(multipart_of("alternative", [mail])))
-  expect offered.values(:body).texts == alone.values(:body).texts
-}
-
-test "whatever a body holds, it has the same flaws when it's the only version" (text: Text) {
-  encoding = each("8bit", "base64", "quoted-printable", "x-uuencode")
-  part = "Content-Transfer-Encoding: {encoding}\n\n{text}"
-  expect Message.read(multipart_of("alternative", [part])).flaws
-    == Message.read(multipart_of("mixed", [part])).flaws
-}
-
 test "a message of exactly that size is neither over nor under it" {
   mail = "x".repeat(1024)
   expect passes(mail, each("size over 1023", "size under 1025"))
@@ -272,8 +131,8 @@ fn expect_cheap_to_read(mail: Str) {
   expect tasks.isolated(limits, () => Message.read(mail).size) == mail.size
 }
 
-test "a long header above many uuencoded files is cheap to read" {
-  expect_cheap_to_read("X: {"x".repeat(50_000)}\n\n{"text\n{uuencoded_file}".repeat(2_000)}")
+test "a long header above much uuencoded text is cheap to read" {
+  expect_cheap_to_read("X: {"x".repeat(50_000)}\n\n{"text\n{uuencoded_text}".repeat(2_000)}")
 }
 
 fn repeated(piece: Str) -> Text { piece.repeat(20_000 / piece.size) }
@@ -292,11 +151,11 @@ test "whatever a message has many of, it's cheap to read" {
     multipart + repeated("X:\n"),
   )
   body = each(
-    "text\n{uuencoded_file}",
+    "text\n{uuencoded_text}",
     "begin 644 a\n",
     "> flowed \n",
     "--b\n\ntext\n",
-    "--b\n\ntext\n{uuencoded_file}",
+    "--b\n\ntext\n{uuencoded_text}",
     "{multipart}\n--b\n",
   )
   expect_cheap_to_read("{outside}{header}\n{repeated(body)}")
@@ -373,14 +232,6 @@ test "a rule can still look for one, and an address keeps it" {
   mail = "{field}: ann@ba\u{200b}nk.example\n\n"
   expect not passes(mail, "{field} is \"ann@bank.example\"")
   expect passes(mail, "header \"{field}\" is \"ann@bank.example\"")
-}
-
-test "of the invisible characters, only the zero-width ones are blank" {
-  (text, is_blank) = each(("\u{200b}", true), ("\u{ad}", false))
-  expect passes("\n{text}", each("body exists", `body is ""`)) == not is_blank
-
-  versions: List<Text> = ["\n{text}", "Content-Type: text/html\n\nwords"]
-  expect passes(multipart_of("alternative", versions), `body is "words"`) == is_blank
 }
 
 const invisible_codes: List<u32> = [

@@ -101,8 +101,8 @@ fn try_slowest_pin(edit server: Connection, code: Str) {
   _ = check(edit server, "UNEXPECT s0", 0, "OK")
 }
 
-// This would take some 70 GB if the header were copied for each file.
-fn try_most_files(edit server: Connection) {
+// This would take some 70 GB if the header were copied for each uuencoded block.
+fn try_most_uuencoded_text(edit server: Connection) {
   message = "X:\n".repeat(170_000) + "\n" + "a\nbegin 644 a\n!80``\n`\nend\n".repeat(20_000)
   _ = check(edit server, "PUTSAMPLE s0\n{message}.", 0, "OK")
   _ = check(edit server, "TRIAL 0 s0", 2, "OK")
@@ -190,7 +190,7 @@ fn main() {
     try_most_drops(edit server)
     code = try_longest_headers(edit server)
     try_slowest_pin(edit server, code)
-    try_most_files(edit server)
+    try_most_uuencoded_text(edit server)
     try_hardest_bodies(edit server)
     try_most_folders(edit server)
   })
