@@ -74,42 +74,72 @@ test "a piece of the body isn't taken for all of it" {
   expect passes(message, `body contains "due. Sent"`)
 }
 
-type Word = red | green | blue
+// A part that holds no others, and what a reader sees of it. A Word takes the place of "words".
+table Leaf     | written: Str                                  | seen: Str                     | is_plain: Bool {
+  no_header    | "\nwords"                                     | "words"                       | true
+  plain        | "Content-Type: text/plain\n\nwords"           | "words"                       | true
+  uuencoded    | "\n{uuencoded_text}"                          | "begin 644 words !80`` ` end" | true
+  html         | "Content-Type: text/html\n\n<p>words"         | "words"                       | false
+  no_tags      | "Content-Type: text/html\n\nwords"            | "words"                       | false
+  blank        | "\n "                                         | ""                            | true
+  blank_plain  | "Content-Type: text/plain\n\n \n"             | ""                            | true
+  blank_base64 | "Content-Transfer-Encoding: base64\n\nDQo="   | ""                            | true
+  blank_html   | "Content-Type: text/html\n\n"                 | ""                            | false
+  only_markup  | "Content-Type: text/html\n\n<p id=words>&nbsp;" | ""                          | false
+  image        | "Content-Type: image/png\n\nPNG"              | ""                            | false
+  attachment   | "Content-Disposition: attachment\n\nattached" | ""                            | false
+}
 
+type Word = red | green | blue
 type Contents = List<Content> where 1 <= it.size <= 3
 
 type Content =
-  | plain(Word)
-  | html(Word)
-  | blank
-  | image
+  | leaf(Leaf, Word)
   | mixed(Contents)
+  | alternative(Contents)
   | shown_inline(Contents)
   | attached(Content)
 
+fn written(contents: [Content]) -> List<Text> { contents.map(content => content.written()) }
+
 fn Content.written(self) -> Text {
   match self {
-    :plain(word) => "\n{word.name}"
-    :html(word) => "Content-Type: text/html\n\n{word.name}"
-    :blank => "\n "
-    :image => "Content-Type: image/png\n\nPNG"
-    :mixed(inner) => multipart_of("mixed", inner.map(it => it.written()))
-    :shown_inline(inner) => "Content-Disposition: inline\n{Content.mixed(inner).written()}"
+    :leaf(leaf, word) => leaf.written.replace("words", word.name)
+    :mixed(inner) => multipart_of("mixed", written(inner))
+    :alternative(inner) => multipart_of("alternative", written(inner))
+    :shown_inline(inner) => "Content-Disposition: inline\n{multipart_of("mixed", written(inner))}"
     :attached(inner) => "Content-Disposition: attachment\n{inner.written()}"
   }
 }
 
-fn Content.words(self) -> List<Text> {
+// A slow model of the body, which returns the leaves whose text is in it.
+fn Content.own_leaves(self) -> List<(Leaf, Word)> {
   match self {
-    :plain(word) | :html(word) => [word.name]
-    :blank | :image | :attached(_) => []
-    :mixed(inner) | :shown_inline(inner) => inner.flat_map(it => it.words())
+    :leaf(leaf, word) => if leaf.seen.is_empty() { [] } else { [(leaf, word)] }
+    :mixed(inner) | :shown_inline(inner) => inner.flat_map(it => it.own_leaves())
+    :alternative(inner) => {
+      var best = List<(Leaf, Word)>()
+      for version in inner {
+        leaves = version.own_leaves()
+        is_worse = leaves.is_empty() or (has_plain(best) and not has_plain(leaves))
+        if not is_worse { best = leaves }
+      }
+
+      best
+    }
+    :attached(_) => []
   }
+}
+
+fn has_plain(leaves: [(Leaf, Word)]) -> Bool { leaves.any(((leaf, _)) => leaf.is_plain) }
+
+fn Content.own_text(self) -> Text {
+  @own_leaves().map(((leaf, word)) => leaf.seen.replace("words", word.name)).join(" ")
 }
 
 test "every comparison applies to all of a message's own text, in order" (contents: Contents) {
   mail = Content.mixed(contents)
-  (message, whole) = (mail.written(), mail.words().join(" "))
+  (message, whole) = (mail.written(), mail.own_text())
   expect_body(message, whole)
   for first in Word.all {
     for wanted in Word.all.map(second => "{first.name} {second.name}") + [first.name] {
@@ -121,44 +151,20 @@ test "every comparison applies to all of a message's own text, in order" (conten
   }
 }
 
-table Leaf     | written: Str                                    | has_text: Bool {
-  plain        | "Content-Type: text/plain\n\nwords"             | true
-  html         | "Content-Type: text/html\n\n<p>words"           | true
-  blank_plain  | "Content-Type: text/plain\n\n \n"               | false
-  blank_html   | "Content-Type: text/html\n\n"                   | false
-  only_markup  | "Content-Type: text/html\n\n<p id=words>&nbsp;" | false
-  blank_base64 | "Content-Transfer-Encoding: base64\n\nDQo="     | false
-  uuencoded    | "\n{uuencoded_text}"                            | true
-  attachment   | "Content-Disposition: attachment\n\nattached"   | false
-}
-
-type Multipart = mixed | alternative
-
-type Branches = List<Tree> where 1 <= it.size <= 3
-
-type Tree = leaf(Leaf) | multipart(Multipart, Branches)
-
-fn Tree.written(self, depth: Int = 0) -> Text {
+// This knows nothing of which version wins.
+fn Content.has_text(self, is_whole_message: Bool = false) -> Bool {
   match self {
-    :leaf(leaf) => leaf.written
-    :multipart(kind, branches) => {
-      boundary = "b{depth}b"
-      parts = branches.map(branch => "--{boundary}\n{branch.written(depth + 1)}\n").join("")
-      "Content-Type: multipart/{kind.name}; boundary={boundary}\n\n{parts}--{boundary}--"
-    }
+    :leaf(leaf, _) => not leaf.seen.is_empty()
+    :mixed(inner) | :alternative(inner) | :shown_inline(inner) => inner.any(it => it.has_text())
+    :attached(inner) =>
+      is_whole_message and inner is not :leaf(_, _) and inner.has_text(is_whole_message)
   }
 }
 
-fn Tree.has_text(self) -> Bool {
-  match self {
-    :leaf(leaf) => leaf.has_text
-    :multipart(_, branches) => branches.any(branch => branch.has_text())
-  }
-}
-
-test "a message has a body exactly when it has text outside its attachments" (tree: Tree) {
-  mail = tree.written()
-  expect passes(mail, each("body exists", `body contains "words"`)) == tree.has_text()
+test "a message has a body exactly when it has text outside its attachments" (content: Content) {
+  (mail, has_text) = (content.written(), content.has_text(is_whole_message: true))
+  expect passes(mail, "body exists") == has_text
+  expect Word.all.any(word => passes(mail, "body contains \"{word.name}\"")) == has_text
   expect not passes(mail, `body contains "attached"`)
 }
 
@@ -219,7 +225,7 @@ test "what's inside an attachment makes no difference, wherever it is" (
 ) {
   (outer, inner) = (each("mixed", "related", "alternative"), each("related", "alternative"))
   damaged: Text = "Content-Transfer-Encoding: base64\n\n****"
-  page = multipart_of(inner, inside.map(it => it.written()) + [damaged])
+  page = multipart_of(inner, written(inside) + [damaged])
   is_first = each(true, false)
   [with_page, with_file] = [page, "Content-Type: application/pdf\n\nPDF"].map(file => {
     parts: List<Text> = [as_attachment + file, other.written()]
@@ -241,7 +247,7 @@ test "a multipart is an attachment however a single part would be marked as one"
     ("attachments", false),
     ("", false),
   )
-  content = each(Content.plain(:red), :mixed([:plain(:red)]))
+  content = each(Content.leaf(:no_header, :red), :mixed([:leaf(:no_header, :red)]))
   mail = multipart_of("mixed", ["Content-Disposition: {value}\n{content.written()}"])
   expect_body(mail, if is_attached { "" } else { "red" })
 }
@@ -302,10 +308,10 @@ test "of the invisible characters, only the zero-width ones are blank" {
   expect passes(multipart_of("alternative", versions), `body is "words"`) == is_blank
 }
 
-test "a message reads the same when it's offered as the only version" (trees: Branches) {
+test "a message reads the same when it's offered as the only version" (contents: Contents) {
   // Whether these are attachments depends on where they are.
   last = each("Content-Type: text/plain; name=a.txt\n\nnamed", "Content-ID: <a@x>\n\nlinked")
-  mail = multipart_of(each("mixed", "related"), trees.map(tree => tree.written()) + [last])
+  mail = multipart_of(each("mixed", "related"), written(contents) + [last])
 
   (alone, offered) = (Message.read(mail), Message.read(multipart_of("alternative", [mail])))
   expect offered.values(:body).texts == alone.values(:body).texts
