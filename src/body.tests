@@ -27,6 +27,10 @@ test "so is text that really is uuencoded, which is decoded only if its part say
   expect passes("Content-Transfer-Encoding: x-uuencode\n\n{cat}", `body is "Cat"`)
 }
 
+test "no other type of text counts" {
+  expect not passes(mail_of("text/enriched", "words"), "body exists")
+}
+
 // Lines that some mail program takes for more than text.
 table Lookalike | line: Str {
   uuencode      | "begin 644 cat.txt\n#0V%T"
@@ -187,6 +191,25 @@ test "the body is the decoded text, without attachments" {
   expect passes(mail, `body is "invoice"`)
   expect not passes(mail, `body contains "secret"`)
   expect not passes("Subject: a\n\n \n", "body exists")
+}
+
+test "an attached message isn't part of the body" {
+  mail = """
+    Content-Type: multipart/mixed; boundary=a
+
+    --a
+    Content-Type: text/plain
+
+    See below.
+    --a
+    Content-Type: message/rfc822
+
+    Subject: Bill
+
+    Your invoice
+    --a--
+    """
+  expect passes(mail, `body is "See below."`) and not passes(mail, `body contains "invoice"`)
 }
 
 fn saved_page(kind: Str, disposition: Str) -> Text {

@@ -120,6 +120,16 @@ test "what's offered in place of a frame is HTML too" (nodes: List<Node>) {
   expect_body(mail_of("text/html", html), "before {seen(nodes)} after")
 }
 
+test "what looks like a tag in a textarea or an xmp is text" {
+  html = each("<textarea><b>a</b></textarea>", "<xmp><b>a</b></xmp>")
+  expect passes(mail_of("text/html; charset=utf-8", html), `body is "<b>a</b>"`)
+}
+
+test "what's offered in place of a frame is left out if it's inside another such offer" {
+  html = "<iframe>a<noframes>b</noframes> c</iframe>"
+  expect passes(mail_of("text/html; charset=utf-8", html), `body is "a c"`)
+}
+
 test "HTML that's cut off anywhere keeps its text so far, and shows no markup" (
   before: List<Node>,
   last: Node,

@@ -27,6 +27,15 @@ test "from, to and cc are addresses, and a display name can't pose as one" {
   expect not passes(mail, "cc exists")
 }
 
+test "a group with no members is a header, but has no address" {
+  mail = "To: undisclosed-recipients:;\n"
+  expect not passes(mail, "to exists") and passes(mail, `header "To" exists`)
+}
+
+test "a field has the addresses from each of its lines" {
+  expect passes("To: a@x\nTo: b@x\n", each(`to is "a@x"`, `to is "b@x"`))
+}
+
 test "a repeated header passes if any of its values does, and a missing one never does" {
   mail = "X-Tag: a\nx-tag: b\nX-Empty:\n\nX-Late: c\n"
   expect passes(mail, `header "X-Tag" is "b"`)

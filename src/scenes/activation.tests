@@ -94,6 +94,32 @@ test "a list that's out of date activates nothing" {
   })
 }
 
+test "a user with no samples may activate a version, and its code works once" {
+  with_server(() => {
+    sign_in("a")
+    expect send("a", "PUTSCRIPT\ndiscard\n.") == "OK 1"
+    (list, code) = preview("a", 1)
+    expect list == "OK changed=0 samples=0"
+    expect send("a", "ACTIVATE 1 {code}") == "OK"
+    expect is_refused(send("a", "ACTIVATE 1 {code}"), :stale)
+    expect send("a", "PIN") == "OK pinned=0"
+  })
+}
+
+test "a code stays good through a refused CHANGES, but not through an upload of the same bytes" {
+  with_server(() => {
+    sign_in("a")
+    expect upload("a", "a") == "OK"
+    code = code_for("a", 0)
+    expect is_refused(send("a", "CHANGES 9"), :no_version)
+    expect send("a", "ACTIVATE 0 {code}") == "OK"
+
+    new_code = code_for("a", 0)
+    expect upload("a", "a") == "OK"
+    expect is_refused(send("a", "ACTIVATE 0 {new_code}"), :stale)
+  })
+}
+
 test "a list stays good through uploads of scripts, and through other users' edits" {
   with_server(() => {
     set_up_friends("ann")

@@ -1,7 +1,7 @@
 // Saving, listing, fetching and deleting samples.
 import server/scenarios { close, write_bytes }
 import ../main { with_server }
-import ./client { is_refused, send, send_all, sign_in, upload }
+import ./client { is_refused, send, send_all, sign_in, upload, upload_all }
 
 with scenarios
 
@@ -18,6 +18,16 @@ test "samples are saved, listed, replaced and deleted" {
     expect send("a", "SAMPLES") == "* b 15\nOK"
     expect is_refused(send("a", "GETSAMPLE a"), :no_sample)
     expect is_refused(send("a", "DELSAMPLE a"), :no_sample)
+  })
+}
+
+test "a name may have 64 letters, and its case matters" {
+  with_server(() => {
+    sign_in("a")
+    longest = "b".repeat(64)
+    upload_all("a", ["a", "A", longest], "x\n")
+    expect is_refused(upload("a", "b".repeat(65), "x\n"), :bad_name)
+    expect send("a", "SAMPLES") == "* A 2\n* a 2\n* {longest} 2\nOK"
   })
 }
 

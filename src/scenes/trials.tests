@@ -2,7 +2,7 @@
 import server/scenarios { close, wait, write_bytes }
 import ../main { with_server }
 import ../refusal { Refusal }
-import ./client { is_refused, preview, send, sign_in }
+import ./client { is_refused, preview, send, sign_in, upload }
 import ./fixtures { set_up_friends, set_up_stuck_trial }
 
 with scenarios
@@ -37,6 +37,18 @@ test "a trial uses only the caller's own scripts and samples" {
     expect send("bob", "TRIAL 0") == "OK"
     expect is_refused(send("bob", "TRIAL 1"), :no_version)
     expect is_refused(send("bob", "TRIAL 0 mum"), :no_sample)
+  })
+}
+
+test "a message from an mbox file is tried without its first line, and with no warning" {
+  (condition, outcome) = each((`subject is "Hi"`, `"INBOX"`), ("from exists", "discarded"))
+  with_server(() => {
+    sign_in("a")
+    expect upload("a", "a", "From ann@x Mon Jan  4 10:00:00 2027\nSubject: Hi\n\nHello\n") == "OK"
+    expect send("a", "PUTSCRIPT\nif {condition} \{ keep } else \{ discard }\n.") == "OK 1"
+
+    trial = send("a", "TRIAL 1")
+    expect trial.starts_with("* a: {outcome}\n") and not trial.contains("warning")
   })
 }
 
