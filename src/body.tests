@@ -1,4 +1,5 @@
 import codec
+import extra/mime
 import ./mail { expect_body, mail_of, multipart_of, passes, uuencoded_text }
 import ./message { Message }
 
@@ -275,6 +276,86 @@ test "a multipart is an attachment however a single part would be marked as one"
   expect_body(mail, if is_attached { "" } else { "red" })
 }
 
+table Scrap    | text: Str {
+  attachment   | "attachment"
+  capitals     | "ATTACH"
+  rest         | "ment"
+  open         | "("
+  close        | ")"
+  comment      | "(a)"
+  backslash    | "\\"
+  double_quote | "\""
+  single_quote | "'"
+  space        | " \t"
+  parameter    | "; a=b"
+  dash         | "-"
+}
+
+type Scraps = List<Scrap> where it.size <= 5
+
+test "a part is marked as an attachment exactly when the mime library says so" (scraps: Scraps) {
+  value = scraps.map(scrap => scrap.text).join("") + each("", "attachment")
+  header = "Content-Disposition: {value}\n"
+  is_attached = mime.parse("{header}\nred", mime.Limits {}).0.body_parts("text/plain").is_empty()
+  part = header + each("\nred", multipart_of("mixed", ["\nred"]))
+  expect_body(multipart_of("mixed", [part]), if is_attached { "" } else { "red" })
+}
+
+test "text with a file name is an attachment, unless it's the first part" {
+  named = each(
+    "Content-Type: text/plain; name=a.txt",
+    "Content-Type: text/html; name=\"\"",
+    "Content-Type: text/plain; name*=x-unknown''a",
+    "Content-Disposition: inline; filename=a.txt",
+  ) + "\n\nnamed"
+  expect_body(multipart_of("mixed", ["\nred", named]), "red")
+  expect_body(multipart_of("mixed", [named, "\nred"]), "named red")
+}
+
+// ## Related parts
+
+// Returns a multipart/related with these parameters.
+fn related(parameters: Str, parts: [Text]) -> Text {
+  multipart_of("related", parts).replace("multipart/related", "multipart/related{parameters}")
+}
+
+test "of related parts, the text is the one that `start` names, or else the first" {
+  (parameters, text) = each(
+    ("", "red"),
+    (`; start="<b@x>"`, "green"),
+    ("; start=b@x", "green"),
+    (`; start="<c@x>"`, "red"),
+  )
+  expect_body(related(parameters, ["\nred", "Content-ID: <b@x>\n\ngreen"]), text)
+}
+
+test "a multipart among related parts counts too" {
+  expect_body(related("", ["\nred", "\ngreen", multipart_of("mixed", ["\nblue"])]), "red blue")
+}
+
+test "all the text among related parts counts if the main one is media" {
+  (content_type, text) = each(
+    ("image/png", "red green"),
+    ("audio/amr", "red green"),
+    ("video/mp4", "red green"),
+    ("application/smil", "red green"),
+    ("application/pdf", ""),
+  )
+  named = mail_of("text/plain; name=a.txt", "green")
+  expect_body(related("", [mail_of(content_type, "data"), "\nred", named]), text)
+}
+
+test "an ID may be in its part's charset, unless that's blank text in a version" {
+  (text, is_named) = each(("green", true), ("", false))
+  latin_1: [u8; 1] = [0xe9]
+  main = mail_of("text/plain; charset=latin1\nContent-ID: <?>", text)
+  mail = multipart_of("alternative", [related("; start=é", ["\nred", main])])
+  expect passes(
+    mail.bytes.replace("?", latin_1),
+    if is_named { `body is "green"` } else { `body is "red"` },
+  )
+}
+
 // ## Versions
 
 test "the body is the plain text if there is one, and otherwise the HTML's text" {
@@ -282,6 +363,12 @@ test "the body is the plain text if there is one, and otherwise the HTML's text"
   both = "Content-Type: multipart/alternative; boundary=b\n\n--b\n\nplain\n--b\n{html}--b--\n"
   expect passes(both, `body is "plain"`) and not passes(both, `body contains "rich"`)
   expect passes(html, `body is "rich"`)
+}
+
+test "of two versions of one type, the last wins" {
+  content_type = each("text/plain", "text/html")
+  versions = [mail_of(content_type, "red"), mail_of(content_type, "green")]
+  expect_body(multipart_of("alternative", versions), "green")
 }
 
 test "blank plain text doesn't hide the HTML" {
@@ -338,6 +425,12 @@ test "a message reads the same when it's offered as the only version" (contents:
 
   (alone, offered) = (Message.read(mail), Message.read(multipart_of("alternative", [mail])))
   expect offered.values(:body).texts == alone.values(:body).texts
+}
+
+test "damage to a version that loses is a flaw only if it left the text blank" {
+  (text, flaw_count) = each(("****", 1), ("cmVk*", 0))
+  damaged = mail_of("{each("text/html", "text/calendar")}\nContent-Transfer-Encoding: base64", text)
+  expect Message.read(multipart_of("alternative", ["\nred", damaged])).flaws.size == flaw_count
 }
 
 test "whatever a body holds, it has the same flaws when it's the only version" (text: Text) {
