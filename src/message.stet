@@ -110,7 +110,7 @@ pub fn Message.read(bytes: [u8]) -> Message {
   addresses =
     Map.of(AddressField.all, field => { (field, read_addresses(root.headers, field, edit flaws)) })
 
-  Body { text, is_damaged } = body.of(root, bytes)
+  Body { text, is_damaged } = body.of(root)
   if is_damaged {
     flaws.push("the body's encoding or charset is unknown or doesn't fit, so it may be misread")
   }
