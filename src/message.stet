@@ -35,28 +35,38 @@ pub fn Message.read(bytes: [u8]) -> Message {
   }
 }
 
-// Recoding the headers of one name takes a pass over all the others.
-const max_recoded_names = 32
-
+// Some programs write a header in the body's charset, without saying so. Only `get_all` allows for
+// that, and each call takes a pass over all the fields, so it's used for just some of the names.
 fn read_headers(headers: mime.Headers) -> Map<Text, Values> {
+  fields = headers.fields()
+  recoded_names = names_to_recode(fields)
   var by_name = Map<Text, Values>()
-  var recoded_names: Set<Text> = Set.of(["subject", "from", "to", "cc"])
-  for field in headers.fields() {
-    (name, raw) = (field.name.lower_ascii(), field.unfolded_value())
-    by_name.get_or_insert(name, no_values).add(mime.decode_header_text(raw))
-
-    is_plain = raw.all(c => c is ' '..='~' | '\t')
-    if not is_plain and recoded_names.size < max_recoded_names { recoded_names.add(name) }
-  }
-
-  // Some programs write a header in the body's charset, without saying so. Only `get_all` allows
-  // for that.
-  for name in recoded_names {
-    by_name[name] =
-      Values.of(headers.get_all(name).map(raw => mime.decode_header_text(raw)), :ignored)
+  for field in fields {
+    name = field.name.lower_ascii()
+    edit same_name = by_name.get_or_insert_by(name, () => Values(:ignored))
+    if not recoded_names.has(name) {
+      same_name.add(mime.decode_header_text(field.unfolded_value()))
+    } else if same_name.texts.is_empty() {
+      for raw in headers.get_all(name) { same_name.add(mime.decode_header_text(raw)) }
+    }
   }
 
   by_name
+}
+
+const max_recoded_names = 32
+
+// Returns the names that matter most, and then the first others that have more than plain ASCII.
+fn names_to_recode(fields: [mime.Field]) -> Set<Text> {
+  var names: Set<Text> = Set.of(["subject", "from", "to", "cc"])
+  for field in fields {
+    if names.size == max_recoded_names { break }
+
+    is_plain = field.unfolded_value().all(c => c is ' '..='~' | '\t')
+    if not is_plain { names.add(field.name.lower_ascii()) }
+  }
+
+  names
 }
 
 fn read_addresses(headers: mime.Headers, field: AddressField, edit flaws: List<Text>) -> Values {
@@ -77,10 +87,14 @@ fn read_addresses(headers: mime.Headers, field: AddressField, edit flaws: List<T
 pub fn Message.values(self, field: Field) -> read Values {
   match field {
     :addresses(kind) => @addresses[kind]
-    :subject => @headers["subject"]
+    :subject => @header("subject")
     :body => @body
-    :header(name) => @headers.get(name.lower_ascii()) else no_values
+    :header(name) => @header(name)
   }
+}
+
+fn Message.header(self, name: Str) -> read Values {
+  @headers.get(name.lower_ascii()) else no_values
 }
 
 pub fn Message.passes(self, test: Test) -> Bool {

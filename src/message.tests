@@ -45,6 +45,16 @@ test "Reply-To may be in the body's charset" {
   expect passes(mail, `header "Reply-To" contains "да"`)
 }
 
+test "the body's charset is allowed for in the subject, and in the first 28 other names that need it" {
+  others = List.filled_by(29, number => "X{number}: plain\nX{number}: ?\n").join("")
+  koi8: [u8; 2] = [0xc4, 0xc1]
+  mail = "Content-Type: text/plain; charset=koi8-r\n{others}Subject: ?\n\n".bytes.replace("?", koi8)
+  message = Message.read(mail)
+  expect message.values(:subject).texts == ["да"]
+  expect message.values(:header("X27")).texts == ["plain", "да"]
+  expect message.values(:header("X28")).texts == ["plain", "ÄÁ"]
+}
+
 test "a value reads the same in any header as in the subject" (bytes: List<u8>) {
   name = each("From", "Sender", "List-Id", "X-Anything")
   content_type = each(
