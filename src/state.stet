@@ -1,4 +1,15 @@
 // The stored data, and every way of changing it. Each key begins with the user who owns the row.
+//
+// README.md speaks of a change list, its code, and a code that goes stale. In this program:
+// - A `Preview` is a change list, along with its `Ticket`.
+// - The `Ticket` says whose list it is, for which version, and at which `revision` of that user's
+//   data it was made. It never leaves the server.
+// - An `Offer` (offer.stet) pairs the ticket with the random code that the client is sent. Each
+//   connection remembers its last one.
+// - A `Consent` (offer.stet) is what the offer gives for that code and version. `activate` needs
+//   one.
+// - A code is stale once its ticket's revision is no longer the user's. So `make_codes_stale` just
+//   raises the revision. A `PIN` that's at work goes stale in the same way.
 import server/saved_state
 import server/store
 import ./changes { Change }
@@ -47,11 +58,11 @@ pub State is saved_state.Stored {
     )
     proved require versions_are_fixed
 
-    previews_expire = tx.keeps_rule(
-      "a change of samples, of expectations or of the active version expires previews",
-      expires_previews(before, after),
+    codes_go_stale = tx.keeps_rule(
+      "a change of samples, of expectations or of the active version makes codes stale",
+      makes_codes_stale(before, after),
     )
-    proved require previews_expire
+    proved require codes_go_stale
 
     has_consent = tx.keeps_rule(
       "the active version changes only with its user's consent to a change list that's still true, and that misses no expectation unless it's for version 0",
@@ -107,7 +118,7 @@ fn leaves_no_stray_expectation(before: State, after: State) -> Bool {
     })
 }
 
-fn expires_previews(before: State, after: State) -> Bool {
+fn makes_codes_stale(before: State, after: State) -> Bool {
   after.samples.all_changes(before.samples, ((user, _), _, _) => {
     after.workbench(user).revision > before.workbench(user).revision
   })
@@ -141,7 +152,7 @@ fn activates_only_by_consent(before: State, after: State) -> Bool {
 
 fn State.workbench(self, user: User) -> Workbench { @workbenches.get(user) else Workbench {} }
 
-fn State.expire_previews(edit self, user: User) {
+fn State.make_codes_stale(edit self, user: User) {
   workbench = @workbench(user)
   @workbenches.put(user, Workbench { ..workbench, revision: workbench.revision + 1 })
 }
@@ -199,7 +210,7 @@ pub fn State.sample(self, user: User, name: SampleName) -> Sample {
 }
 
 // Nothing differs from `earlier`, except for this sample and its expectation, and that the user's
-// previews have expired.
+// codes are stale.
 spec fn State.differs_only_in_sample(self, earlier: State, user: User, name: SampleName) -> Bool {
   (now, was) = (@workbench(user), earlier.workbench(user))
   @samples.differs_only_at(earlier.samples, (user, name))
@@ -261,7 +272,7 @@ pub fn State.put_sample(
     }
   }
 
-  // Nothing else changes, except that the user's previews expire.
+  // Nothing else changes, except that the user's codes go stale.
   claim if succeeds {
     @workbenches.differs_only_at(old @workbenches, user)
       and @workbenches.row(user)
@@ -283,7 +294,7 @@ pub fn State.put_sample(
   }
 
   @samples.put((user, name), sample)
-  @expire_previews(user)
+  @make_codes_stale(user)
   dropped
 }
 
@@ -301,7 +312,7 @@ pub fn State.delete_sample(edit self, user: User, name: SampleName) {
   if not @samples.has((user, name)) { fail Refusal.no_sample }
   @samples.remove((user, name))
   @expectations.remove((user, name))
-  @expire_previews(user)
+  @make_codes_stale(user)
 }
 
 // ## Expectations
@@ -341,7 +352,7 @@ pub fn State.set_expectation(edit self, user: User, name: SampleName, expected: 
     none => @expectations.remove((user, name))
   }
 
-  @expire_previews(user)
+  @make_codes_stale(user)
 }
 
 // The expectations that a PIN has worked out, whose they are, and when it began.
@@ -410,7 +421,7 @@ pub fn State.save_pins(edit self, user: User, pins: Pins) {
     @expectations.insert((user, name), expected)
   }
 
-  @expire_previews(user)
+  @make_codes_stale(user)
 }
 
 // A sample keeps the expectation that it has, and otherwise gets any that was pinned for it.
@@ -615,7 +626,7 @@ pub fn State.preview(self, user: User, version: Version) -> Preview {
 }
 
 pub fn State.activate(edit self, user: User, consent: Consent) {
-  // A ticket works exactly when it's the user's own, its preview hasn't expired and its version
+  // A ticket works exactly when it's the user's own, it isn't stale and its version
   // hasn't been deleted, and its list has no miss or is for version 0.
   claim succeeds
     == ((old self).is_usable(consent.ticket, user)
@@ -643,7 +654,7 @@ pub fn State.activate(edit self, user: User, consent: Consent) {
 
   @consents.put(user, consent)
   @workbenches.put(user, Workbench { ..workbench, active: version })
-  @expire_previews(user)
+  @make_codes_stale(user)
 }
 
 pub spec fn State.is_usable(self, ticket: Ticket, user: User) -> Bool {

@@ -130,22 +130,22 @@ test "the active version can't be missing" {
   expect not is_allowed(state => state.scripts.remove((ann, Version(1))))
   expect not is_allowed(state => {
     state.set_active(3)
-    state.expire_previews(ann)
+    state.make_codes_stale(ann)
   })
 }
 
-test "the samples and the active version can't change while earlier previews stay good" {
+test "the samples and the active version can't change while earlier codes stay good" {
   expect not is_allowed(state => state.samples.put((ann, "a"), sample_of_size(1)))
   expect not is_allowed(state => state.set_active(2))
   expect not is_allowed(state => state.workbenches.remove(ann))
   expect is_allowed(state => {
     state.samples.put((ann, "a"), sample_of_size(1))
-    state.expire_previews(ann)
+    state.make_codes_stale(ann)
   })
 
   expect is_allowed(state => {
     state.set_active(2)
-    state.expire_previews(ann)
+    state.make_codes_stale(ann)
   })
 }
 
@@ -153,7 +153,7 @@ test "the samples and the active version can't change while earlier previews sta
 fn may_activate_with(ticket: Ticket?) -> Bool {
   is_allowed(state => {
     state.set_active(2)
-    state.expire_previews(ann)
+    state.make_codes_stale(ann)
     state.consents.remove(ann)
     if ticket is some(given) { state.consents.put(ann, consent_for(given)) }
   })
@@ -173,22 +173,22 @@ test "one change can't both activate a version and edit the samples that its lis
   expect not is_allowed(state => {
     state.samples.put((ann, "a"), sample_of_size(1))
     state.set_active(2)
-    state.expire_previews(ann)
+    state.make_codes_stale(ann)
   })
 }
 
-test "an expectation needs a sample, expires previews, and can't change during an activation" {
+test "an expectation needs a sample, makes codes stale, and can't change during an activation" {
   expect is_allowed(state => state.set_expectation(ann, "kept", none))
   expect is_allowed(state => state.delete_sample(ann, "kept"))
   expect not is_allowed(state => state.expectations.remove((ann, "kept")))
   expect not is_allowed(state => {
     state.expectations.put((ann, "missing"), :delivered)
-    state.expire_previews(ann)
+    state.make_codes_stale(ann)
   })
 
   expect not is_allowed(state => {
     state.samples.remove((ann, "kept"))
-    state.expire_previews(ann)
+    state.make_codes_stale(ann)
   })
 
   expect not is_allowed(state => {
