@@ -157,6 +157,15 @@ fn State.make_codes_stale(edit self, user: User) {
   @workbenches.put(user, Workbench { ..workbench, revision: workbench.revision + 1 })
 }
 
+// Whether this is `other` with the user's codes made stale, and no other difference. An edit's
+// claim passes the State that it began with, apart from the tables that it's meant to change.
+spec fn State.differs_only_in_stale_codes(self, other: State, user: User) -> Bool {
+  was = other.workbench(user)
+  @workbenches.row(user) == Workbench { ..was, revision: was.revision + 1 }
+    and @workbenches.differs_only_at(other.workbenches, user)
+    and identical(self, State { ..other, workbenches: @workbenches })
+}
+
 // Whether two States have the same data for this user, whatever they have for anyone else.
 pub spec fn State.agrees_with(self, other: State, user: User) -> Bool {
   // This names every table, so that a new one can't be left out.
@@ -212,18 +221,12 @@ pub fn State.sample(self, user: User, name: SampleName) -> Sample {
 // Nothing differs from `earlier`, except for this sample and its expectation, and that the user's
 // codes are stale.
 spec fn State.differs_only_in_sample(self, earlier: State, user: User, name: SampleName) -> Bool {
-  (now, was) = (@workbench(user), earlier.workbench(user))
   @samples.differs_only_at(earlier.samples, (user, name))
     and @expectations.differs_only_at(earlier.expectations, (user, name))
-    and identical(self, State {
-      ..earlier,
-      samples: @samples,
-      expectations: @expectations,
-      workbenches: @workbenches,
-    })
-    and @workbenches.differs_only_at(earlier.workbenches, user)
-    and now == Workbench { ..was, revision: now.revision }
-    and now.revision > was.revision
+    and @differs_only_in_stale_codes(
+      State { ..earlier, samples: @samples, expectations: @expectations },
+      user,
+    )
 }
 
 // The sample that an upload replaces is never dropped, and doesn't count toward the quota.
@@ -272,15 +275,10 @@ pub fn State.put_sample(
     }
   }
 
-  // Nothing else changes, except that the user's codes go stale.
   claim if succeeds {
-    @workbenches.differs_only_at(old @workbenches, user)
-      and @workbenches.row(user)
-        == Workbench { ..old @workbench(user), revision: old @workbench(user).revision + 1 }
-      and identical(self, State { ..old self, samples: @samples, workbenches: @workbenches })
+    @differs_only_in_stale_codes(State { ..old self, samples: @samples }, user)
   }
 
-  claim identical(@expectations, old @expectations)
   claim if fails { identical(self, old self) }
 
   dropped = @drops_for(user, name, sample) else fail Refusal.samples_full
@@ -397,14 +395,7 @@ pub fn State.save_pins(edit self, user: User, pins: Pins) {
   }
 
   claim if succeeds {
-    @workbenches.differs_only_at(old @workbenches, user)
-      and @workbenches.row(user)
-        == Workbench { ..old @workbench(user), revision: pins.revision + 1 }
-      and identical(self, State {
-        ..old self,
-        expectations: @expectations,
-        workbenches: @workbenches,
-      })
+    @differs_only_in_stale_codes(State { ..old self, expectations: @expectations }, user)
   }
 
   claim if fails { identical(self, old self) }
