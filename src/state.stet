@@ -52,6 +52,8 @@ pub const database = saved_state.Database<State>.new()
 pub State is saved_state.Stored {
   // This runs after every change, and nothing is saved if a rule is broken.
   fn rules(before: State, after: State, edit tx: saved_state.Tx) {
+    // These three are also proved, since every change keeps them whatever State it begins with.
+    // `keeps_rule` is a `guard_rule` that returns what the `proved require` has to show.
     versions_are_fixed = tx.keeps_rule(
       "a script is saved only if it has no errors, and under a number that was never used",
       only_adds_valid_versions(before, after),
@@ -70,11 +72,16 @@ pub State is saved_state.Stored {
     )
     proved require has_consent
 
+    // This one is only checked. `save_pins` keeps it because no sample has been deleted since its
+    // pins were worked out, and a proof about one change can't see that far back.
     tx.guard_rule(
       "only a saved sample has an expectation",
       leaves_no_stray_expectation(before, after),
     )
 
+    // This one is proved only from a sound State, which `keeps_rule` can't say. So the proof is
+    // that a new State is sound and that every change keeps it so. `skips_proof` is set only in
+    // tests that break the rules on purpose, since package.stet forbids it in the program.
     active_is_saved = keeps_active_scripts(before, after)
     tx.guard_rule("the active version is a saved script", active_is_saved)
     if not tx.skips_proof {
