@@ -11,4 +11,4 @@ limits src/main.stet
   // Code that could make its own offer could accept it too, and activate a version unseen.
   only src/talk may use src/offer.Offer.new
   // Before you list a new function here, give it a proof in src/privacy.stet if it takes the State.
-  only src/privacy may use src/replies.stet except src/replies.to_update, src/replies.to_lookup, src/replies.expectation_line, src/replies.trial_inputs, src/replies.trial_lines, src/replies.miss_line, src/replies.end_of_check, src/replies.change_line, src/replies.end_of_changes
+  only src/privacy may use src/replies.stet except src/replies.to_update, src/replies.to_pin, src/replies.to_lookup, src/replies.expectation_line, src/replies.trial_inputs, src/replies.trial_lines, src/replies.miss_line, src/replies.end_of_check, src/replies.change_line, src/replies.end_of_changes

@@ -12,8 +12,8 @@ import ./privacy
 import ./state { database }
 import ./talk
 
-// Every change is an Update, so the claims on `replies.to_update` cover them all.
-claim never uses saved_state.Database.change except [talk.save]
+// Every change is made by `replies.to_update` or `replies.to_pin`, so their claims cover them all.
+claim never uses saved_state.Database.change except [talk.save_update, talk.save_pins]
 
 data Options is cli.Cli {
   listen: net.Address,  // where clients connect

@@ -7,7 +7,7 @@ import ./refusal { Refusal }
 import ./replies
 import ./sample { Sample, SampleName }
 import ./script { Version }
-import ./state { State, User }
+import ./state { Pins, State, User }
 
 // A refusal could give something away too, so those are compared as well.
 type Reply<T> = answered(T) | refused(Refusal) | bad_script(ParseError)
@@ -113,5 +113,19 @@ pub fn update_is_private(
 
   first = reply_of(() => replies.to_update(edit a, user, offer, update, upload))
   second = reply_of(() => replies.to_update(edit b, user, offer, update, upload))
+  proof_only(identical(first, second) and a.agrees_with(b, user))
+}
+
+pub fn saving_pins_is_private(
+  edit a: State,
+  edit b: State,
+  user: User,
+  pins: Pins,
+) -> ProofOnly<Bool> fails nothing {
+  proved require a.agrees_with(b, user)
+  claim result
+
+  first = reply_of(() => replies.to_pin(edit a, user, pins))
+  second = reply_of(() => replies.to_pin(edit b, user, pins))
   proof_only(identical(first, second) and a.agrees_with(b, user))
 }

@@ -5,7 +5,6 @@ import ./parser
 import ./refusal { Refusal }
 import ./sample { SampleName }
 import ./script { Version }
-import ./state { Pins }
 
 // If a verb has a `max_upload`, its line is followed by at most that many bytes, and then by a line
 // with just a dot.
@@ -39,12 +38,11 @@ pub type Request =
   | list_changes(version: Version)
   | quit
 
-// A request that changes what's stored.
+// A request that changes what's stored, and runs no script.
 pub type Update =
   | put_sample(name: SampleName)
   | delete_sample(name: SampleName)
   | set_expectation(name: SampleName, expected: Expectation?)
-  | save_pins(Pins)  // This is the second half of a PIN, once the script has been run.
   | put_script
   | delete_script(version: Version)
   | activate(version: Version, code: Text)

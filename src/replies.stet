@@ -10,7 +10,7 @@ import ./protocol { Lookup, Update }
 import ./refusal { Refusal }
 import ./sample { Sample, SampleName }
 import ./script { Script, Version }
-import ./state { Preview, Report, State, Ticket, User }
+import ./state { Pins, Preview, Report, State, Ticket, User }
 
 // Carries out an update, and returns its reply.
 pub fn to_update(
@@ -41,14 +41,12 @@ pub fn to_update(
       (old state).active_version(user)
     }
 
-  // An expectation changes only by an EXPECT, UNEXPECT or DELSAMPLE of its sample, or by a PIN if
-  // there was none.
+  // An expectation changes only by an EXPECT, UNEXPECT or DELSAMPLE of its sample.
   claim every name: SampleName {
     (now, was) = (state.expectation(user, name), (old state).expectation(user, name))
     match update {
       :set_expectation(named, expected) if succeeds and named == name => identical(now, expected)
       :delete_sample(named) if succeeds and named == name => now is none
-      :save_pins(_) if succeeds => was is none or identical(now, was)
       else => identical(now, was)
     }
   }
@@ -80,10 +78,6 @@ pub fn to_update(
     }
     :delete_sample(name) => state.delete_sample(user, name)
     :set_expectation(name, expected) => state.set_expectation(user, name, expected)
-    :save_pins(pins) => {
-      state.save_pins(user, pins)
-      return "OK pinned={pins.expectations.size}\n"
-    }
     :put_script => {
       source = upload.utf8() else fail Refusal.not_utf8
       return "OK {state.add_script(user, source)}\n"
@@ -100,6 +94,27 @@ pub fn to_update(
 
 fn upload_reply(dropped: [SampleName]) -> Text {
   dropped.map(name => "* dropped {name}\n").join("") + "OK\n"
+}
+
+// Saves what a PIN has worked out, and returns its reply.
+pub fn to_pin(edit state: State, user: User, pins: Pins) -> Text {
+  // Everyone else's data stays as it was, and so does the active version.
+  claim every other: User { other == user or state.agrees_with(old state, other) }
+  claim state.active_version(user) == (old state).active_version(user)
+
+  // An expectation changes only if there was none.
+  claim every name: SampleName {
+    (now, was) = (state.expectation(user, name), (old state).expectation(user, name))
+    identical(now, was) or (succeeds and was is none)
+  }
+
+  // A change list stays good exactly when the PIN is refused.
+  claim every ticket: Ticket {
+    if (old state).is_usable(ticket, user) { state.is_usable(ticket, user) == fails }
+  }
+
+  state.save_pins(user, pins)
+  "OK pinned={pins.expectations.size}\n"
 }
 
 pub fn to_lookup(state: State, user: User, lookup: Lookup) -> List<u8> {

@@ -15,7 +15,7 @@ import ./refusal { Refusal }
 import ./replies
 import ./sample { SampleName }
 import ./script { Version }
-import ./state { database, Preview, Report, State, User }
+import ./state { database, Pins, Preview, Report, State, User }
 
 const max_line_size = 1_024
 const max_wait_for_turn = 1m
@@ -46,6 +46,7 @@ pub fn send_goodbye(socket: net.Conn, reason: EndReason) {
 fn serve(edit connection: Connection, tokens: config.Tokens) {
   // Every request is answered for the user who signed in.
   claim before replies.to_update(user: asker) { sign_in returned asker }
+  claim before replies.to_pin(user: asker) { sign_in returned asker }
   claim before replies.to_lookup(user: asker) { sign_in returned asker }
   claim before replies.trial_inputs(user: asker) { sign_in returned asker }
   claim before State.examples_of(user: asker) { sign_in returned asker }
@@ -54,11 +55,14 @@ fn serve(edit connection: Connection, tokens: config.Tokens) {
   claim before State.preview(user: asker) { sign_in returned asker }
 
   // An update is the one that the client just asked for, and its offer is from this connection.
-  claim before save(offer: held, update: asked) {
+  claim before save_update(offer: held, update: asked) {
     last protocol.parse_request returned parsed
-      and (parsed == :update(asked) or (parsed is :pin and asked is :save_pins(_)))
+      and parsed == :update(asked)
       and (if held is some(seen) { send_list returned seen })
   }
+
+  // Pins are saved only if the client just asked for a PIN.
+  claim before save_pins(_, _) { last protocol.parse_request returned :pin }
 
   // A check or a change list is for the version that the client just asked about.
   claim before State.check(version: asked) {
@@ -138,7 +142,7 @@ fn respond(
 ) {
   match request {
     :update(update) => {
-      reply = save(user, offer, update, Frozen.of(upload)) catch ParseError(e) {
+      reply = save_update(user, offer, update, Frozen.of(upload)) catch ParseError(e) {
         "ERR bad_script line {e.line}, column {e.column}: {e.message}\n"
       }
 
@@ -181,9 +185,7 @@ fn send_expectations(edit connection: Connection, user: User) {
 fn pin(user: User) -> Text {
   state = database.state()
   pins = cores.compute(() => state.pins(user)) else fail Refusal.busy
-  save(user, none, :save_pins(pins), Frozen.of([])) catch ParseError(_) {
-    panic("PIN uploads no script")
-  }
+  save_pins(user, pins)
 }
 
 // Each sample's lines are sent as they're ready, since all of them together can be very large.
@@ -255,7 +257,7 @@ fn in_turn<T, E>(user: User, work: fn() -> T fails E) -> T {
 
 // Makes the update on a draft of the State, and returns its reply once the edits are on disk. If it
 // fails, they're discarded.
-fn save(user: User, offer: Offer?, update: Update, upload: Frozen<List<u8>>) -> Text {
+fn save_update(user: User, offer: Offer?, update: Update, upload: Frozen<List<u8>>) -> Text {
   claim before replies.to_update(_, asker, held, asked, _) {
     asker == user and held == offer and asked == update
   }
@@ -263,7 +265,23 @@ fn save(user: User, offer: Offer?, update: Update, upload: Frozen<List<u8>>) -> 
   database.change(rules.no_caller(), (state, _) => {
     replies.to_update(edit state, user, offer, update, upload)
   }) catch error.Error(failure) {
-    Log.line("can't save a change: {failure}")
-    fail if failure.had_no_effect() { Refusal.busy } else { Refusal.down }
+    fail report_unsaved(failure)
   }
+}
+
+// Does the same for what a PIN has worked out.
+fn save_pins(user: User, pins: Pins) -> Text {
+  claim before replies.to_pin(_, asker, saved) { asker == user and saved == pins }
+
+  database.change(rules.no_caller(), (state, _) => {
+    replies.to_pin(edit state, user, pins)
+  }) catch error.Error(failure) {
+    fail report_unsaved(failure)
+  }
+}
+
+// Logs why the store didn't confirm a change, and returns what the client is told.
+fn report_unsaved(failure: error.Error) -> Refusal {
+  Log.line("can't save a change: {failure}")
+  if failure.had_no_effect() { :busy } else { :down }
 }
