@@ -151,21 +151,15 @@ fn respond(
     :lookup(lookup) => connection.send(replies.to_lookup(database.state(), user, lookup))
     :list_expectations => send_expectations(edit connection, user)
     :pin => {
-      connection.flush()
-      connection.send(in_turn(user, () => pin(user)))
+      reply = in_turn(edit connection, user, _ => pin(user))
+      connection.send(reply)
     }
-    :trial(version, only) => {
-      connection.flush()
-      in_turn(user, () => send_trials(edit connection, user, version, only))
-    }
-    :check(version) => {
-      connection.flush()
-      in_turn(user, () => send_check(edit connection, user, version))
-    }
-    :list_changes(version) => {
-      connection.flush()
-      offer = in_turn(user, () => send_changes(edit connection, user, version))
-    }
+    :trial(version, only) =>
+      in_turn(edit connection, user, client => send_trials(edit client, user, version, only))
+    :check(version) =>
+      in_turn(edit connection, user, client => send_check(edit client, user, version))
+    :list_changes(version) =>
+      offer = in_turn(edit connection, user, client => send_changes(edit client, user, version))
     :quit => connection.send("OK\n")
   }
 }
@@ -251,8 +245,16 @@ spec fn was_sent(line: Str) -> Bool {
 }
 
 // Running scripts can take long and use much memory, so each user does it one request at a time.
-fn in_turn<T, E>(user: User, work: fn() -> T fails E) -> T {
-  slots.run_when_free(Text(user), () => 1, max_wait_for_turn, () => work()) else fail Refusal.busy
+fn in_turn<T, E>(
+  edit connection: Connection,
+  user: User,
+  work: fn(edit Connection) -> T fails E,
+) -> T {
+  // Replies are held back while more requests are waiting to be read. Without this, the client
+  // wouldn't get its earlier replies until this request had waited for its turn and run.
+  connection.flush()
+  slots.run_when_free(Text(user), () => 1, max_wait_for_turn, () => work(edit connection))
+    else fail Refusal.busy
 }
 
 // Makes the update on a draft of the State, and returns its reply once the edits are on disk. If it

@@ -66,6 +66,15 @@ test "a client that stops reading a trial holds up its own user's trials, and no
   })
 }
 
+test "a request that waits for its turn doesn't hold back the replies before it" {
+  request = each("TRIAL 0", "CHANGES 0", "CHECK 0", "PIN")
+  with_server(() => {
+    sign_in("waiting")
+    set_up_stuck_trial("stuck")
+    expect write_bytes("waiting", "EXPECTS\n{request}\n", 5s).bytes() == "OK\n"
+  })
+}
+
 test "a request that has waited a minute for its turn is refused, and can be sent again" {
   with_server(() => {
     for connection in ["also stuck", "waiting"] { sign_in(connection) }
