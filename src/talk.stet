@@ -97,9 +97,13 @@ fn answer_requests(edit connection: Connection, user: User) {
       request = protocol.parse_request(verb, arguments)
       respond(edit connection, user, edit offer, request, upload)
       if request is :quit { return }
-    } catch Refusal(reason) {
-      if reason is :down { fail reason }
-      connection.send(reason.line())
+    } catch failure {
+      match failure {
+        Refusal(:down) => fail Refusal.down
+        Refusal(reason) => connection.send(reason.line())
+        ParseError(mistake) => connection.send(refusal.bad_script_line(mistake))
+        EndReason(reason) => fail reason
+      }
     }
   }
 }
@@ -141,13 +145,7 @@ fn respond(
   upload: List<u8>,
 ) {
   match request {
-    :update(update) => {
-      reply = save_update(user, offer, update, Frozen.of(upload)) catch ParseError(e) {
-        "ERR bad_script line {e.line}, column {e.column}: {e.message}\n"
-      }
-
-      connection.send(reply)
-    }
+    :update(update) => connection.send(save_update(user, offer, update, Frozen.of(upload)))
     :lookup(lookup) => connection.send(replies.to_lookup(database.state(), user, lookup))
     :list_expectations => send_expectations(edit connection, user)
     :pin => {

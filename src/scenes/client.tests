@@ -28,9 +28,7 @@ pub fn sign_in(connection: Str, user: Str = "ann") {
   expect send(connection, "AUTH secret-token-of-{user}") == "OK {user}"
 }
 
-pub fn is_refused(reply: Str, reason: Refusal) -> Bool {
-  reply.starts_with("ERR {reason.reason()} ")
-}
+pub fn is_refused(reply: Str, reason: Refusal) -> Bool { reply.starts_with("ERR {reason.reason} ") }
 
 // Expects the server to give just this refusal, and to close the connection.
 pub fn expect_closed(connection: Str, text: Str, reason: Refusal) {
