@@ -10,12 +10,12 @@
 7. A version that I saved can always be fetched and tried, even if its upload would be refused today, and only an expectation can keep it from being activated. It's parsed again at each use, so a stricter rule may apply only to new uploads.
 8. An expectation changes only by my `EXPECT`, `UNEXPECT` or `DELSAMPLE` of that sample, or by my `PIN` if it had none.
 9. A sample is dropped only if it's mine, it's recent, it has no expectation, and my upload didn't yet fit. The reply names every one.
-10. What the server has confirmed survives a crash. An upload and its drops are saved together or not at all, even in a crash.
+10. What the server has confirmed survives a crash, apart from the [known limits](README.md#known-limits) on the data folder. An upload and its drops are saved together or not at all, even in a crash.
 11. Nobody else can see or change my scripts, samples and expectations.
 12. However slow my script is, none of my requests holds up other users.
 13. Reading a sample takes time and memory in proportion to its size, however its HTML is nested or broken.
-14. `body` is all of the message's own text, in order. It has nothing from an attachment, and no word that's only in HTML markup.
-15. The invisible characters that README.md lists never keep a body or a subject from matching a string that has none of them. The one exception is plain text that's only soft hyphens, U+034F or direction marks, which isn't blank and so wins over an HTML version.
+14. `body` is all of the message's own text, in order. It has nothing from an attachment, and no word that's only in HTML markup. The only exceptions are the [known limits](README.md#known-limits).
+15. The invisible characters that README.md lists never keep a body or a subject from matching a string that has none of them. The one exception is plain text that's only soft hyphens, U+034F or direction marks, which isn't blank and so wins over an HTML version. It's among the [known limits](README.md#known-limits).
 
 ## Other rules
 
@@ -44,9 +44,10 @@
 - Blocks, parentheses and `not` each count toward the nesting limit. An `else if` doesn't.
 
 ### Reading a message
-- Any bytes can be a sample, and a malformed message is read as far as it can be. Its trial begins with a warning if its header or its parts are broken, if an address has a `<` with no `>`, or if its body can't be decoded exactly.
-- A header may be written in the body's charset. That's allowed for in Subject, From, To, Cc and up to 28 other names in one message.
-- Only plain text and HTML count toward `body`, and no other type of text, such as text/enriched.
+- Any bytes can be a sample, and a malformed message is read as far as it can be. Its trial begins with a warning if its header or its parts are broken, if an address has a `<` with no `>`, or if its body can't be decoded exactly. The [known limits](README.md#known-limits) list the faults that get no warning.
+- A header may be written in the body's charset. That's allowed for in Subject, From, To, Cc and up to 28 other names in one message, within the [known limits](README.md#known-limits).
+- Only plain text and HTML count toward `body`, and no other type of text, such as text/enriched. Nor does an attached message.
+- Text that has a file name counts as an attachment, unless it's the first part of its multipart, a version or a related part. Of related parts, the main one and any multiparts count, and the other text does only if the main one is media. Of several versions, the last that has plain text wins, or else the last that has any.
 - Broken HTML is split into tags and text as a browser would split it. So a tag, a comment, a `title`, a `style` or a `script` that's never closed hides all that follows (in an `svg` or a `math`, the last three end with the element that they're in), and what looks like a tag in a `textarea` or an `xmp` is text.
 - What's inside `iframe`, `noframes` or `noembed` is read as HTML, except for one of those that's inside another.
 - A quoted paragraph of flowed text keeps the `>` marks of its first line, and loses the others.

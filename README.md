@@ -62,7 +62,7 @@ Connect with `nc 127.0.0.1 4190`, and type the lines marked `>`. Your code will 
     OK unmet=1 expected=1 samples=1
 
 ## The protocol
-A request is a line of words. Its reply is any number of lines that begin with `* `, and then `OK …` or `ERR reason message`. The reasons are `bad_script`, which gives the line and column of the first mistake, and those in src/refusal.stet. An upload ends at a line with just a dot, so double a dot that begins any other line.
+A request is a line of words. Its reply is any number of lines that begin with `* `, and then `OK …` or `ERR reason message`. The reasons are in src/refusal.stet, and `bad_script` gives the line and column of a script's first mistake. An upload ends at a line with just a dot, so double a dot that begins any other line.
 
 | Request | What it does |
 |-|-|
@@ -133,7 +133,7 @@ A message that no action files, keeps or discards stays in the inbox.
 
 - **A test** is a field followed by `exists`, or by `is`, `contains`, `starts with` or `ends with` and a string. Or it's `size over` or `size under` a number of bytes, which may end in `K` or `M`.
 - **The fields** are `from`, `to` and `cc` (the addresses, without display names), `subject`, `body` (the decoded text, without attachments) and `header "Name"`. If a field has several values, a test passes if any of them does.
-- **Comparisons** ignore case, and treat any run of spaces and line breaks as one space. A string's only escapes are `\"` and `\\`.
+- **Comparisons** ignore case, and treat any run of spaces and line breaks as one space. A string's only escapes are `\"` and `\\`. The [known limits](#known-limits) list the addresses and charsets that are misread.
 - **Invisible characters** are U+00AD, U+034F, U+200B to U+200F, U+2060 and U+FEFF. `body`, `subject` and `header` are compared without them, and spaces are merged and trimmed after that. They still count if your string has one, so a rule can look for them, and they always count in `from`, `to` and `cc`.
 - **Conditions** join tests with `not`, `and` and `or`. Mixing `and` with `or` takes parentheses.
 
@@ -143,24 +143,53 @@ An upload is also refused for these, though a version that was saved with one st
 - A folder's name with a level that's `.` or `..`, or with any of U+0080 to U+009F, U+200B, U+2028 to U+202E, U+2066 to U+2069 and U+FEFF. Joiners are allowed.
 
 ### What `body` sees
-The body is one text: the message's own pieces of text in order, with a space between them. Every comparison applies to all of it.
+The body is one text: the message's own pieces of text in order, with a space between them. Every comparison applies to all of it. The [known limits](#known-limits) list the messages whose text is misjudged.
 
 Nothing inside a part with `Content-Disposition: attachment` counts, at any depth. A multipart does count if it's marked `inline` or isn't marked, or if it's the whole message.
 
 An HTML part counts as its text, and one with no text is blank.
-- Tags, attributes, comments and the contents of `title`, `style` and `script` don't count. So **a link's address in HTML can't be tested,** and nor can a picture's `alt`.
+- Tags, attributes, comments and the contents of `title`, `style` and `script` don't count. So **a link's address in HTML can't be tested,** and nor can an image's `alt`.
 - Character references are decoded once, so `AT&amp;T` is `AT&T`.
 - Inline tags such as `b`, `span` and `a` don't split a word. Paragraphs, headings, `div`, `br`, `hr`, list items and table cells separate words.
 - An `svg` or a `math` ends where a browser ends it: at its own end tag, at that of an element around it, or at an HTML tag such as `<p>` outside the elements that hold HTML, such as `foreignObject`. For broken HTML there's one rule: **an end tag closes the nearest open element of its name, with any `svg` or `math` in it, and is ignored if there's none.** An element outside them is open from its start tag until its own end tag.
 - Styling is ignored, so **text that only styling hides still counts.**
 
-Plain text counts as it's written, except that `format=flowed` lines are joined as RFC 3676 says, with or without `delsp=yes`. **Even a uuencoded file in it counts,** since nobody can always tell one from ordinary text. A part's declared transfer encoding is still decoded. Plain text wins over an HTML version, unless it's blank.
+Plain text counts as it's written, except that `format=flowed` lines are joined as RFC 3676 says, with or without `delsp=yes`. **Even uuencoded text counts,** since nobody can always tell it from ordinary text. A part's declared transfer encoding is still decoded. Plain text wins over an HTML version, unless it's blank or one of the [known limits](#known-limits) applies.
+
+## Known limits
+Reviews found these, and they haven't been fixed. None of the misreadings gets a warning in `TRIAL`.
+
+**`body` can miss text, or have text that a reader doesn't see.**
+- The plain version loses to a later HTML one that has a plain part beside it, such as a footer. Both lose to a text file that's offered as the last version.
+- Plain text that's only soft hyphens, U+034F or direction marks isn't blank, so it wins over an HTML version.
+- A forwarded message is left out even if it's marked `inline`. So is the HTML in a multipart/related whose first part is blank plain text.
+- A `<title/>` or a `<script src=x />` hides all that follows, as it does in a browser.
+- The text in a `template`, or in an `svg`'s `desc` or `metadata`, counts.
+
+**Some headers and charsets are misread.**
+- A header that's written in the body's charset is garbled if an attachment with another charset comes before the text. Apart from Subject, From, To and Cc, only 28 names in one message can be read in that charset.
+- A header in UTF-7 can be garbled where two encoded words meet. One in UTF-16 can gain a U+FEFF there, which matters only to a string that has an invisible character.
+- An encoded word in an unknown charset is compared undecoded, and so is ISO-2022-JP text that names no charset.
+- `Ann <a@x> Bob <b@y>` has only Bob's address, and `Ann <3 <a@x>` has the address `3 <a@x`.
+- Ignoring case doesn't allow for Turkish, so "indirim" doesn't match `İNDİRİM`.
+
+**Some mistakes are easy to overlook.**
+- Only `TRIAL` warns of a malformed message. `CHANGES` just gives its outcomes.
+- `from is "Ann <a@x>"` is saved, but doesn't match Ann's mail, since `from` has no display names.
+- A folder's name may have some invisible characters, such as U+00AD, U+200E and U+2060. So a folder can look like "INBOX" and be another.
+- After a `PIN`, no recent sample can be dropped to make room until you `UNEXPECT` it.
+- An upload that takes over 10 minutes isn't saved, and its connection is closed with no `ERR`.
+
+**The data folder needs care.**
+- A deleted sample can stay readable there for a day.
+- After a crash, a store file that has been cut short is opened without the writes that it lost, even confirmed ones.
+- Replacing the folder while the server runs can lose a confirmed write.
 
 ## What's proved, and what's tested
 The proofs don't rule out a panic, and they assume that the store and Stet's other libraries work. They also stop short of the connection, so **for every request, these are only tested:**
 - That your line and your upload are read as you sent them, and that the request is then carried out as the right action.
 - The wording of the reply, including its names, outcomes and counts, and that it has no extra lines.
-- Races between connections, and that a confirmed change survives a crash or a failing disk in one piece.
+- Races between connections, and that a confirmed change survives a crash or a failing disk in one piece. The [known limits](#known-limits) say how damage to the data folder can still lose one.
 
 **Scripts with errors**
 - Proved: a script is saved only if it passes the check for errors, and such a script parses. A saved version never changes, and the active version is always a saved one or version 0.
@@ -168,7 +197,7 @@ The proofs don't rule out a panic, and they assume that the store and Stet's oth
 
 **Where a message goes**
 - Proved: given the answers to its tests, a script takes just the actions that it calls for. The message goes to just the folders that those actions name, or to the inbox if none claims it. It's lost only if a `discard` ran. No outcome has a folder twice, even as "inbox" and "INBOX" or with an accent encoded in two ways.
-- Only tested: reading the message, answering the tests, and working out which folder a name means. That includes that `body` is all of the message's own text in order, that attachments and HTML markup never match, that invisible characters are ignored, and that reading takes time and memory in proportion to a sample's size.
+- Only tested: reading the message, answering the tests, and working out which folder a name means. That includes that `body` is all of the message's own text in order, that attachments and HTML markup never match, that invisible characters are ignored, and that reading takes time and memory in proportion to a sample's size. The [known limits](#known-limits) are exceptions.
 
 **The change list**
 - Proved: it has exactly those of your samples whose outcomes differ between the active version and the one that you asked about, each once. A line is sent for each of them before the code is made.
