@@ -1,65 +1,92 @@
 # Mail Filter Workbench
 
-A TCP server where you upload mail sorting rules, try them against sample messages, and activate a version only after seeing what it would change. Say once where a sample belongs, and every later version is held to it.
+People who write their own mail filters often find their mistakes by losing mail. This server lets you find them first. You upload sample messages and a script of sorting rules, and it explains where each sample would go. Before a new version of your script becomes active, it shows you every sample that would go somewhere else. You can also say where a sample belongs, and it then refuses a version that would move that sample to the wrong place.
 
-    stet build
-    TOKENS=ann:choose-a-long-random-token tmp/main --listen 127.0.0.1:4190 --data data
+The server keeps each user's scripts and knows which version is active. It doesn't deliver mail.
 
-`TOKENS` has a `name:token` pair for each user, with commas between them. There's no TLS, so listen on this machine only, or put a tunnel in front. The server keeps each user's active script, and doesn't deliver mail.
+## Trying a script and activating it
+You talk to the server over TCP, in lines of text. The job has four steps:
+1. Upload sample messages with `PUTSAMPLE`, and if you like, say where they belong with `EXPECT`.
+2. Upload a script with `PUTSCRIPT`, which gives it a version number. `TRIAL` explains what it does to each sample.
+3. Ask for its change list with `CHANGES`. The list ends with a random code.
+4. If you like the list, send that code back with `ACTIVATE` on the same connection.
 
-## A session
-Connect with `nc 127.0.0.1 4190`, and type the lines marked `>`. Your code will differ.
+In this example, Ann wants to discard mail from no-reply addresses. Her first script would discard her payslip too, so it's refused, and she mends it. Run it in bash, from the project's folder.
 
-    > AUTH choose-a-long-random-token
-    OK ann
-    > PUTSAMPLE payslip
-    > From: Payroll <no-reply@work.example>
-    > Subject: Your payslip
-    > .
-    OK
-    > EXPECT payslip delivered
-    OK
-    > PUTSCRIPT
-    > if from starts with "no-reply@" { discard }
-    > .
-    OK 1
-    > CHANGES 1
-    * payslip: "INBOX" -> discarded, but expected delivered
-    OK changed=1 samples=1 code=5be0c1d7
-    > ACTIVATE 1 5be0c1d7
-    ERR unmet that would move a sample to where it isn't expected, so mend the script or change the expectation
-    > PUTSCRIPT
-    > if from starts with "no-reply@" {
-    >   if from ends with "@work.example" { file "Work" } else { discard }
-    > }
-    > .
-    OK 2
-    > CHECK 2
-    OK unmet=0 expected=1 samples=1
-    > TRIAL 2
-    * payslip: "Work"
-    *   line 1: from starts with "no-reply@"? yes, it has "no-reply@work.example"
-    *   line 1: this branch is taken
-    *   line 2: from ends with "@work.example"? yes, it has "no-reply@work.example"
-    *   line 2: this branch is taken
-    *   line 2: file "Work"
-    *   expected delivered: met
-    OK
-    > CHANGES 2
-    * payslip: "INBOX" -> "Work"
-    OK changed=1 samples=1 code=9a41f20c
-    > ACTIVATE 2 9a41f20c
-    OK
-    > UNEXPECT payslip
-    OK
-    > PIN
-    OK pinned=1
-    > EXPECTS
-    * payslip: "Work"
-    OK
-    > CHECK 1
-    * payslip: discarded, but expected "Work"
-    OK unmet=1 expected=1 samples=1
+```bash
+stet build
+TOKENS=ann:choose-a-long-random-token tmp/main --listen 127.0.0.1:4190 --data "$(mktemp -d)" &
+until exec 3<>/dev/tcp/127.0.0.1/4190; do sleep 0.1; done 2>/dev/null
+
+# Sends each argument as a line, prints the reply, and leaves its last line in $last.
+ask() {
+  printf '%s\n' "$@" >&3
+  while read -r last <&3; do echo "$last"; [[ $last == '* '* ]] || break; done
+}
+
+ask 'AUTH choose-a-long-random-token'
+ask 'PUTSAMPLE payslip' 'From: Payroll <no-reply@work.example>' 'Subject: Your payslip' .
+ask 'EXPECT payslip delivered'
+
+ask PUTSCRIPT 'if from starts with "no-reply@" { discard }' .
+ask 'CHANGES 1'
+ask "ACTIVATE 1 ${last#*code=}"
+
+ask PUTSCRIPT \
+  'if from starts with "no-reply@" {' \
+  '  if from ends with "@work.example" { file "Work" } else { discard }' \
+  '}' .
+ask 'TRIAL 2'
+ask 'CHANGES 2'
+ask "ACTIVATE 2 ${last#*code=}"
+ask SCRIPTS
+ask QUIT
+kill $!
+```
+
+Apart from what the build and the server log, it prints these replies. Only the two codes will differ, and the example passes them on for you.
+
+```text
+OK ann
+OK
+OK
+OK 1
+* payslip: "INBOX" -> discarded, but expected delivered
+OK changed=1 samples=1 code=5be0c1d7
+ERR unmet that would move a sample to where it isn't expected, so mend the script or change the expectation
+OK 2
+* payslip: "Work"
+*   line 1: from starts with "no-reply@"? yes, it has "no-reply@work.example"
+*   line 1: this branch is taken
+*   line 2: from ends with "@work.example"? yes, it has "no-reply@work.example"
+*   line 2: this branch is taken
+*   line 2: file "Work"
+*   expected delivered: met
+OK
+* payslip: "INBOX" -> "Work"
+OK changed=1 samples=1 code=9a41f20c
+OK
+* 0
+* 1
+* 2 active
+OK
+OK
+```
+
+To keep your work, give `--data` a lasting folder. `TOKENS` has a `name:token` pair for each user, with commas between them. You can also type the same lines into `nc 127.0.0.1 4190`. There's no TLS, so listen on this machine only, or put a tunnel in front.
+
+## What's proved, and what's only tested
+These are proved for every script and every sample, so long as the server doesn't panic and Stet's libraries work:
+- A script that fails the check for errors is never saved, so it can't become active.
+- A message that no action claims stays in the inbox, and one is lost only if a `discard` ran on it. None is filed twice in one folder.
+- The change list has exactly the samples whose outcomes differ.
+- A version becomes active only with the code from its change list, and only if your samples, expectations and active version are as they were when the list was made.
+- No version but 0, the empty script, can be activated if it would move a sample to where it isn't expected.
+- Your requests don't change other users' data, and their data makes no difference to your answers, apart from timing and an overloaded or failing server.
+
+The proofs take a parsed script and the answers to its tests as given. Parsing a script, finding its mistakes, reading a message and comparing its text are only tested, and have some [known limits](#known-limits). Reading requests, wording replies, all that `TRIAL` shows, races between connections and surviving a crash are only tested too. [The proofs in detail](#the-proofs-in-detail) says just where each proof stops.
+
+`stet prove` checks the proofs, and `stet test --scripts` runs the tests.
 
 ## The protocol
 A request is a line of words. Its reply is any number of lines that begin with `* `, and then `OK …` or `ERR reason message`. The reasons are in src/refusal.stet, and `bad_script` gives the line and column of a script's first mistake. An upload ends at a line with just a dot, so double a dot that begins any other line.
@@ -101,6 +128,19 @@ The drops and the upload are saved together or not at all. If room can't be made
 
 ### Expectations
 An expectation is `discarded`, `delivered` (any outcome but discarded), or exactly the folders that you list, as in `EXPECT payslip "Work" "INBOX"`. Folders are quoted as in a script, and follow the rules for an upload. Replacing a sample keeps its expectation, and deleting it removes it.
+
+`PIN` records what the active version does now, and `CHECK` lists what a version would miss. If Ann went on by typing the lines marked `>`, she would see this:
+
+    > UNEXPECT payslip
+    OK
+    > PIN
+    OK pinned=1
+    > EXPECTS
+    * payslip: "Work"
+    OK
+    > CHECK 1
+    * payslip: discarded, but expected "Work"
+    OK unmet=1 expected=1 samples=1
 
 `ACTIVATE` gets `ERR unmet` if it would change a sample's outcome to one that misses its expectation. A miss on a sample that doesn't move is no obstacle, and version 0 is never refused for one.
 
@@ -185,43 +225,43 @@ Reviews found these, and they haven't been fixed. None of the misreadings gets a
 - After a crash, a store file that has been cut short is opened without the writes that it lost, even confirmed ones.
 - Replacing the folder while the server runs can lose a confirmed write.
 
-## What's proved, and what's tested
+## The proofs in detail
 The proofs don't rule out a panic, and they assume that the store and Stet's other libraries work. They also stop short of the connection, so **for every request, these are only tested:**
-- That your line and your upload are read as you sent them, and that the request is then carried out as the right action.
-- The wording of the reply, including its names, outcomes and counts, and that it has no extra lines.
-- Races between connections, and that a confirmed change survives a crash or a failing disk in one piece. The [known limits](#known-limits) say how damage to the data folder can still lose one.
+- Your line and your upload are read as you sent them, and the request is then carried out as the right action.
+- The reply is worded rightly, including its names, outcomes and counts, and has no extra lines.
+- Races between connections end well, and a confirmed change survives a crash or a failing disk in one piece. The [known limits](#known-limits) say how damage to the data folder can still lose one.
 
 **Scripts with errors**
-- Proved: a script is saved only if it passes the check for errors, and such a script parses. A saved version never changes, and the active version is always a saved one or version 0.
-- Only tested: that the check finds every mistake, that the parser reads a script as described above, and that it still reads the versions that an earlier build saved.
+- It's proved that a script is saved only if it passes the check for errors, and such a script parses. A saved version never changes, and the active version is always a saved one or version 0.
+- Only tests show that the check finds every mistake, that the parser reads a script as described above, and that it still reads the versions that an earlier build saved.
 
 **Where a message goes**
-- Proved: given the answers to its tests, a script takes just the actions that it calls for. The message goes to just the folders that those actions name, or to the inbox if none claims it. It's lost only if a `discard` ran. No outcome has a folder twice, even as "inbox" and "INBOX" or with an accent encoded in two ways.
-- Only tested: reading the message, answering the tests, and working out which folder a name means. That includes that `body` is all of the message's own text in order, that attachments and HTML markup never match, that invisible characters are ignored, and that reading takes time and memory in proportion to a sample's size. The [known limits](#known-limits) are exceptions.
+- It's proved that, given the answers to its tests, a script takes just the actions that it calls for. The message goes to just the folders that those actions name, or to the inbox if none claims it. It's lost only if a `discard` ran. No outcome has a folder twice, even as "inbox" and "INBOX" or with an accent encoded in two ways.
+- Reading the message, answering the tests, and working out which folder a name means are only tested. So only tests show that `body` is all of the message's own text in order, that attachments and HTML markup never match, that invisible characters are ignored, and that reading takes time and memory in proportion to a sample's size. The [known limits](#known-limits) are exceptions.
 
 **The change list**
-- Proved: it has exactly those of your samples whose outcomes differ between the active version and the one that you asked about, each once. A line is sent for each of them before the code is made.
+- It's proved that the list has exactly those of your samples whose outcomes differ between the active version and the one that you asked about, each once. A line is sent for each of them before the code is made.
 
 **Expectations**
-- Proved: `CHECK` finds exactly those of your samples whose expectations the version misses, and a line is sent for each. An expectation changes only by your `EXPECT`, `UNEXPECT` or `DELSAMPLE` of that sample, or by your `PIN`. A `PIN` saves all that it worked out, or else changes nothing.
-- Checked on every call: that a `PIN` replaces no expectation.
-- Only tested: that `PIN` works out the right expectations.
+- It's proved that `CHECK` finds exactly those of your samples whose expectations the version misses, and a line is sent for each. An expectation changes only by your `EXPECT`, `UNEXPECT` or `DELSAMPLE` of that sample, or by your `PIN`. A `PIN` saves all that it worked out, or else changes nothing.
+- Each `PIN` is checked as it's saved, to see that it replaces no expectation.
+- Only tests show that `PIN` works out the right expectations.
 
 **Activation**
-- Proved: only `ACTIVATE` changes your active version. It needs the version and the code of a change list that the same connection was sent. Your samples, expectations and active version mustn't have changed since that list was made.
-- Proved: any version but 0 is refused if it would move one of your samples to an outcome that misses its expectation. Apart from these rules, the list that the connection remembers is refused only if its version has been deleted.
-- Only tested: that the connection remembers its last list, and that each list has a new code. Nothing can show that you read the list.
+- It's proved that only `ACTIVATE` changes your active version. It needs the version and the code of a change list that the same connection was sent. Your samples, expectations and active version mustn't have changed since that list was made.
+- It's proved that any version but 0 is refused if it would move one of your samples to an outcome that misses its expectation. Apart from these rules, the list that the connection remembers is refused only if its version has been deleted.
+- Only tests show that the connection remembers its last list, and that each list has a new code. Nothing can show that you read the list.
 
 **Saving and deleting**
-- Proved: a sample is refused for lack of room only if it wouldn't fit even after dropping all your recent samples that have no expectation. Otherwise those are dropped in the order of their names, just until it fits, and it's saved. The reply is written from the list of those that were dropped.
-- Proved: a script that passes the check for errors is accepted exactly when it fits your quota. Any sample of yours can be deleted, and so can any saved version but the active one.
-- Proved: none of these touches any other sample or script, and one that's refused changes nothing.
-- Only tested: the limit on each upload's size.
+- It's proved that a sample is refused for lack of room only if it wouldn't fit even after dropping all your recent samples that have no expectation. Otherwise those are dropped in the order of their names, just until it fits, and it's saved. The reply is written from the list of those that were dropped.
+- It's proved that a script that passes the check for errors is accepted exactly when it fits your quota. Any sample of yours can be deleted, and so can any saved version but the active one.
+- It's proved that none of these touches any other sample or script, and one that's refused changes nothing.
+- The limit on each upload's size is only tested.
 
 **Other users**
-- Proved: a request acts only for the user whose token was verified, and leaves everyone else's data as it was. Nothing that another user has stored makes any difference to what it does or to its answer, including a count, a version number or a refusal.
-- Not covered: timing, `ERR busy` and `ERR down`, since users share one machine and one disk.
-- Only tested: checking a token, the limit on each user's connections, that an answer goes to the right connection, and that a slow script holds up nobody else.
+- It's proved that a request acts only for the user whose token was verified, and leaves everyone else's data as it was. Nothing that another user has stored makes any difference to what it does or to its answer, including a count, a version number or a refusal.
+- That doesn't cover timing, `ERR busy` and `ERR down`, since users share one machine and one disk.
+- Checking a token and the limit on each user's connections are only tested. Only tests show that an answer goes to the right connection, and that a slow script holds up nobody else.
 
 The store also checks five rules at each write, and saves nothing if one is broken:
 - A saved script is valid, and is never edited.
