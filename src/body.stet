@@ -5,7 +5,7 @@
 import extra/mime { Part }
 import ./flowed
 import ./html_text
-import ./part_header { has_content_id, has_file_name, has_parameter, is_attachment }
+import ./part_header { content_id, has_file_name, has_parameter, is_attachment, start_id }
 
 // `text` is none if every part is blank.
 pub data Body { text: Text?, is_damaged: Bool }
@@ -85,9 +85,9 @@ fn Layout.shows(self, at: Int, text: Part) -> Bool {
 // Returns the position of the part that `start` names, or else of the first. A part that's passed
 // over can still be named, but only by its ID as it was sent.
 fn main_part_of(related: Part, passed_over: Set<Size>) -> Int {
-  id = related.headers.param_lossy("content-type", "start") else return 0
+  id = start_id(related.headers) else return 0
   related.parts.find_where(part => {
-    has_content_id(part.headers, id, as_sent: passed_over.has(part.start))
+    content_id(part.headers, as_sent: passed_over.has(part.start)) == id
   }) else 0
 }
 

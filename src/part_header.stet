@@ -41,17 +41,24 @@ pub fn has_file_name(headers: Headers) -> Bool {
   })
 }
 
-// Senders differ on whether an ID has angle brackets, and a missing one counts as empty. It's
-// converted from the part's charset, unless `as_sent` is true.
-pub fn has_content_id(headers: Headers, id: [u8], as_sent: Bool) -> Bool {
-  own = if as_sent {
+// Returns the ID by which a multipart/related names its main part, if it does.
+pub fn start_id(headers: Headers) -> List<u8>? {
+  bare_id(try headers.param_lossy("content-type", "start"))
+}
+
+// A missing ID counts as empty. It's converted from the part's charset, unless `as_sent` is true.
+pub fn content_id(headers: Headers, as_sent: Bool) -> List<u8> {
+  id = if as_sent {
     headers.fields().first_where(it => it.name.equals_no_case_ascii("content-id"))?.unfolded_value()
   } else {
     headers.get("content-id")
   }
 
-  (own else []).trim_chars(brackets_and_spaces) == id.trim_chars(brackets_and_spaces)
+  bare_id(id else [])
 }
+
+// Senders differ on whether an ID has angle brackets.
+fn bare_id(id: [u8]) -> List<u8> { id.trim_chars(brackets_and_spaces) }
 
 pub fn has_parameter(headers: Headers, name: Str, value: Str) -> Bool {
   headers.param_lossy("content-type", name) is some(given) and given.equals_no_case_ascii(value)

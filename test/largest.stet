@@ -113,6 +113,7 @@ fn try_hardest_bodies(edit server: Connection) {
   attributes = List.filled_by(150_000, number => "a{number.hex(1)} ").join("")
   (html, flowed) = ("text/html", "text/plain; format=flowed; delsp=yes")
   mixed = "multipart/mixed; boundary=b"
+  related = "multipart/related; boundary=b; start=\"{"<".repeat(400_000)}z\""
   attached = "Content-Type: multipart/related; boundary=c\nContent-Disposition: attachment"
   for (content_type, start, piece) in [
     (html, "", "<div>a"),
@@ -131,11 +132,12 @@ fn try_hardest_bodies(edit server: Connection) {
     ("text/plain", "", "\u{301}\u{34f}\u{316}\u{200b}"),
     (mixed, "", "--b\n\n{"a".repeat(100)}\n"),
     (mixed, "", "--b\n{attached}\n\n--c\n\n{"a".repeat(200)}\n--c--\n"),
+    (related, "", "--b\nContent-ID: <a>\n\n{"a".repeat(50)}\n"),
     (flowed, "", "a \n"),
     (flowed, "", ">"),
   ] {
     head = "Content-Type: {content_type}\n\n{start}"
-    end = if content_type == mixed { "--b--" } else { "" }
+    end = if content_type.starts_with("multipart/") { "--b--" } else { "" }
     message = head + piece.repeat((mebibyte - 1 - head.size - end.size) / piece.size) + end
     _ = check(edit server, "PUTSAMPLE s0\n{message}\n.", 0, "OK")
     _ = check(edit server, "TRIAL 0 s0", 2, "OK")
